@@ -2,8 +2,8 @@
 import json { Json }
 
 // A temperature in tenths of a degree Celsius. The rules use whole numbers, so that what's compared
-// with a limit is exactly what the page shows.
-pub type Tenths = Int
+// with a limit is exactly what the page shows. The range is far wider than concrete ever gets.
+pub type Tenths = Int where -10_000 <= it <= 10_000
 
 pub table Sensor | label: Str | place: Str {
   core           | "Core"     | "the very middle"
@@ -56,7 +56,7 @@ pub fn read_sensors(temperatures: Temperatures, failed: PerSensor<Bool>) -> Samp
 // The lowest and the highest of several readings.
 pub data Extremes { coolest: Tenths, hottest: Tenths }
 
-pub fn Extremes.spread(self) -> Tenths { @hottest - @coolest }
+pub fn Extremes.spread(self) -> Int { @hottest - @coolest }
 
 // This goes by the sensors that work, and is none if they've all failed.
 pub fn extremes(sample: Sample) -> Extremes? {

@@ -1,0 +1,103 @@
+// The record of every minute since the pour, and what follows from it.
+import ./limits { Finding, Limits, Verdict, has_failed_sensor, judge, keeps_limits }
+import ./maturity { Maturity, earned, has_kept_up }
+import ./sensors { Sample, Sensor }
+
+// A run of minutes that have the same finding. It includes `from`, and stops just before `to`.
+pub data Episode { from: Int, to: Int, finding: Finding }
+
+// How many minutes have had each verdict.
+pub data Tally { within: Int = 0, outside: Int = 0, gap: Int = 0 }
+
+pub type Logbook {
+  pub readonly limits: Limits,
+  pub readonly minutes: List<Sample> = [],
+  pub readonly maturity: Maturity = Maturity(),
+  pub readonly tally: Tally = Tally {},
+  pub readonly episodes: List<Episode> = [],
+}
+  // A minute with a failed sensor counts as a gap, and never as within the limits.
+  claim @tally.gap == @minutes.count(sample => has_failed_sensor(sample))
+  claim @tally.within == @minutes.count(sample => keeps_limits(sample, @limits))
+  claim @tally.within + @tally.outside + @tally.gap == @minutes.size
+
+  // Every minute is in just one episode, which says what was found in it.
+  claim (@episodes.first()?.from else 0) == 0 and (@episodes.last()?.to else 0) == @minutes.size
+  claim every i in 1..@episodes.size { @episodes[i].from == @episodes[i - 1].to }
+  claim every episode in @episodes { describes(episode, @minutes, @limits) }
+
+  claim every sensor: Sensor {
+    @maturity.units.at(sensor) == @minutes.sum(sample => earned(sample.at(sensor)))
+  }
+
+spec fn describes(episode: Episode, minutes: [Sample], limits: Limits) -> Bool {
+  0 <= episode.from < episode.to <= minutes.size and every minute in episode.from..episode.to {
+    judge(minutes[minute], limits) == episode.finding
+  }
+}
+
+pub fn Logbook.new(limits: Limits) -> Logbook { Logbook { limits } }
+
+pub fn Logbook.add_minute(edit self, sample: Sample) {
+  claim @minutes == old @minutes + [sample] and @limits == old @limits
+  claim has_kept_up(@maturity, old @maturity)
+
+  finding = judge(sample, @limits)
+  add_to_episodes(edit @episodes, @minutes.size, finding)
+  @minutes.push(sample)
+  @maturity.add_minute(sample)
+  match finding.verdict() {
+    :within => @tally.within += 1
+    :outside => @tally.outside += 1
+    :gap => @tally.gap += 1
+  }
+}
+
+fn add_to_episodes(edit episodes: List<Episode>, minute: Int, finding: Finding) {
+  if episodes.last()?.finding == finding {
+    episodes[episodes.size - 1].to = minute + 1
+  } else {
+    episodes.push(Episode { from: minute, to: minute + 1, finding })
+  }
+}
+
+// The same readings, with every minute judged again.
+pub fn Logbook.with_limits(self, limits: Limits) -> Logbook {
+  claim result.minutes == @minutes and result.limits == limits
+  claim result.maturity == @maturity
+
+  var rejudged = Logbook(limits)
+  for sample in @minutes { rejudged.add_minute(sample) }
+  rejudged
+}
+
+// The gaps and the breaches, in order.
+pub fn Logbook.incidents(self) -> List<Episode> {
+  @episodes.filter(episode => episode.finding.verdict() != :within)
+}
+
+// A minute is listed in a gap exactly when a sensor had failed in it.
+pub proof fn gaps_are_listed(logbook: Logbook, minute: Int) {
+  require 0 <= minute < logbook.minutes.size
+  claim has_failed_sensor(logbook.minutes[minute]) == any episode in logbook.incidents() {
+    episode.from <= minute < episode.to and episode.finding.verdict() == :gap
+  }
+
+  found = judge(logbook.minutes[minute], logbook.limits)
+  holder = logbook.episodes[position_of(minute, logbook.episodes, 0)]
+  prove holder.finding == found
+  prove if found.verdict() == :gap { logbook.incidents().has(holder) }
+  prove every episode in logbook.incidents() {
+    if episode.from <= minute < episode.to { episode.finding == found }
+  }
+}
+
+// Which episode holds a minute, searching on from `start`.
+spec fn position_of(minute: Int, episodes: [Episode], start: Int) -> Int {
+  require 0 <= start < episodes.size
+  require episodes[start].from <= minute < episodes[episodes.size - 1].to
+  require every i in 1..episodes.size { episodes[i].from == episodes[i - 1].to }
+  claim 0 <= result < episodes.size and episodes[result].from <= minute < episodes[result].to
+
+  if minute < episodes[start].to { start } else { position_of(minute, episodes, start + 1) }
+}
