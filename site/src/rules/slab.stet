@@ -1,0 +1,130 @@
+// How heat is made and moves in the cross-section, by finite differences on a square grid.
+//
+// The section is symmetrical, so the grid holds just its right half. Column 0 is the center line
+// and the last column is the side face. Row 0 is the top face, and the rows below the base are
+// bedrock.
+import ./clock
+import ./jobs { Mix }
+import ./sensors { Sensor }
+
+// These are in meters.
+pub const spacing = 0.25
+pub const half_width = 5.0
+pub const thickness = 3.0
+
+pub const side_column = 20
+pub const base_row = 12
+const columns = side_column + 1
+const rows = base_row + 7
+
+// These are in W/(m·K) and J/(m³·K), and are taken to be the same for the rock.
+const conductivity = 2.3
+const heat_capacity = 2_400_000.0
+
+const step_seconds = F64(clock.step) * 60.0
+
+// The share of the difference from a neighbor that crosses in one step. It's far below the quarter
+// at which the method becomes unstable.
+const conduction = conductivity * step_seconds / (heat_capacity * spacing * spacing)
+
+pub data Node { column: Int, row: Int }
+
+pub const pipes: List<Node> =
+  [3, 9].flat_map(row => [2, 6, 10, 14, 18].map(column => Node { column, row }))
+
+pub table node_of(sensor: Sensor) -> Node {
+  :core => Node { column: 0, row: 6 }
+  :top  => Node { column: 0, row: 0 }
+  :side => Node { column: side_column, row: 6 }
+  :pipe => Node { column: 2, row: 9 }
+}
+
+// What the slab can lose heat to. `face_transfer` is in W/(m²·K), and `pipe_transfer` in W/K for
+// each meter of pipe.
+pub data Surroundings { air: F64, face_transfer: F64, water: F64, pipe_transfer: F64 }
+
+pub type Slab {
+  degrees: List<F64>,
+  // How much of its heat the cement at each node of the concrete has released, from 0 to 1.
+  hydration: List<F64>,
+  full_rise: F64,
+}
+
+pub fn Slab.new(mix: Mix, rock: F64) -> Slab {
+  concrete_nodes = (base_row + 1) * columns
+  Slab {
+    degrees: List.filled_by(rows * columns, at => if at < concrete_nodes {
+      mix.placed_at
+    } else {
+      rock
+    }),
+    hydration: List.filled(concrete_nodes, 0.0),
+    full_rise: mix.full_rise,
+  }
+}
+
+pub fn Slab.degrees_at(self, node: Node) -> F64 { @degrees[node.row * columns + node.column] }
+
+// The slab one step of the clock later.
+pub fn Slab.next(self, surroundings: Surroundings) -> Slab {
+  var next = Slab { ..self, degrees: conducted(@degrees) }
+  next.hydrate()
+  next.cool_faces(surroundings)
+  next.cool_pipes(surroundings)
+  next
+}
+
+// A node on an edge has no neighbor beyond it, and mirroring the one inside lets no heat out there.
+// The deepest row of rock stays as it is.
+fn conducted(degrees: [F64]) -> List<F64> {
+  var next: List<F64> = degrees
+  for row in 0..rows - 1 {
+    up = if row == 0 { columns } else { -columns }
+    for column in 0..columns {
+      at = row * columns + column
+      left = degrees[if column == 0 { at + 1 } else { at - 1 }]
+      right = degrees[if column == side_column { at - 1 } else { at + 1 }]
+      neighbors = left + right + degrees[at + up] + degrees[at + columns]
+      next[at] += conduction * (neighbors - 4.0 * degrees[at])
+    }
+  }
+
+  next
+}
+
+fn Slab.hydrate(edit self) {
+  for at in 0..@hydration.size {
+    progress = hydration_per_hour(@hydration[at], @degrees[at]) * step_seconds / 3600.0
+    @hydration[at] += progress
+
+    // A node on the base is half rock.
+    share = if at >= base_row * columns { 0.5 } else { 1.0 }
+    @degrees[at] += share * progress * @full_rise
+  }
+}
+
+// Cement starts slowly, speeds up and then runs out. Warmth hurries it, and it stops at -15 °C.
+fn hydration_per_hour(hydration: F64, degrees: F64) -> F64 {
+  warmth = max(degrees + 15.0, 0.0) / 35.0
+  left = 1.0 - hydration
+  0.12 * (hydration + 0.08) * left * left * left * warmth * warmth
+}
+
+fn Slab.cool_faces(edit self, surroundings: Surroundings) {
+  // A node on a face stands for only half as much concrete as one inside.
+  share = surroundings.face_transfer * step_seconds / (heat_capacity * spacing / 2.0)
+  for column in 0..columns { @pull(Node { column, row: 0 }, surroundings.air, share) }
+  for row in 0..base_row {
+    @pull(Node { column: side_column, row }, surroundings.air, share)
+  }
+}
+
+fn Slab.cool_pipes(edit self, surroundings: Surroundings) {
+  share = surroundings.pipe_transfer * step_seconds / (heat_capacity * spacing * spacing)
+  for pipe in pipes { @pull(pipe, surroundings.water, share) }
+}
+
+// Moves a node's temperature a share of the way to another.
+fn Slab.pull(edit self, node: Node, toward: F64, share: F64) {
+  @degrees[node.row * columns + node.column] += share * (toward - @degrees_at(node))
+}
