@@ -4,7 +4,7 @@ import json { Json }
 pub table Job | title: Str    | story: Str {
   spring      | "Spring pour" | "Mild days and chilly nights. A good one to learn on."
   winter      | "Winter pour" | "The air is near freezing, so the core has a long way to come down."
-  summer      | "Summer pour" | "A rich mix, placed warm. The danger is a core that cooks."
+  summer      | "Summer pour" | "A rich mix, placed warm. The core runs close to its limit."
 }
 
 pub Job is Json

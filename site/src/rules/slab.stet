@@ -9,13 +9,13 @@ import ./sensors { Sensor }
 
 // These are in meters.
 pub const spacing = 0.25
-pub const half_width = 5.0
-pub const thickness = 3.0
+pub const half_width = 6.0
+pub const thickness = 4.0
 
-pub const side_column = 20
-pub const base_row = 12
+pub const side_column = 24
+pub const base_row = 16
 const columns = side_column + 1
-const rows = base_row + 7
+const rows = base_row + 6
 
 // These are in W/(m·K) and J/(m³·K), and are taken to be the same for the rock.
 const conductivity = 2.3
@@ -30,13 +30,13 @@ const conduction = conductivity * step_seconds / (heat_capacity * spacing * spac
 pub data Node { column: Int, row: Int }
 
 pub const pipes: List<Node> =
-  [3, 9].flat_map(row => [2, 6, 10, 14, 18].map(column => Node { column, row }))
+  [2, 6, 10, 14].flat_map(row => [2, 6, 10, 14, 18, 22].map(column => Node { column, row }))
 
 pub table node_of(sensor: Sensor) -> Node {
-  :core => Node { column: 0, row: 6 }
+  :core => Node { column: 0, row: 8 }
   :top  => Node { column: 0, row: 0 }
-  :side => Node { column: side_column, row: 6 }
-  :pipe => Node { column: 2, row: 9 }
+  :side => Node { column: side_column, row: 8 }
+  :pipe => Node { column: 2, row: 10 }
 }
 
 // What the slab can lose heat to. `face_transfer` is in W/(m²·K), and `pipe_transfer` in W/K for
@@ -107,7 +107,7 @@ fn Slab.hydrate(edit self) {
 fn hydration_per_hour(hydration: F64, degrees: F64) -> F64 {
   warmth = max(degrees + 15.0, 0.0) / 35.0
   left = 1.0 - hydration
-  0.12 * (hydration + 0.08) * left * left * left * warmth * warmth
+  0.10 * (hydration + 0.08) * left * left * left * warmth * warmth
 }
 
 fn Slab.cool_faces(edit self, surroundings: Surroundings) {

@@ -42,8 +42,8 @@ test "the pipes take the heat that their transfer says, and conduction loses non
   start = Slab(inert, 50.0)
   cooled = start.next(Surroundings { ..sealed, water: 10.0, pipe_transfer: 8.0 })
 
-  // That's five pipes in each of two rows, 40 degrees colder, for 900 seconds.
-  expect (heat_in(start) - heat_in(cooled)).is_near(10.0 * 8.0 * 40.0 * 900.0, 1.0)
+  // That's six pipes in each of four rows, 40 degrees colder, for 900 seconds.
+  expect (heat_in(start) - heat_in(cooled)).is_near(24.0 * 8.0 * 40.0 * 900.0, 1.0)
   expect heat_in(after_hours(cooled, sealed, 6)).is_near(heat_in(cooled), 100.0)
 }
 

@@ -1,0 +1,83 @@
+// The foundation at one moment, with all that acts on it. The page's clock and its forecasts both
+// move by `next`, so a forecast is exactly what will happen if nothing is changed.
+import ./clock
+import ./jobs { Job, climate_of, mix_of }
+import ./sensors { Temperatures, Tenths, for_each_sensor }
+import ./slab { Slab, Surroundings, node_of }
+import ./weather { ColdNight, air_temperature }
+
+pub const most_blankets = 3
+
+pub type Blankets = Int where 0 <= it <= most_blankets
+pub type LitersAMinute = Int where 0 <= it <= 40
+pub type WaterDegrees = Int where 5 <= it <= 40
+
+pub data Conditions {
+  blankets: Blankets = 1,
+  flow: LitersAMinute = 20,
+  water: WaterDegrees = 28,
+  has_pump_failed: Bool = false,
+  cold_night: ColdNight? = none,
+}
+
+pub fn Conditions.actual_flow(self) -> LitersAMinute {
+  if @has_pump_failed { 0 } else { @flow }
+}
+
+pub data Model { job: Job, minute: Int, conditions: Conditions, slab: Slab }
+
+pub fn Model.new(job: Job) -> Model {
+  Model { job, minute: 0, conditions: Conditions {}, slab: Slab(mix_of(job), climate_of(job).rock) }
+}
+
+pub fn Model.next(self) -> Model {
+  surroundings = Surroundings {
+    air: @air(),
+    face_transfer: face_transfer(@conditions.blankets),
+    water: F64(@conditions.water),
+    pipe_transfer: pipe_transfer(@conditions.actual_flow()),
+  }
+
+  Model {
+    job: @job,
+    minute: @minute + clock.step,
+    conditions: @conditions,
+    slab: @slab.next(surroundings),
+  }
+}
+
+pub fn Model.without_blankets(self) -> Model {
+  claim result.conditions.blankets == 0
+
+  Model { ..self, conditions: Conditions { ..@conditions, blankets: 0 } }
+}
+
+pub fn Model.air(self) -> F64 {
+  air_temperature(climate_of(@job), @conditions.cold_night, @minute)
+}
+
+// What's rounded is each sensor's distance from the core. If the readings were rounded separately,
+// a spread that was slowly crossing its limit would flicker in and out of it for hours.
+pub fn Model.temperatures(self) -> Temperatures {
+  core = @slab.degrees_at(node_of(:core))
+  for_each_sensor(sensor => {
+    below_core = core - @slab.degrees_at(node_of(sensor))
+    to_tenths(core - below_core.round_to(1))
+  })
+}
+
+pub fn to_tenths(degrees: F64) -> Tenths {
+  (degrees * 10.0).round().to_int_clamped(-10_000, 10_000)
+}
+
+// Bare concrete in a light wind loses 14 W/(m²·K), and each blanket adds 0.25 m²·K/W of resistance.
+fn face_transfer(blankets: Blankets) -> F64 { 1.0 / (1.0 / 14.0 + 0.25 * F64(blankets)) }
+
+// Slow water warms up on its way along a loop, and so takes less heat from the far end of it.
+fn pipe_transfer(flow: LitersAMinute) -> F64 {
+  if flow == 0 { return 0.0 }
+  best_transfer = 10.0
+  loop_meters = 100.0
+  watts_per_degree = F64(flow) * 4186.0 / 60.0
+  watts_per_degree / loop_meters * (1.0 - (-best_transfer * loop_meters / watts_per_degree).exp())
+}

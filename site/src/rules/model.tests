@@ -1,0 +1,48 @@
+import ./clock { day, hour }
+import ./sensors { Sensor }
+
+fn on_day_four(conditions: Conditions) -> Temperatures {
+  var model = Model { ..Model(:spring), conditions }
+  while model.minute < 3 * day + 4 * hour { model = model.next() }
+  model.temperatures()
+}
+
+test "blankets keep the faces warm" {
+  bare = on_day_four(Conditions { blankets: 0 })
+  wrapped = on_day_four(Conditions { blankets: 3 })
+  expect wrapped.top > bare.top + 150 and wrapped.side > bare.side + 150
+}
+
+test "more water and colder water each cool the core, and the concrete by the pipes more" {
+  usual = on_day_four(Conditions {})
+  cooled = on_day_four(each(Conditions { flow: 40 }, Conditions { water: 10 }))
+  expect 0 < usual.core - cooled.core < usual.pipe - cooled.pipe
+}
+
+test "a failed pump is the same as no flow" {
+  expect on_day_four(Conditions { has_pump_failed: true }) == on_day_four(Conditions { flow: 0 })
+}
+
+test "a cold night chills the faces, and doesn't reach the core" {
+  usual = on_day_four(Conditions {})
+  chilled = on_day_four(Conditions { cold_night: ColdNight.next_after(2 * day) })
+  expect chilled.top < usual.top - 15 and chilled.core == usual.core
+}
+
+test "the readings are the slab's temperatures, to a tenth of a degree" {
+  var model = Model(:summer)
+  while model.minute < 2 * day {
+    model = model.next()
+    for sensor in Sensor.all {
+      exact = model.slab.degrees_at(node_of(sensor))
+      expect (F64(model.temperatures().at(sensor)) / 10.0).is_near(exact, 0.1001)
+    }
+  }
+}
+
+test "the model stays sane at the ends of every setting" {
+  conditions = Conditions { blankets: each(0, 3), flow: each(0, 40), water: each(5, 40) }
+  var model = Model { ..Model(each(Job.winter, Job.summer)), conditions }
+  while model.minute < clock.end_of_forecast { model = model.next() }
+  expect Sensor.all.all(sensor => 20 < model.temperatures().at(sensor) < 840)
+}
