@@ -31,6 +31,9 @@ pub fn Model.new(job: Job) -> Model {
 }
 
 pub fn Model.next(self) -> Model {
+  require @minute < clock.end_of_forecast
+  claim result.minute == @minute + clock.step and result.conditions == @conditions
+
   surroundings = Surroundings {
     air: @air(),
     face_transfer: face_transfer(@conditions.blankets),

@@ -16,6 +16,7 @@ pub const side_column = 24
 pub const base_row = 16
 const columns = side_column + 1
 const rows = base_row + 6
+const concrete_nodes = (base_row + 1) * columns
 
 // These are in W/(m·K) and J/(m³·K), and are taken to be the same for the rock.
 const conductivity = 2.3
@@ -27,7 +28,9 @@ const step_seconds = F64(clock.step) * 60.0
 // at which the method becomes unstable.
 const conduction = conductivity * step_seconds / (heat_capacity * spacing * spacing)
 
-pub data Node { column: Int, row: Int }
+pub type Column = Int where 0 <= it <= side_column
+pub type Row = Int where 0 <= it < rows
+pub data Node { column: Column, row: Row }
 
 pub const pipes: List<Node> =
   [2, 6, 10, 14].flat_map(row => [2, 6, 10, 14, 18, 22].map(column => Node { column, row }))
@@ -49,9 +52,9 @@ pub type Slab {
   hydration: List<F64>,
   full_rise: F64,
 }
+  claim @degrees.size == rows * columns and @hydration.size == concrete_nodes
 
 pub fn Slab.new(mix: Mix, rock: F64) -> Slab {
-  concrete_nodes = (base_row + 1) * columns
   Slab {
     degrees: List.filled_by(rows * columns, at => if at < concrete_nodes {
       mix.placed_at
@@ -67,7 +70,7 @@ pub fn Slab.degrees_at(self, node: Node) -> F64 { @degrees[node.row * columns + 
 
 // The slab one step of the clock later.
 pub fn Slab.next(self, surroundings: Surroundings) -> Slab {
-  var next = Slab { ..self, degrees: conducted(@degrees) }
+  var next = Slab { ..copy self, degrees: conducted(@degrees) }
   next.hydrate()
   next.cool_faces(surroundings)
   next.cool_pipes(surroundings)
@@ -77,6 +80,8 @@ pub fn Slab.next(self, surroundings: Surroundings) -> Slab {
 // A node on an edge has no neighbor beyond it, and mirroring the one inside lets no heat out there.
 // The deepest row of rock stays as it is.
 fn conducted(degrees: [F64]) -> List<F64> {
+  require degrees.size == rows * columns
+
   var next: List<F64> = degrees
   for row in 0..rows - 1 {
     up = if row == 0 { columns } else { -columns }

@@ -1,6 +1,6 @@
 // The air's temperature: the same cycle every day, unless a cold night has been brought on.
 import math { pi, tau }
-import ./clock { day, hour, hour_of_day }
+import ./clock { day, end_of_forecast, hour, hour_of_day }
 import ./jobs { Climate }
 
 const warmest_hour = 15.0
@@ -10,7 +10,7 @@ const cold_night_length = 16 * hour
 // How far below the usual temperature a cold night gets, at its worst.
 pub const cold_night_drop = 15
 
-pub data ColdNight { from: Int }
+pub data ColdNight { from: Int } where 0 <= from <= end_of_forecast
 
 // The first night that hasn't yet begun at this minute.
 pub fn ColdNight.next_after(minute: Int) -> ColdNight {

@@ -1,0 +1,25 @@
+import ./clock { day }
+
+fn model_at(minute: Int) -> Model {
+  var model = Model(:winter)
+  while model.minute < minute { model = model.next() }
+  model
+}
+
+test "a forecast has a point for every quarter of an hour, to the end of day 17" {
+  points = forecast(model_at(16 * day))
+  expect points.map(point => point.minute) == List.filled_by(97, i => 16 * day + 15 * i)
+  expect points[96].sample == expected_sample(model_at(17 * day))
+}
+
+test "the first breach is the first point of the forecast that's outside the limits" {
+  start = model_at(day)
+  limits = each(Limits {}, Limits { hottest: 50 }, Limits { spread: 30, coolest: 20 })
+  outside = forecast(start).first_where(point => judge(point.sample, limits).is_breach())
+  expect outside is not none
+  expect first_breach(start, limits)?.minute == outside?.minute
+}
+
+test "there's no breach of limits that are loose enough" {
+  expect first_breach(model_at(day), Limits { spread: 30 }) is none
+}

@@ -1,0 +1,73 @@
+// Whether the concrete is ready to be uncovered, and the search for the earliest time that it will
+// be.
+import ./clock { end_of_watch }
+import ./forecast { Breach, expected_sample, first_breach, stays_within }
+import ./limits { Limits }
+import ./maturity { Maturity }
+import ./model { Model }
+import ./sensors { Sensor }
+
+pub type Obstacle = too_weak | would_breach(Breach)
+
+pub spec fn is_ready(model: Model, maturity: Maturity, limits: Limits) -> Bool {
+  stays_within(model.without_blankets(), limits)
+    and every sensor: Sensor { maturity.strength(sensor) >= limits.strength * 10 }
+}
+
+// What stands in the way of lifting every blanket at this moment.
+pub fn obstacle(model: Model, maturity: Maturity, limits: Limits) -> Obstacle? {
+  claim (result is none) == is_ready(model, maturity, limits)
+
+  if maturity.weakest_strength() < limits.strength * 10 { return :too_weak }
+  :would_breach(try first_breach(model.without_blankets(), limits))
+}
+
+pub type Progress = testing | found | out_of_time
+
+// A search tests each step of the clock in turn. That can add up to seconds of work, so it's a
+// value that the page can move on a little at a time.
+pub type Search {
+  // The foundation as it will be at the time that's being tested, or that was found.
+  pub readonly model: Model,
+  pub readonly maturity: Maturity,
+  pub readonly limits: Limits,
+  pub readonly progress: Progress = :testing,
+}
+  claim if @progress == :found { is_ready(@model, @maturity, @limits) }
+
+pub fn Search.new(model: Model, maturity: Maturity, limits: Limits) -> Search {
+  Search { model, maturity, limits }
+}
+
+// Returns about how many steps of the model the test took.
+pub fn Search.test_next(edit self) -> Int {
+  require @progress == :testing
+
+  // It stops at the first time that's ready, and never skips one.
+  claim (@progress == :found) == is_ready(old @model, old @maturity, old @limits)
+  claim @model.minute == old @model.minute + if @progress == :testing { clock.step } else { 0 }
+
+  in_the_way = obstacle(@model, @maturity, @limits) else {
+    @progress = :found
+    return 0
+  }
+
+  if @model.minute >= end_of_watch {
+    @progress = :out_of_time
+    return 0
+  }
+
+  @model = @model.next()
+  sample = expected_sample(@model)
+  for _ in 0..clock.step { @maturity.add_minute(sample) }
+  match in_the_way {
+    :too_weak => 1
+    :would_breach(breach) => (breach.minute - @model.minute) / clock.step + 2
+  }
+}
+
+// Goes on until the search is over, or has taken about this many steps of the model.
+pub fn Search.go_on(edit self, steps: Int) {
+  var taken = 0
+  while @progress == :testing and taken < steps { taken += @test_next() }
+}

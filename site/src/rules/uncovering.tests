@@ -1,0 +1,53 @@
+import ./clock { day }
+import ./model { Conditions }
+
+// A spring pour that has been cooled hard, and its maturity.
+fn cooled_until(minute: Int) -> (Model, Maturity) {
+  var model = Model { ..Model(:spring), conditions: Conditions { flow: 40, water: 12 } }
+  var maturity = Maturity()
+  while model.minute < minute {
+    model = model.next()
+    for _ in 0..clock.step { maturity.add_minute(expected_sample(model)) }
+  }
+
+  (model, maturity)
+}
+
+fn obstacle_at(minute: Int, limits: Limits) -> Obstacle? {
+  (model, maturity) = cooled_until(minute)
+  obstacle(model, maturity, limits)
+}
+
+fn finished_search(limits: Limits) -> Search {
+  (model, maturity) = cooled_until(4 * day)
+  var search = Search(model, maturity, limits)
+  while search.progress == :testing { search.go_on(100) }
+  search
+}
+
+test "young concrete is too weak, then too hot inside, and at last ready" {
+  expect obstacle_at(day, Limits {}) == :too_weak
+  expect obstacle_at(5 * day, Limits {}) is some(:would_breach(breach))
+    and breach.finding.is_too_uneven
+  expect obstacle_at(10 * day, Limits {}) is none
+}
+
+test "a breach that's many days off still stands in the way" {
+  in_the_way = obstacle_at(8 * day, Limits { coolest: 12 })
+  expect in_the_way is some(:would_breach(breach))
+    and breach.finding.is_too_cold
+    and breach.minute > 10 * day
+}
+
+test "the search finds a time that's ready, when the step before it isn't" {
+  limits = each(Limits {}, Limits { strength: 42 })
+  search = finished_search(limits)
+  expect search.progress == :found
+  expect obstacle_at(search.model.minute, limits) is none
+  expect obstacle_at(search.model.minute - clock.step, limits) is not none
+}
+
+test "the search gives up at the end of the watch" {
+  search = finished_search(Limits { strength: 50 })
+  expect search.progress == :out_of_time and search.model.minute == 14 * day
+}
