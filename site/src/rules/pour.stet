@@ -1,0 +1,136 @@
+// One pour as the consultant knows it: the foundation, its logbook and all that she has done to it.
+import ./clock { end_of_watch, handover }
+import ./commands { Command, DiaryEntry }
+import ./forecast { Breach, Point, point_of, stays_within }
+import ./jobs { Job }
+import ./limits { Finding, Limits, judge }
+import ./logbook { Logbook }
+import ./maturity { has_kept_up }
+import ./model { Model }
+import ./sensors { PerSensor, Sample, Sensor, for_all_sensors, for_each_sensor, read_sensors }
+import ./uncovering { Obstacle, Search, is_ready, obstacle }
+import ./weather { ColdNight }
+
+pub type Pour {
+  pub readonly model: Model,
+  pub readonly failed: PerSensor<Bool> = for_all_sensors(false),
+  pub readonly logbook: Logbook,
+  pub readonly history: List<Point>,
+  pub readonly diary: List<DiaryEntry> = [],
+}
+  // No minute is left out of the logbook.
+  claim @logbook.minutes.size == @model.minute
+
+// The pour as the night shift hands it over.
+pub fn Pour.new(job: Job, limits: Limits) -> Pour {
+  model = Model(job)
+  var pour = Pour {
+    model,
+    logbook: Logbook(limits),
+    history: [point_of(model, for_all_sensors(false))],
+  }
+
+  pour.run_until(handover)
+  pour
+}
+
+pub fn Pour.minute(self) -> Int { @model.minute }
+
+pub fn Pour.limits(self) -> Limits { @logbook.limits }
+
+pub fn Pour.is_over(self) -> Bool { @model.minute >= end_of_watch }
+
+pub fn Pour.sample(self) -> Sample { read_sensors(@model.temperatures(), @failed) }
+
+pub fn Pour.finding(self) -> Finding { judge(@sample(), @limits()) }
+
+// Moves the clock on by one step. Each minute of it is logged with the step's reading.
+pub fn Pour.step(edit self) {
+  require not @is_over()
+  claim @model.minute == old @model.minute + clock.step
+  claim has_kept_up(@logbook.maturity, old @logbook.maturity)
+
+  // What's logged stays as it is, and a failed sensor adds no reading to it.
+  claim @logbook.minutes[..old @model.minute] == old @logbook.minutes
+  claim every sample in @logbook.minutes[old @model.minute..] {
+    every sensor: Sensor { (sample.at(sensor) is none) == (old @failed).at(sensor) }
+  }
+
+  model = @model.next()
+  point = point_of(model, @failed)
+  @history.push(point)
+  for _ in 0..clock.step { @logbook.add_minute(point.sample) }
+  @model = model
+}
+
+pub fn Pour.run_until(edit self, minute: Int) {
+  claim has_kept_up(@logbook.maturity, old @logbook.maturity)
+
+  while @model.minute < minute and not @is_over() { @step() }
+}
+
+pub fn Pour.set_limits(edit self, limits: Limits) {
+  claim @limits() == limits
+  claim @logbook.minutes == old @logbook.minutes and @logbook.maturity == old @logbook.maturity
+
+  @logbook = @logbook.with_limits(limits)
+}
+
+// A command that would change nothing, or that comes too late, is ignored.
+pub fn Pour.apply(edit self, command: Command) {
+  claim identical(@logbook, old @logbook)
+
+  if @is_over() { return }
+  before = (@model.conditions, @failed)
+  @carry_out(command)
+  if (@model.conditions, @failed) == before { return }
+
+  entry = DiaryEntry { minute: @model.minute, command }
+  if @diary.last() is some(last) and entry.replaces(last) { _ = @diary.pop() }
+  @diary.push(entry)
+}
+
+fn Pour.carry_out(edit self, command: Command) {
+  has_night_begun = @coming_cold_night() is some(night) and night.from <= @model.minute
+  edit conditions = @model.conditions
+  match command {
+    :set_blankets(count) => conditions.blankets = count
+    :set_flow(flow) => conditions.flow = flow
+    :set_water(degrees) => conditions.water = degrees
+    :fail_pump => conditions.has_pump_failed = true
+    :repair_pump => conditions.has_pump_failed = false
+    :bring_cold_night | :call_off_cold_night if has_night_begun => {}
+    :bring_cold_night => conditions.cold_night = ColdNight.next_after(@model.minute)
+    :call_off_cold_night => conditions.cold_night = none
+    :fail_sensor(sensor) => @failed = for_each_sensor(other => other == sensor or @failed.at(other))
+    :repair_sensor(sensor) =>
+      @failed = for_each_sensor(other => other != sensor and @failed.at(other))
+  }
+}
+
+// The cold night that's on its way or has begun, if it isn't over yet.
+pub fn Pour.coming_cold_night(self) -> ColdNight? {
+  night = try @model.conditions.cold_night
+  if @model.minute < night.to() { night } else { none }
+}
+
+pub type Advice = uncover | keep_covered(Obstacle) | repair_sensors | already_uncovered
+
+// This is worked out from the pour as it is, so there's no saved answer that could go stale.
+pub fn Pour.advice(self) -> Advice {
+  spec do_sensors_work = every sensor: Sensor { not @failed.at(sensor) }
+  claim (result == :uncover)
+    == (@model.conditions.blankets > 0
+      and do_sensors_work
+      and is_ready(@model, @logbook.maturity, @limits()))
+
+  // Uncovering is advised only if the forecast without blankets stays within the limits.
+  claim if result == :uncover { stays_within(@model.without_blankets(), @limits()) }
+
+  if @model.conditions.blankets == 0 { return :already_uncovered }
+  if @failed != for_all_sensors(false) { return :repair_sensors }
+  in_the_way = obstacle(@model, @logbook.maturity, @limits()) else return :uncover
+  :keep_covered(in_the_way)
+}
+
+pub fn Pour.start_search(self) -> Search { Search(@model, @logbook.maturity, @limits()) }

@@ -1,0 +1,118 @@
+import ./clock { day, hour }
+import ./forecast
+import ./logbook { Tally }
+import ./model { WaterDegrees }
+
+fn spring() -> Pour { Pour(:spring, Limits {}) }
+
+// Two blankets, and water that's made colder each day, keep a spring pour within its limits.
+pub fn well_kept() -> Pour {
+  var pour = spring()
+  pour.apply(:set_blankets(2))
+  pour.apply(:set_flow(40))
+  for (days, water) in [(4, 24), (5, 20), (6, 16), (7, 12)] {
+    pour.run_until(days * day)
+    pour.apply(:set_water(WaterDegrees(water)))
+  }
+
+  pour
+}
+
+fn earliest(pour: Pour) -> Int {
+  var search = pour.start_search()
+  while search.progress == :testing { search.go_on(1000) }
+  search.model.minute
+}
+
+test "every job is handed over at eight on day 2, with a clean logbook" {
+  pour = Pour(each(Job.spring, Job.winter, Job.summer), Limits {})
+  expect pour.logbook.tally == Tally { within: 32 * 60 }
+}
+
+test "what was forecast is exactly what happens" {
+  var pour = spring()
+  pour.apply(:bring_cold_night)
+  expected = forecast.forecast(pour.model)
+  pour.run_until(5 * day)
+  since_handover = pour.history.filter(point => point.minute >= handover)
+  expect since_handover == expected.filter(point => point.minute <= 5 * day)
+}
+
+test "uncovering is first advised at the time that was found, and doing it breaks no limit" {
+  var pour = well_kept()
+  if each(false, true) { pour.apply(:bring_cold_night) }
+  found = earliest(pour)
+  while pour.minute() < found {
+    expect pour.advice() is :keep_covered(_)
+    pour.step()
+  }
+
+  expect pour.advice() == :uncover
+  pour.apply(:set_blankets(0))
+  pour.run_until(end_of_watch)
+  expect pour.logbook.tally == Tally { within: 14 * 24 * 60 }
+}
+
+test "uncovering a step before it's advised does break a limit" {
+  var pour = well_kept()
+  pour.run_until(earliest(pour) - clock.step)
+  pour.apply(:set_blankets(0))
+  pour.run_until(end_of_watch)
+  expect pour.logbook.tally.outside > 0
+}
+
+test "trouble or a tighter limit takes the advice back at once" {
+  var pour = well_kept()
+  pour.run_until(earliest(pour))
+  match each("night", "pump", "sensor", "limit") {
+    "night" => pour.apply(:bring_cold_night)
+    "pump" => pour.apply(:fail_pump)
+    "sensor" => pour.apply(:fail_sensor(:pipe))
+    else => pour.set_limits(Limits { spread: 19 })
+  }
+
+  expect pour.advice() != :uncover
+}
+
+test "a sensor's gap lasts from its failure to its repair, and earns no maturity" {
+  var pour = spring()
+  before = pour.logbook.maturity
+  pour.apply(:fail_sensor(:top))
+  pour.run_until(handover + 2 * hour)
+  expect pour.logbook.maturity.units.top == before.units.top
+  expect pour.logbook.maturity.units.core > before.units.core
+  pour.apply(:repair_sensor(:top))
+  pour.run_until(handover + 3 * hour)
+  expect pour.logbook.incidents().map(gap => (gap.from, gap.to)) == [(1920, 2040)]
+  expect pour.logbook.tally == Tally { within: 1980, gap: 120 }
+}
+
+test "a cold night can be called off until it begins, and another brought on when it's over" {
+  var pour = spring()
+  pour.apply(:bring_cold_night)
+  pour.apply(:call_off_cold_night)
+  expect pour.coming_cold_night() is none
+  pour.apply(:bring_cold_night)
+  pour.run_until(2 * day)
+  pour.apply(each(Command.call_off_cold_night, Command.bring_cold_night))
+  expect pour.coming_cold_night()?.from == day + 18 * hour
+  pour.run_until(2 * day + 10 * hour)
+  pour.apply(:bring_cold_night)
+  expect pour.coming_cold_night()?.from == 2 * day + 18 * hour
+}
+
+test "the diary leaves out a repeat, and all but the end of a slider's drag" {
+  var pour = spring()
+  for command in [Command.fail_pump, :fail_pump, :set_flow(25), :set_flow(30), :set_water(20)] {
+    pour.apply(command)
+  }
+
+  expect pour.diary.map(entry => entry.command) == [:fail_pump, :set_flow(30), :set_water(20)]
+}
+
+test "nothing changes once the watch is over" {
+  var pour = spring()
+  pour.run_until(20 * day)
+  pour.apply(:set_blankets(3))
+  expect pour.minute() == 14 * day and pour.model.conditions.blankets == 1 and pour.diary.is_empty()
+}
