@@ -39,7 +39,7 @@ pub table node_of(sensor: Sensor) -> Node {
   :core => Node { column: 0, row: 8 }
   :top  => Node { column: 0, row: 0 }
   :side => Node { column: side_column, row: 8 }
-  :pipe => Node { column: 2, row: 10 }
+  :pipe => Node { column: 10, row: 10 }
 }
 
 // What the slab can lose heat to. `face_transfer` is in W/(m²·K), and `pipe_transfer` in W/K for
