@@ -8,7 +8,7 @@ pub type Tenths = Int where -10_000 <= it <= 10_000
 pub table Sensor | label: Str | place: Str {
   core           | "Core"     | "the very middle"
   top            | "Top"      | "under the blankets"
-  side           | "Side"     | "at the side face"
+  side           | "Side"     | "high on the side face"
   pipe           | "Pipe"     | "beside a cooling pipe"
 }
 

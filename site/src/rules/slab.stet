@@ -38,7 +38,7 @@ pub const pipes: List<Node> =
 pub table node_of(sensor: Sensor) -> Node {
   :core => Node { column: 0, row: 8 }
   :top  => Node { column: 0, row: 0 }
-  :side => Node { column: side_column, row: 8 }
+  :side => Node { column: side_column, row: 2 }
   :pipe => Node { column: 10, row: 10 }
 }
 

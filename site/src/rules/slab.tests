@@ -35,7 +35,7 @@ test "a bare face cools as the textbook's exact solution does" {
   b = 15.0 * (2.3 / 2_400_000.0 * F64(hours) * 3600.0).sqrt() / 2.3
   exact = 10.0 + 40.0 * (b * b).exp() * b.erfc()
   expect slab.degrees_at(node_of(:top)).is_near(exact, 1.0)
-  expect slab.degrees_at(node_of(:side)).is_near(exact, 1.0)
+  expect slab.degrees_at(Node { column: side_column, row: 8 }).is_near(exact, 1.0)
 }
 
 test "the pipes take the heat that their transfer says, and conduction loses none" {

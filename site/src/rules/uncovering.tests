@@ -33,7 +33,7 @@ test "young concrete is too weak, then too hot inside, and at last ready" {
 }
 
 test "a breach that's many days off still stands in the way" {
-  in_the_way = obstacle_at(8 * day, Limits { coolest: 12 })
+  in_the_way = obstacle_at(8 * day, Limits { coolest: 11 })
   expect in_the_way is some(:would_breach(breach))
     and breach.finding.is_too_cold
     and breach.minute > 10 * day

@@ -57,8 +57,9 @@
 }
 
 .sensor-side .tag {
-  top: auto;
-  bottom: calc(100% + 0.55em);
+  top: 50%;
+  left: calc(100% + 0.7em);
+  translate: 0 -50%;
 }
 
 .failed {

@@ -4,15 +4,21 @@ import ../rules/sensors { Sensor }
 import ../rules/slab { node_of }
 import ../session
 import ../words
+import ./backdrop { Backdrop }
+import ./equipment { Equipment }
 import ./frame { across, down }
 import ./heat_map { HeatMap }
 
 pub view Scene() {
+  live minute = session.pour.minute()
+  live conditions = session.pour.model.conditions
+
   <section
     class="scene"
     aria-label="Cross-section"
     style.aspect-ratio="{frame.width} / {frame.height}"
   >
+    <Backdrop minute={@minute} chill={@conditions.cold_night?.severity(@minute) else 0.0}/>
     <div
       class="concrete"
       style.left="{across(frame.left)}%"
@@ -22,6 +28,7 @@ pub view Scene() {
     >
       <HeatMap slab={session.pour.model.slab}/>
     </div>
+    <Equipment conditions={@conditions}/>
     for sensor in Sensor.all { <SensorTag sensor={sensor}/> }
     <p class="air">"Air " <b>{words.degrees(model.to_tenths(session.pour.model.air()))}</b></p>
     <div
