@@ -27,8 +27,38 @@
   gap: 12px;
 }
 
-.instruments {
+.instruments,
+.desk {
   display: flex;
   flex-direction: column;
   gap: 12px;
+}
+
+.panel {
+  display: flex;
+  flex-direction: column;
+  gap: 10px;
+  min-width: 0;
+  margin: 0;
+  padding: 12px 14px;
+  border: 1px solid var(--border);
+  border-radius: var(--panel-radius);
+  background: var(--card);
+}
+
+.panel p {
+  margin: 0;
+}
+
+.panel h2,
+.panel legend {
+  /* A legend that floats is laid out like any other child, and not in the border. */
+  float: left;
+  margin: 0;
+  padding: 0;
+  color: var(--muted-foreground);
+  font-size: 0.78rem;
+  font-weight: 600;
+  letter-spacing: 0.06em;
+  text-transform: uppercase;
 }

@@ -1,6 +1,9 @@
 // A console over a curing concrete foundation. The rules are in rules/, and the state in
 // session.stet.
+import widgets/tooltips
+import ./panels/controls { Controls }
 import ./panels/top_bar { TopBar }
+import ./panels/trouble { Trouble }
 import ./scene/scene { Scene }
 
 view Page() {
@@ -8,6 +11,8 @@ view Page() {
     <TopBar/>
     <main>
       <div class="instruments"><Scene/></div>
+      <div class="desk"><Controls/><Trouble/></div>
     </main>
+    <tooltips.Tooltips/>
   </div>
 }

@@ -1,6 +1,8 @@
 // The pour that's on the page, and the clock that runs it.
 import ./rules/clock
+import ./rules/commands { Command }
 import ./rules/limits { Limits }
+import ./rules/model { Blankets }
 import ./rules/pour { Pour }
 
 pub table Speed | label: Str | hours_a_second: F64 {
@@ -12,6 +14,16 @@ pub table Speed | label: Str | hours_a_second: F64 {
 pub var pour = Pour(:spring, Limits {})
 pub var is_running = false
 pub var speed = Speed.medium
+
+pub fn apply(command: Command) { @pour.apply(command) }
+
+pub fn lay_blanket() { set_blankets(@pour.model.conditions.blankets + 1) }
+
+pub fn lift_blanket() { set_blankets(@pour.model.conditions.blankets - 1) }
+
+fn set_blankets(count: Int) {
+  if Blankets.of(count) is some(blankets) { apply(:set_blankets(blankets)) }
+}
 
 pub fn set_speed(chosen: Speed) { @speed = chosen }
 

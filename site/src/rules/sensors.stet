@@ -6,8 +6,8 @@ import json { Json }
 pub type Tenths = Int where -10_000 <= it <= 10_000
 
 pub table Sensor | label: Str | place: Str {
-  core           | "Core"     | "the very middle"
-  top            | "Top"      | "under the blankets"
+  core           | "Core"     | "in the very middle"
+  top            | "Top"      | "at the middle of the top face"
   side           | "Side"     | "high on the side face"
   pipe           | "Pipe"     | "beside a cooling pipe"
 }

@@ -1,0 +1,28 @@
+.blankets {
+  display: flex;
+  align-items: center;
+  gap: 8px;
+}
+
+.blankets p {
+  flex: 1;
+  font-weight: 600;
+}
+
+.slider {
+  display: grid;
+  grid-template-columns: 1fr auto;
+  gap: 4px;
+}
+
+.slider input {
+  grid-column: 1 / -1;
+  width: 100%;
+  margin: 0;
+  accent-color: #62c2ff;
+}
+
+output {
+  font-variant-numeric: tabular-nums;
+  font-weight: 600;
+}

@@ -1,0 +1,58 @@
+// The blankets and the cooling water, which the consultant sets.
+import icons { Icon }
+import ../rules/model { Blankets, most_blankets }
+import ../session
+
+pub view Controls() {
+  live conditions = session.pour.model.conditions
+
+  <fieldset class="panel" disabled={session.pour.is_over()}>
+    <legend>"Blankets and cooling"</legend>
+    <BlanketButtons count={@conditions.blankets}/>
+    <div class="slider">
+      <label for="flow">"Water flow"</label>
+      <output for="flow" class.danger={@conditions.has_pump_failed}>
+        if @conditions.has_pump_failed { "Pump failed: 0 of " }
+        "{@conditions.flow} L/min"
+      </output>
+      <input
+        id="flow"
+        type="range"
+        min="0"
+        max="40"
+        value={@conditions.flow}
+        on.input={session.apply(:set_flow(value))}
+      />
+    </div>
+    <div class="slider">
+      <label for="water">"Water temperature"</label>
+      <output for="water">"{@conditions.water} °C"</output>
+      <input
+        id="water"
+        type="range"
+        min="5"
+        max="40"
+        value={@conditions.water}
+        on.input={session.apply(:set_water(value))}
+      />
+    </div>
+  </fieldset>
+}
+
+view BlanketButtons(count: Blankets) {
+  <div class="blankets">
+    <p>
+      if count == 0 { "No blankets" } else { {count.with_noun("blanket", "blankets")} }
+    </p>
+    <button aria-label="Lift a blanket" disabled={count == 0} on.click={session.lift_blanket()}>
+      <Icon name={icons.arrow_up_from_line}/>"Lift"
+    </button>
+    <button
+      aria-label="Lay a blanket"
+      disabled={count == most_blankets}
+      on.click={session.lay_blanket()}
+    >
+      <Icon name={icons.arrow_down_to_line}/>"Lay"
+    </button>
+  </div>
+}
