@@ -62,3 +62,12 @@
   letter-spacing: 0.06em;
   text-transform: uppercase;
 }
+
+.within { color: var(--within) }
+.outside { color: var(--outside) }
+.gap { color: var(--gap) }
+
+/* The usual corner has the controls in it. */
+.toasts {
+  --toasts-inset: auto auto 1rem 1rem;
+}

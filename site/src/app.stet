@@ -1,7 +1,11 @@
 // A console over a curing concrete foundation. The rules are in rules/, and the state in
 // session.stet.
+import widgets/dialog
+import widgets/toasts
 import widgets/tooltips
+import ./panels/advice { Advice }
 import ./panels/controls { Controls }
+import ./panels/status { Status }
 import ./panels/top_bar { TopBar }
 import ./panels/trouble { Trouble }
 import ./scene/scene { Scene }
@@ -11,8 +15,10 @@ view Page() {
     <TopBar/>
     <main>
       <div class="instruments"><Scene/></div>
-      <div class="desk"><Controls/><Trouble/></div>
+      <div class="desk"><Status/><Advice/><Controls/><Trouble/></div>
     </main>
+    <dialog.ConfirmDialog/>
+    <toasts.ToastList/>
     <tooltips.Tooltips/>
   </div>
 }

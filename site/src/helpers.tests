@@ -1,5 +1,5 @@
 // What the page tests share.
-import test_tabs { BrowserTab, css }
+import test_tabs { BrowserTab, becomes_true, css, open_tab }
 import ./rules/limits { Limits }
 import ./rules/pour { Pour }
 import ./rules/sensors { Sensor }
@@ -18,4 +18,27 @@ pub fn expect_same_readings(tab: BrowserTab, pour: Pour) {
 
 pub fn pass_hours(tab: BrowserTab, hours: Int) {
   for _ in 0..hours { tab.click("+1 h") }
+}
+
+pub fn wait_for_search(tab: BrowserTab) {
+  expect becomes_true(60s, () => tab.count(css(".earliest[aria-busy=true]")) == 0)
+}
+
+// Three blankets keep a spring pour within its limits.
+pub fn open_wrapped() -> BrowserTab {
+  tab = open_tab("/")
+  tab.click("Lay a blanket")
+  tab.click("Lay a blanket")
+  wait_for_search(tab)
+  tab
+}
+
+pub fn wrapped_pour() -> Pour {
+  var pour = opening_pour()
+  pour.apply(:set_blankets(3))
+  pour
+}
+
+pub fn at_time(minute: Int) -> Text {
+  "Day {minute / 1440 + 1}, {(minute / 60 % 24).zero_pad(2)}:{(minute % 60).zero_pad(2)}"
 }

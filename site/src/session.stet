@@ -1,9 +1,16 @@
-// The pour that's on the page, and the clock that runs it.
+// The pour that's on the page, the clock that runs it, and what's known of its future.
+import widgets/dialog
+import widgets/toasts
 import ./rules/clock
 import ./rules/commands { Command }
+import ./rules/forecast
 import ./rules/limits { Limits }
 import ./rules/model { Blankets }
 import ./rules/pour { Pour }
+import ./sentences
+
+// This many steps of the model fit comfortably between two frames.
+const search_steps_a_frame = 1500
 
 pub table Speed | label: Str | hours_a_second: F64 {
   slow          | "1 h/s"    | 1.0
@@ -15,11 +22,61 @@ pub var pour = Pour(:spring, Limits {})
 pub var is_running = false
 pub var speed = Speed.medium
 
-pub fn apply(command: Command) { @pour.apply(command) }
+// The clock follows the forecast exactly, so these two stay true until something is changed.
+var last_forecast = forecast.forecast(@pour.model)
+pub var search = @pour.start_search()
+
+pub live outlook = @last_forecast.filter(point => point.minute >= @pour.minute())
+pub live coming_breach = forecast.breach_in(@outlook, @pour.limits())
+pub live advice = @pour.advice()
+
+// Every change to the pour ends with this, unless it's only time passing.
+fn look_ahead() {
+  @last_forecast = forecast.forecast(@pour.model)
+  @search = @pour.start_search()
+}
+
+task search_ahead {
+  loop {
+    await until @search.progress == :testing
+    @search.go_on(search_steps_a_frame)
+    _ = await Window.next_frame()
+  }
+}
+
+pub fn apply(command: Command) {
+  @pour.apply(command)
+  look_ahead()
+}
 
 pub fn lay_blanket() { set_blankets(@pour.model.conditions.blankets + 1) }
 
-pub fn lift_blanket() { set_blankets(@pour.model.conditions.blankets - 1) }
+// She can go against the advice, but not by accident.
+pub action lift_blanket() {
+  skip if running
+
+  left = @pour.model.conditions.blankets - 1
+  if left == 0 and objection() is some(reason) {
+    @is_running = false
+    is_sure = await dialog.confirm(
+      "Uncover against the advice?",
+      detail: reason,
+      accept: "Uncover anyway",
+      is_destructive: true,
+    )
+    if not is_sure { return }
+  }
+
+  set_blankets(left)
+}
+
+fn objection() -> Text? {
+  match @advice {
+    :keep_covered(obstacle) => sentences.why_keep_covered(obstacle, @pour)
+    :repair_sensors => sentences.why_no_advice
+    :uncover | :already_uncovered => none
+  }
+}
 
 fn set_blankets(count: Int) {
   if Blankets.of(count) is some(blankets) { apply(:set_blankets(blankets)) }
@@ -29,9 +86,34 @@ pub fn set_speed(chosen: Speed) { @speed = chosen }
 
 pub fn toggle_clock() { @is_running = not @is_running and not @pour.is_over() }
 
+// This stops early, and pauses the clock, at anything that she would want to act on.
 pub fn run_until(minute: Int) {
-  @pour.run_until(minute)
+  while @pour.minute() < minute and not @pour.is_over() {
+    if step() is some((alert, kind)) {
+      toasts.show(alert, kind: kind)
+      @is_running = false
+      break
+    }
+  }
+
   if @pour.is_over() { @is_running = false }
+  if @search.model.minute < @pour.minute() { @search = @pour.start_search() }
+}
+
+fn step() -> (Text, toasts.Kind)? {
+  before = @pour.finding()
+  @pour.step()
+  after = @pour.finding()
+  if after.is_worse_than(before) {
+    return ("Stopped: {sentences.breaches(after, @pour.limits())}.", :warning)
+  }
+
+  is_found_time = @search.progress == :found and @search.model.minute == @pour.minute()
+  if is_found_time and @advice == :uncover {
+    ("Stopped: it's ready to uncover.", :success)
+  } else {
+    none
+  }
 }
 
 task run_clock {

@@ -19,7 +19,6 @@
   grid-column: 1 / -1;
   width: 100%;
   margin: 0;
-  accent-color: #62c2ff;
 }
 
 output {

@@ -33,6 +33,12 @@ pub fn forecast(start: Model) -> List<Point> {
 
 pub data Breach { minute: Int, finding: Finding }
 
+// The first breach in a forecast that has already been made.
+pub fn breach_in(points: [Point], limits: Limits) -> Breach? {
+  point = try points.first_where(point => judge(point.sample, limits).is_breach())
+  Breach { minute: point.minute, finding: judge(point.sample, limits) }
+}
+
 // The limits are kept now, and at every step to the end of the forecast.
 pub spec fn stays_within(model: Model, limits: Limits) -> Bool {
   decreases max(end_of_forecast - model.minute, 0)

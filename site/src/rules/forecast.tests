@@ -15,9 +15,8 @@ test "a forecast has a point for every quarter of an hour, to the end of day 17"
 test "the first breach is the first point of the forecast that's outside the limits" {
   start = model_at(day)
   limits = each(Limits {}, Limits { hottest: 50 }, Limits { spread: 30, coolest: 20 })
-  outside = forecast(start).first_where(point => judge(point.sample, limits).is_breach())
-  expect outside is not none
-  expect first_breach(start, limits)?.minute == outside?.minute
+  expect first_breach(start, limits) is not none
+  expect first_breach(start, limits) == breach_in(forecast(start), limits)
 }
 
 test "there's no breach of limits that are loose enough" {

@@ -30,6 +30,13 @@ pub data Finding {
 
 pub fn Finding.is_breach(self) -> Bool { @is_too_hot or @is_too_uneven or @is_too_cold }
 
+// Whether a limit is broken that wasn't before.
+pub fn Finding.is_worse_than(self, before: Finding) -> Bool {
+  (@is_too_hot and not before.is_too_hot)
+    or (@is_too_uneven and not before.is_too_uneven)
+    or (@is_too_cold and not before.is_too_cold)
+}
+
 pub fn Finding.verdict(self) -> Verdict {
   if @failed != for_all_sensors(false) { :gap } else if @is_breach() { :outside } else { :within }
 }

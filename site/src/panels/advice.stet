@@ -1,0 +1,71 @@
+// Whether to uncover the concrete, and if not, when.
+import ../rules/clock
+import ../sentences
+import ../session
+import ../words
+
+const last_forecast_day = clock.end_of_forecast / clock.day
+
+pub view Advice() {
+  <section
+    class="panel advice"
+    class.ready={session.advice == :uncover}
+    aria-label="Advice"
+    tabindex="-1"
+  >
+    match session.advice {
+      :uncover => {
+        <h3>"Ready to uncover"</h3>
+        <p>
+          "Without blankets, the forecast stays within your limits through day {last_forecast_day}, if the water stays as it is."
+        </p>
+        <button class="primary" on.click={session.apply(:set_blankets(0))}>
+          "Lift all the blankets"
+        </button>
+      }
+      :keep_covered(obstacle) => {
+        <h3>"Keep it covered"</h3>
+        <p>{sentences.why_keep_covered(obstacle, session.pour)}</p>
+        <Earliest/>
+      }
+      :repair_sensors => {
+        <h3>"Keep it covered"</h3>
+        <p>{sentences.why_no_advice}</p>
+      }
+      :already_uncovered => <Uncovered/>
+    }
+  </section>
+}
+
+view Earliest() {
+  live minute = session.search.model.minute
+  live is_breach_first = session.coming_breach is some(breach) and breach.minute <= @minute
+
+  <div class="earliest" aria-busy={session.search.progress == :testing}>
+    <p>
+      <small>"Earliest time to uncover "</small>
+      match session.search.progress {
+        :testing => <b class="muted">"Testing day {@minute / clock.day + 1}…"</b>
+        :found => <b class={if @is_breach_first { "warning" } else { "within" }}>
+          {words.moment(@minute)}
+        </b>
+        :out_of_time => <b class="warning">"None by the end of day {clock.watched_days}"</b>
+      }
+    </p>
+    if session.search.progress == :found {
+      <button on.click={session.run_until(@minute)}>"Skip ahead"</button>
+    }
+  </div>
+}
+
+view Uncovered() {
+  <h3>"Uncovered"</h3>
+  <p>
+    if session.coming_breach is none {
+      "The bare concrete is forecast to stay within your limits, if the water stays as it is."
+    } else {
+      "The bare concrete won't stay within your limits on these settings. Blankets can be laid again."
+    }
+  </p>
+  <button on.click={session.run_until(clock.end_of_watch)}>"Skip to the end"</button>
+}

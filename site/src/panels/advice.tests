@@ -1,0 +1,64 @@
+import test_tabs { css, open_tab, role }
+import ../helpers { at_time, open_wrapped, wait_for_search, wrapped_pour }
+
+with test_tabs
+
+const earliest = css(".earliest b")
+
+test "the earliest time that's shown is when uncovering is first advised" {
+  tab = open_wrapped()
+  tab.type("Water flow", "40")
+  wait_for_search(tab)
+  var pour = wrapped_pour()
+  pour.apply(:set_flow(40))
+  while pour.advice() != :uncover { pour.step() }
+  expect tab.texts(earliest) == [at_time(pour.minute())]
+  expect tab.is_visible("Keep it covered") and not tab.is_visible("Lift all the blankets")
+
+  tab.click("Skip ahead")
+  expect tab.texts(role(:timer)) == [at_time(pour.minute())] and tab.is_visible("Ready to uncover")
+  tab.click("Lift all the blankets")
+  expect tab.count(css(".blanket")) == 0
+  tab.click("Skip to the end")
+  expect tab.texts(role(:timer)) == ["Day 14, 24:00"] and tab.is_visible("Within limits")
+}
+
+test "the advice is taken back while there's trouble" {
+  tab = open_wrapped()
+  tab.type("Water flow", "40")
+  wait_for_search(tab)
+  tab.click("Skip ahead")
+  for trouble in ["Cold night", "Pump failure", "Core sensor failure"] {
+    tab.click(trouble)
+    expect tab.is_visible("Keep it covered") and not tab.is_visible("Lift all the blankets")
+    tab.click(trouble)
+    expect tab.is_visible("Ready to uncover")
+  }
+}
+
+test "with no cooling there's no time to uncover, and nothing to skip to" {
+  tab = open_wrapped()
+  tab.type("Water flow", "0")
+  wait_for_search(tab)
+  expect tab.texts(earliest) == ["None by the end of day 14"] and not tab.is_visible("Skip ahead")
+}
+
+test "skipping ahead stops at a breach on the way" {
+  tab = open_tab("/")
+  wait_for_search(tab)
+  tab.click("Skip ahead")
+  expect tab.texts(role(:timer)) == ["Day 3, 01:00"] and tab.is_visible("Outside limits")
+}
+
+test "lifting the last blanket against the advice pauses the clock and asks first" {
+  tab = open_tab("/")
+  tab.click("Run")
+  tab.click("Lift a blanket")
+  expect tab.has_text(role(:dialog), "The weakest concrete has 13.")
+  tab.press("escape")
+  expect tab.is_visible("1 blanket") and tab.is_visible("Run")
+  tab.click("Lift a blanket")
+  tab.click("Uncover anyway")
+  expect tab.is_visible("No blankets") and tab.is_disabled("Lift a blanket")
+  expect tab.has_text(css(".advice"), "won't stay within your limits")
+}

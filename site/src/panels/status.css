@@ -1,0 +1,48 @@
+.panel {
+  gap: 6px;
+}
+
+.verdict {
+  font-size: 1.1rem;
+  font-weight: 650;
+}
+
+.verdict::before {
+  content: "";
+  display: inline-block;
+  width: 0.65em;
+  height: 0.65em;
+  margin-right: 0.5em;
+  border-radius: 50%;
+  background: currentColor;
+  box-shadow: 0 0 8px currentColor;
+}
+
+dl {
+  display: grid;
+  grid-template-columns: repeat(3, 1fr);
+  gap: 0;
+  margin: 0;
+}
+
+dt {
+  font-size: 0.85rem;
+}
+
+dd {
+  margin: 0;
+  font-size: 1.4rem;
+  font-variant-numeric: tabular-nums;
+  font-weight: 600;
+  line-height: 1.25;
+}
+
+/* There's always room for two lines, so that the sliders below don't move while one is dragged. */
+.heads-up {
+  min-height: 2lh;
+  line-height: 1.35;
+}
+
+.heads-up b {
+  font-weight: 500;
+}

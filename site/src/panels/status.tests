@@ -1,0 +1,52 @@
+import test_tabs { css, open_tab, role, wait }
+import ../helpers { at_time, in_degrees, open_wrapped, opening_pour, wait_for_search }
+
+with test_tabs
+
+test "the figures are the spread, the hottest and the coolest of the sensors" {
+  tab = open_tab("/")
+  expect tab.texts(css(".sensor b")) == ["54.5 °C", "41.8 °C", "39.6 °C", "41.9 °C"]
+  expect tab.texts(css(".figures dt")) == ["Spread ≤ 20", "Hottest ≤ 70", "Coolest ≥ 2"]
+  expect tab.texts(css(".figures dd")) == ["14.9 °C", "54.5 °C", "39.6 °C"]
+  expect tab.is_visible("Within limits")
+}
+
+test "the clock stops at a breach, just when it was forecast, and can be run on" {
+  var pour = opening_pour()
+  while not pour.finding().is_breach() { pour.step() }
+
+  tab = open_tab("/")
+  expect tab.is_visible("Forecast: spread over 20 °C by {at_time(pour.minute())}.")
+  tab.set_frame_rate(5)
+  tab.click("12 h/s")
+  tab.click("Run")
+  wait(3s)
+  expect tab.texts(role(:timer)) == [at_time(pour.minute())]
+  expect tab.is_visible("Outside limits") and tab.is_visible("Stopped: spread over 20 °C.")
+  expect tab.texts(css(".figures .outside dt")) == ["Spread ≤ 20"]
+  tab.click("+1 h")
+  expect tab.texts(role(:timer)) == [at_time(pour.minute() + 60)]
+}
+
+test "more blankets clear the forecast's warning" {
+  expect open_wrapped().is_visible("Forecast: no breach on these settings.")
+}
+
+test "a failed sensor is never shown as within limits" {
+  tab = open_tab("/")
+  tab.click("Top sensor failure")
+  expect tab.texts(css(".verdict")) == ["Gap in the record"]
+    and tab.is_visible("No signal from Top.")
+  expect tab.texts(css(".figures dd")) == ["—", "—", "—"]
+}
+
+test "the sliders stay where they are while the forecast changes" {
+  tab = open_tab("/")
+  tab.resize(1280, 800)
+  before = tab.bounding_box("Water temperature")
+  for degrees in ["5", "18", "40"] {
+    tab.type("Water temperature", degrees)
+    wait_for_search(tab)
+    expect tab.bounding_box("Water temperature") == before
+  }
+}

@@ -1,0 +1,46 @@
+// How the page puts findings and advice into words.
+import ./rules/limits { Finding, Limits }
+import ./rules/pour { Pour }
+import ./rules/sensors { Sensor }
+import ./rules/uncovering { Obstacle }
+import ./words
+
+// As in "spread over 20 °C and coolest under 2 °C".
+pub fn breaches(finding: Finding, limits: Limits) -> Text {
+  var parts = List<Text>()
+  if finding.is_too_uneven { parts.push("spread over {limits.spread} °C") }
+  if finding.is_too_hot { parts.push("hottest over {limits.hottest} °C") }
+  if finding.is_too_cold { parts.push("coolest under {limits.coolest} °C") }
+  listed(parts)
+}
+
+// As in "no signal from Core and Top; spread over 20 °C". It's empty if nothing is wrong.
+pub fn trouble(finding: Finding, limits: Limits) -> Text {
+  failed = Sensor.all.filter(sensor => finding.failed.at(sensor)).map(sensor => "{sensor.label}")
+  var parts = List<Text>()
+  if not failed.is_empty() { parts.push("no signal from {listed(failed)}") }
+  if finding.is_breach() { parts.push(breaches(finding, limits)) }
+  parts.join("; ")
+}
+
+pub fn why_keep_covered(obstacle: Obstacle, pour: Pour) -> Text {
+  match obstacle {
+    :too_weak => {
+      weakest = words.tenths(pour.logbook.maturity.weakest_strength())
+      "The weakest concrete has {weakest} MPa, and needs {pour.limits().strength}."
+    }
+    :would_breach(breach) =>
+      "Uncovered now: {breaches(breach.finding, pour.limits())} by {words.moment(breach.minute)}."
+  }
+}
+
+pub const why_no_advice = "Uncovering can't be advised until every sensor works."
+
+pub fn capitalized(text: Str) -> Text {
+  if text.is_empty() { "" } else { text[..1].upper_ascii() + text[1..] }
+}
+
+fn listed(parts: [Text]) -> Text {
+  if parts.size < 2 { return parts.join("") }
+  "{parts[..parts.size - 1].join(", ")} and {parts[parts.size - 1]}"
+}

@@ -1,0 +1,14 @@
+import ./rules/sensors { PerSensor }
+
+const tight = Limits { hottest: 65, spread: 18, coolest: 4 }
+
+expect trouble(Finding {}, tight) == ""
+
+expect trouble(Finding { is_too_hot: true, is_too_cold: true }, tight)
+  == "hottest over 65 °C and coolest under 4 °C"
+
+test "a gap names its sensors, and any breach that the others show" {
+  failed = PerSensor { core: true, top: false, side: true, pipe: true }
+  expect capitalized(trouble(Finding { failed, is_too_uneven: true }, tight))
+    == "No signal from Core, Side and Pipe; spread over 18 °C"
+}
