@@ -10,7 +10,7 @@ import ./rules/pour { Pour }
 import ./sentences
 
 // This many steps of the model fit comfortably between two frames.
-const search_steps_a_frame = 1500
+const search_steps_a_frame = 800
 
 pub table Speed | label: Str | hours_a_second: F64 {
   slow          | "1 h/s"    | 1.0

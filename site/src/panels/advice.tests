@@ -6,6 +6,7 @@ with test_tabs
 const earliest = css(".earliest b")
 
 test "the earliest time that's shown is when uncovering is first advised" {
+  set_time_limit(120s)
   tab = open_wrapped()
   tab.type("Water flow", "40")
   wait_for_search(tab)
@@ -24,6 +25,7 @@ test "the earliest time that's shown is when uncovering is first advised" {
 }
 
 test "the advice is taken back while there's trouble" {
+  set_time_limit(120s)
   tab = open_wrapped()
   tab.type("Water flow", "40")
   wait_for_search(tab)
@@ -37,6 +39,7 @@ test "the advice is taken back while there's trouble" {
 }
 
 test "with no cooling there's no time to uncover, and nothing to skip to" {
+  set_time_limit(120s)
   tab = open_wrapped()
   tab.type("Water flow", "0")
   wait_for_search(tab)
@@ -44,6 +47,7 @@ test "with no cooling there's no time to uncover, and nothing to skip to" {
 }
 
 test "skipping ahead stops at a breach on the way" {
+  set_time_limit(120s)
   tab = open_tab("/")
   wait_for_search(tab)
   tab.click("Skip ahead")

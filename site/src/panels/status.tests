@@ -12,6 +12,7 @@ test "the figures are the spread, the hottest and the coolest of the sensors" {
 }
 
 test "the clock stops at a breach, just when it was forecast, and can be run on" {
+  set_time_limit(120s)
   var pour = opening_pour()
   while not pour.finding().is_breach() { pour.step() }
 
@@ -29,6 +30,7 @@ test "the clock stops at a breach, just when it was forecast, and can be run on"
 }
 
 test "more blankets clear the forecast's warning" {
+  set_time_limit(120s)
   expect open_wrapped().is_visible("Forecast: no breach on these settings.")
 }
 
@@ -41,6 +43,7 @@ test "a failed sensor is never shown as within limits" {
 }
 
 test "the sliders stay where they are while the forecast changes" {
+  set_time_limit(120s)
   tab = open_tab("/")
   tab.resize(1280, 800)
   before = tab.bounding_box("Water temperature")

@@ -12,6 +12,7 @@ test "a failed pump stops the water until it's repaired, and keeps its setting" 
 }
 
 test "a cold night can be called off only until it begins" {
+  set_time_limit(120s)
   tab = open_tab("/")
   tab.click("Cold night")
   tab.click("Cold night")

@@ -24,7 +24,7 @@ pub fn expected_sample(model: Model) -> Sample {
 pub fn forecast(start: Model) -> List<Point> {
   var model = start, points = [point_of(start, for_all_sensors(false))].list()
   while model.minute < end_of_forecast {
-    model = model.next()
+    model.advance()
     points.push(point_of(model, for_all_sensors(false)))
   }
 
@@ -58,6 +58,6 @@ pub fn first_breach(start: Model, limits: Limits) -> Breach? {
     finding = judge(expected_sample(model), limits)
     if finding.verdict() != :within { return Breach { minute: model.minute, finding } }
     if model.minute >= end_of_forecast { return none }
-    model = model.next()
+    model.advance()
   }
 }

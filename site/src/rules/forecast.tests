@@ -2,7 +2,7 @@ import ./clock { day }
 
 fn model_at(minute: Int) -> Model {
   var model = Model(:winter)
-  while model.minute < minute { model = model.next() }
+  while model.minute < minute { model.advance() }
   model
 }
 

@@ -1,5 +1,5 @@
 // The foundation at one moment, with all that acts on it. The page's clock and its forecasts both
-// move by `next`, so a forecast is exactly what will happen if nothing is changed.
+// move by `advance`, so a forecast is exactly what will happen if nothing is changed.
 import ./clock
 import ./jobs { Job, climate_of, mix_of }
 import ./sensors { Temperatures, Tenths, for_each_sensor }
@@ -30,9 +30,9 @@ pub fn Model.new(job: Job) -> Model {
   Model { job, minute: 0, conditions: Conditions {}, slab: Slab(mix_of(job), climate_of(job).rock) }
 }
 
-pub fn Model.next(self) -> Model {
+pub fn Model.advance(edit self) {
   require @minute < clock.end_of_forecast
-  claim result.minute == @minute + clock.step and result.conditions == @conditions
+  claim @minute == old @minute + clock.step and @conditions == old @conditions
 
   surroundings = Surroundings {
     air: @air(),
@@ -41,12 +41,17 @@ pub fn Model.next(self) -> Model {
     pipe_transfer: pipe_transfer(@conditions.actual_flow()),
   }
 
-  Model {
-    job: @job,
-    minute: @minute + clock.step,
-    conditions: @conditions,
-    slab: @slab.next(surroundings),
-  }
+  @slab.advance(surroundings)
+  @minute += clock.step
+}
+
+// This is `advance` in a form that a claim can call.
+pub fn Model.next(self) -> Model {
+  require @minute < clock.end_of_forecast
+
+  var later = copy self
+  later.advance()
+  later
 }
 
 pub fn Model.without_blankets(self) -> Model {

@@ -3,7 +3,7 @@ import ./sensors { Sensor }
 
 fn on_day_four(conditions: Conditions) -> Temperatures {
   var model = Model { ..Model(:spring), conditions }
-  while model.minute < 3 * day + 4 * hour { model = model.next() }
+  while model.minute < 3 * day + 4 * hour { model.advance() }
   model.temperatures()
 }
 
@@ -32,7 +32,7 @@ test "a cold night chills the faces, and doesn't reach the core" {
 test "the readings are the slab's temperatures, to a tenth of a degree" {
   var model = Model(:summer)
   while model.minute < 2 * day {
-    model = model.next()
+    model.advance()
     for sensor in Sensor.all {
       exact = model.slab.degrees_at(node_of(sensor))
       expect (F64(model.temperatures().at(sensor)) / 10.0).is_near(exact, 0.1001)
@@ -43,6 +43,6 @@ test "the readings are the slab's temperatures, to a tenth of a degree" {
 test "the model stays sane at the ends of every setting" {
   conditions = Conditions { blankets: each(0, 3), flow: each(0, 40), water: each(5, 40) }
   var model = Model { ..Model(each(Job.winter, Job.summer)), conditions }
-  while model.minute < clock.end_of_forecast { model = model.next() }
+  while model.minute < clock.end_of_forecast { model.advance() }
   expect Sensor.all.all(sensor => 20 < model.temperatures().at(sensor) < 840)
 }

@@ -56,11 +56,10 @@ pub fn Pour.step(edit self) {
     every sensor: Sensor { (sample.at(sensor) is none) == (old @failed).at(sensor) }
   }
 
-  model = @model.next()
-  point = point_of(model, @failed)
+  @model.advance()
+  point = point_of(@model, @failed)
   @history.push(point)
   for _ in 0..clock.step { @logbook.add_minute(point.sample) }
-  @model = model
 }
 
 pub fn Pour.run_until(edit self, minute: Int) {

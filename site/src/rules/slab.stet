@@ -51,8 +51,10 @@ pub type Slab {
   // How much of its heat the cement at each node of the concrete has released, from 0 to 1.
   hydration: List<F64>,
   full_rise: F64,
+  // Room for a copy of `degrees` during a step.
+  scratch: List<F64> = List.filled(rows * columns, 0.0),
 }
-  claim @degrees.size == rows * columns and @hydration.size == concrete_nodes
+  claim @degrees.size == @scratch.size == rows * columns and @hydration.size == concrete_nodes
 
 pub fn Slab.new(mix: Mix, rock: F64) -> Slab {
   Slab {
@@ -68,43 +70,39 @@ pub fn Slab.new(mix: Mix, rock: F64) -> Slab {
 
 pub fn Slab.degrees_at(self, node: Node) -> F64 { @degrees[node.row * columns + node.column] }
 
-// The slab one step of the clock later.
-pub fn Slab.next(self, surroundings: Surroundings) -> Slab {
-  var next = Slab { ..copy self, degrees: conducted(@degrees) }
-  next.hydrate()
-  next.cool_faces(surroundings)
-  next.cool_pipes(surroundings)
-  next
+// Moves on by one step of the clock. A search does this tens of thousands of times, so it allocates
+// nothing, and its parts work on slices, which are quicker to write to than a record's lists.
+pub fn Slab.advance(edit self, surroundings: Surroundings) {
+  conduct(edit @degrees, edit @scratch)
+  hydrate(edit @hydration, edit @degrees, @full_rise)
+  cool_faces(edit @degrees, surroundings)
+  cool_pipes(edit @degrees, surroundings)
 }
 
 // A node on an edge has no neighbor beyond it, and mirroring the one inside lets no heat out there.
 // The deepest row of rock stays as it is.
-fn conducted(degrees: [F64]) -> List<F64> {
-  require degrees.size == rows * columns
-
-  var next: List<F64> = degrees
+fn conduct(edit degrees: [F64], edit before: [F64]) {
+  for at in 0..rows * columns { before[at] = degrees[at] }
   for row in 0..rows - 1 {
     up = if row == 0 { columns } else { -columns }
     for column in 0..columns {
       at = row * columns + column
-      left = degrees[if column == 0 { at + 1 } else { at - 1 }]
-      right = degrees[if column == side_column { at - 1 } else { at + 1 }]
-      neighbors = left + right + degrees[at + up] + degrees[at + columns]
-      next[at] += conduction * (neighbors - 4.0 * degrees[at])
+      left = before[if column == 0 { at + 1 } else { at - 1 }]
+      right = before[if column == side_column { at - 1 } else { at + 1 }]
+      neighbors = left + right + before[at + up] + before[at + columns]
+      degrees[at] += conduction * (neighbors - 4.0 * before[at])
     }
   }
-
-  next
 }
 
-fn Slab.hydrate(edit self) {
-  for at in 0..@hydration.size {
-    progress = hydration_per_hour(@hydration[at], @degrees[at]) * step_seconds / 3600.0
-    @hydration[at] += progress
+fn hydrate(edit hydration: [F64], edit degrees: [F64], full_rise: F64) {
+  for at in 0..concrete_nodes {
+    progress = hydration_per_hour(hydration[at], degrees[at]) * (step_seconds / 3600.0)
+    hydration[at] += progress
 
     // A node on the base is half rock.
     share = if at >= base_row * columns { 0.5 } else { 1.0 }
-    @degrees[at] += share * progress * @full_rise
+    degrees[at] += share * progress * full_rise
   }
 }
 
@@ -115,21 +113,25 @@ fn hydration_per_hour(hydration: F64, degrees: F64) -> F64 {
   0.10 * (hydration + 0.08) * left * left * left * warmth * warmth
 }
 
-fn Slab.cool_faces(edit self, surroundings: Surroundings) {
+fn cool_faces(edit degrees: [F64], surroundings: Surroundings) {
   // A node on a face stands for only half as much concrete as one inside.
   share = surroundings.face_transfer * step_seconds / (heat_capacity * spacing / 2.0)
-  for column in 0..columns { @pull(Node { column, row: 0 }, surroundings.air, share) }
+  for column in 0..columns {
+    pull(edit degrees, Node { column, row: 0 }, surroundings.air, share)
+  }
+
   for row in 0..base_row {
-    @pull(Node { column: side_column, row }, surroundings.air, share)
+    pull(edit degrees, Node { column: side_column, row }, surroundings.air, share)
   }
 }
 
-fn Slab.cool_pipes(edit self, surroundings: Surroundings) {
+fn cool_pipes(edit degrees: [F64], surroundings: Surroundings) {
   share = surroundings.pipe_transfer * step_seconds / (heat_capacity * spacing * spacing)
-  for pipe in pipes { @pull(pipe, surroundings.water, share) }
+  for pipe in pipes { pull(edit degrees, pipe, surroundings.water, share) }
 }
 
 // Moves a node's temperature a share of the way to another.
-fn Slab.pull(edit self, node: Node, toward: F64, share: F64) {
-  @degrees[node.row * columns + node.column] += share * (toward - @degrees_at(node))
+fn pull(edit degrees: [F64], node: Node, toward: F64, share: F64) {
+  at = node.row * columns + node.column
+  degrees[at] += share * (toward - degrees[at])
 }

@@ -3,7 +3,7 @@ const inert = Mix { placed_at: 50.0, full_rise: 0.0 }
 
 fn after_hours(slab: Slab, surroundings: Surroundings, hours: Int) -> Slab {
   var later = slab
-  for _ in 0..hours * clock.hour / clock.step { later = later.next(surroundings) }
+  for _ in 0..hours * clock.hour / clock.step { later.advance(surroundings) }
   later
 }
 
@@ -40,7 +40,8 @@ test "a bare face cools as the textbook's exact solution does" {
 
 test "the pipes take the heat that their transfer says, and conduction loses none" {
   start = Slab(inert, 50.0)
-  cooled = start.next(Surroundings { ..sealed, water: 10.0, pipe_transfer: 8.0 })
+  var cooled = copy start
+  cooled.advance(Surroundings { ..sealed, water: 10.0, pipe_transfer: 8.0 })
 
   // That's six pipes in each of four rows, 40 degrees colder, for 900 seconds.
   expect (heat_in(start) - heat_in(cooled)).is_near(24.0 * 8.0 * 40.0 * 900.0, 1.0)

@@ -57,7 +57,7 @@ pub fn Search.test_next(edit self) -> Int {
     return 0
   }
 
-  @model = @model.next()
+  @model.advance()
   sample = expected_sample(@model)
   for _ in 0..clock.step { @maturity.add_minute(sample) }
   match in_the_way {

@@ -6,7 +6,7 @@ fn cooled_until(minute: Int) -> (Model, Maturity) {
   var model = Model { ..Model(:spring), conditions: Conditions { flow: 40, water: 12 } }
   var maturity = Maturity()
   while model.minute < minute {
-    model = model.next()
+    model.advance()
     for _ in 0..clock.step { maturity.add_minute(expected_sample(model)) }
   }
 

@@ -1,7 +1,7 @@
 // The picture of the heat in the right half of the slab, as pixels.
 import ../rules/slab { Node, Slab, base_row, side_column }
 
-const pixels_per_cell = 16
+const pixels_per_cell = 12
 pub const width = side_column * pixels_per_cell
 pub const height = base_row * pixels_per_cell
 
@@ -62,11 +62,16 @@ fn isotherm_shade(degrees: F64, across: F64, down: F64) -> F64 {
 // A value for each pixel along a line of nodes, on a Catmull-Rom curve through them.
 fn smoothed(nodes: [F64]) -> List<F64> {
   last = nodes.size - 1
-  List.filled_by(last * pixels_per_cell + 1, pixel => {
-    cell = min(pixel / pixels_per_cell, last - 1)
-    t = F64(pixel - cell * pixels_per_cell) / F64(pixels_per_cell)
-    (a, b, c, d) =
-      (nodes[(cell - 1).abs()], nodes[cell], nodes[cell + 1], nodes[min(cell + 2, last)])
-    b + 0.5 * t * (c - a + t * (2.0 * a - 5.0 * b + 4.0 * c - d + t * (3.0 * (b - c) + d - a)))
-  })
+  var values = List.filled(last * pixels_per_cell + 1, nodes[last])
+  for cell in 0..last {
+    (a, b) = (nodes[(cell - 1).abs()], nodes[cell])
+    (c, d) = (nodes[cell + 1], nodes[min(cell + 2, last)])
+    for pixel in 0..pixels_per_cell {
+      t = F64(pixel) / F64(pixels_per_cell)
+      bend = 2.0 * a - 5.0 * b + 4.0 * c - d + t * (3.0 * (b - c) + d - a)
+      values[cell * pixels_per_cell + pixel] = b + 0.5 * t * (c - a + t * bend)
+    }
+  }
+
+  values
 }
