@@ -3,6 +3,7 @@
 import widgets/dialog
 import widgets/toasts
 import widgets/tooltips
+import ./charts/charts { Charts }
 import ./panels/advice { Advice }
 import ./panels/controls { Controls }
 import ./panels/status { Status }
@@ -14,7 +15,7 @@ view Page() {
   <div class="console dark">
     <TopBar/>
     <main>
-      <div class="instruments"><Scene/></div>
+      <div class="instruments"><Scene/><Charts/></div>
       <div class="desk"><Status/><Advice/><Controls/><Trouble/></div>
     </main>
     <dialog.ConfirmDialog/>
