@@ -22,17 +22,19 @@ pub var pour = Pour(:spring, Limits {})
 pub var is_running = false
 pub var speed = Speed.medium
 
-// The clock follows the forecast exactly, so these two stay true until something is changed.
-var last_forecast = forecast.forecast(@pour.model)
+// The model as it was at the last change. The clock follows a forecast exactly, so one that's made
+// from here stays true until the next change, and so does the search.
+pub var last_changed = @pour.model
 pub var search = @pour.start_search()
 
+live last_forecast = forecast.forecast(@last_changed)
 pub live outlook = @last_forecast.filter(point => point.minute >= @pour.minute())
 pub live coming_breach = forecast.breach_in(@outlook, @pour.limits())
 pub live advice = @pour.advice()
 
 // Every change to the pour ends with this, unless it's only time passing.
 fn look_ahead() {
-  @last_forecast = forecast.forecast(@pour.model)
+  @last_changed = @pour.model
   @search = @pour.start_search()
 }
 

@@ -1,7 +1,33 @@
 .charts {
   flex: 1;
   gap: 6px;
-  padding-left: 42px;
+}
+
+.plots {
+  display: flex;
+  flex: 1;
+  flex-direction: column;
+  gap: 6px;
+  margin-left: 28px;
+  cursor: crosshair;
+}
+
+.tall {
+  min-height: 132px;
+}
+
+.when {
+  margin-left: auto;
+  font-weight: 600;
+}
+
+.caption {
+  display: flex;
+  flex-wrap: wrap;
+  justify-content: space-between;
+  gap: 0 14px;
+  min-height: 1lh;
+  font-size: 0.85rem;
 }
 
 header {
@@ -27,6 +53,8 @@ header {
 
 .outdoors { --sensor: #78839a }
 .spread { --sensor: #f1f4fa }
+.trial { --sensor: var(--within) }
+.trial.fails { --sensor: var(--outside) }
 
 path {
   stroke: var(--sensor);
@@ -38,5 +66,9 @@ path {
 
 .forecast {
   stroke-width: 1.2;
-  opacity: 0.6;
+  opacity: 0.7;
+}
+
+path.trial {
+  stroke-width: 1.8;
 }

@@ -1,5 +1,7 @@
 import test_tabs { BrowserTab, css, open_tab }
-import ../helpers { opening_pour, pass_hours }
+import ../helpers {
+  at_time, in_degrees, open_wrapped, opening_pour, pass_hours, wait_for_search, wrapped_pour,
+}
 
 with test_tabs
 
@@ -42,4 +44,56 @@ test "a gap breaks the lines that depend on its sensor, and is shaded" {
 
   band = css("[aria-label='Spread over time'] .band.gap")
   expect tab.attribute(band, "x") == "1920" and tab.attribute(band, "width") == "120"
+}
+
+fn point_at_hour(tab: BrowserTab, hours: Int) {
+  width = tab.bounding_box(css(".plots")).width
+  tab.point_at(css(".plots"), width * F64(hours) / (17.0 * 24.0), 60.0)
+}
+
+test "pointing at an hour gives its readings, from the record or the forecast" {
+  tab = open_tab("/")
+  point_at_hour(tab, 32)
+  expect tab.texts(css(".plots .key b")) == ["54.5", "41.8", "39.6", "41.9", "11.7", "14.9"]
+  expect tab.texts(css(".when")) == ["Day 2, 08:00"]
+
+  var pour = opening_pour()
+  pour.run_until(100 * 60)
+  point_at_hour(tab, 100)
+  expect tab.texts(css(".when")) == ["Day 5, 04:00 (forecast)"]
+  expect "{tab.texts(css(".plots .key b"))[0]} °C" == in_degrees(pour.model.temperatures().core)
+  tab.hover("Run")
+  expect tab.count(css(".when")) == 0
+}
+
+test "a click tries uncovering at that time, without touching the real blankets" {
+  set_time_limit(120s)
+  tab = open_wrapped()
+  point_at_hour(tab, 120)
+  tab.pointer_down()
+  tab.pointer_up()
+
+  var pour = wrapped_pour()
+  pour.run_until(120 * 60)
+  pour.apply(:set_blankets(0))
+  while not pour.finding().is_breach() { pour.step() }
+  expect tab.is_visible(
+    "If uncovered on Day 6, 00:00: spread over 20 °C by {at_time(pour.minute())}."
+  )
+  expect line(tab, "path.trial")
+    .has("L{pour.minute()},-{pour.model.temperatures().core - pour.model.temperatures().side}")
+  expect tab.is_visible("3 blankets")
+}
+
+test "the trial goes back to the earliest time when it's cleared, and is withheld during a gap" {
+  set_time_limit(120s)
+  tab = open_tab("/")
+  wait_for_search(tab)
+  tab.press_in(css(".plots"), "right")
+  tab.press("enter")
+  expect tab.has_text(css(".caption"), "If uncovered on Day 2, 11:00: spread over")
+  tab.click("Clear")
+  expect tab.is_visible("If uncovered on Day 14, 20:00: stays within the temperature limits.")
+  tab.click("Core sensor failure")
+  expect line(tab, "path.trial").is_empty() and tab.texts(css(".caption .key")).is_empty()
 }

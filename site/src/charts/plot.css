@@ -1,7 +1,7 @@
 .plot {
   position: relative;
   flex: 1;
-  min-height: 108px;
+  min-height: 100px;
 }
 
 svg {
@@ -21,6 +21,7 @@ svg :global(path) {
 .grid { stroke: #ffffff10 }
 .end { stroke: #ffffff38 }
 .now { stroke: #fff }
+.cursor { stroke: #fff9; stroke-dasharray: 2 3 }
 .limit { stroke: var(--outside); stroke-dasharray: 5 4 }
 
 .tick,

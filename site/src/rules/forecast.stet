@@ -31,6 +31,13 @@ pub fn forecast(start: Model) -> List<Point> {
   points
 }
 
+// The forecast from a later minute, if the blankets were lifted then.
+pub fn uncovered_at(start: Model, minute: Int) -> List<Point> {
+  var model = copy start
+  while model.minute < minute { model.advance() }
+  forecast(model.without_blankets())
+}
+
 pub data Breach { minute: Int, finding: Finding }
 
 // The first breach in a forecast that has already been made.
