@@ -71,3 +71,10 @@
 .toasts {
   --toasts-inset: auto auto 1rem 1rem;
 }
+
+.records {
+  display: grid;
+  grid-column: 1 / -1;
+  grid-template-columns: minmax(0, 1fr) 350px 350px;
+  gap: 12px;
+}

@@ -6,10 +6,13 @@ import widgets/tooltips
 import ./charts/charts { Charts }
 import ./panels/advice { Advice }
 import ./panels/controls { Controls }
+import ./panels/limits_form { LimitsForm }
 import ./panels/status { Status }
+import ./panels/strength { Strength }
 import ./panels/top_bar { TopBar }
 import ./panels/trouble { Trouble }
 import ./scene/scene { Scene }
+import ./session
 
 view Page() {
   <div class="console dark">
@@ -17,6 +20,7 @@ view Page() {
     <main>
       <div class="instruments"><Scene/><Charts/></div>
       <div class="desk"><Status/><Advice/><Controls/><Trouble/></div>
+      <div class="records"><Strength/><LimitsForm limits={session.pour.limits()}/></div>
     </main>
     <dialog.ConfirmDialog/>
     <toasts.ToastList/>

@@ -51,6 +51,11 @@ pub fn apply(command: Command) {
   look_ahead()
 }
 
+pub fn set_limits(limits: Limits) {
+  @pour.set_limits(limits)
+  look_ahead()
+}
+
 pub fn lay_blanket() { set_blankets(@pour.model.conditions.blankets + 1) }
 
 // She can go against the advice, but not by accident.

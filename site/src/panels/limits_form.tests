@@ -1,0 +1,39 @@
+import test_tabs { css, open_tab }
+import ../helpers { wait_for_search }
+
+with test_tabs
+
+test "each limit takes effect only when the form is applied" {
+  tab = open_tab("/")
+  expect tab.is_disabled("Apply limits")
+  tab.type("Largest spread, °C", "30")
+  tab.type("Hottest, °C", "50")
+  tab.type("Coolest, °C", "4")
+  tab.type("Strength needed, MPa", "35")
+  expect tab.is_visible("Not applied yet") and tab.is_visible("Within limits")
+
+  tab.click("Apply limits")
+  expect tab.texts(css(".figures dt")) == ["Spread ≤ 30", "Hottest ≤ 50", "Coolest ≥ 4"]
+  expect tab.is_visible("Hottest over 50 °C.") and not tab.is_visible("Not applied yet")
+  expect tab.is_visible("The weakest concrete has 13.3 MPa, and needs 35.")
+  expect tab.attribute(css("[aria-label='Spread over time'] .limit"), "d") == "M0,-300 H24480"
+}
+
+test "a limit that's blank, not a number or out of range is refused" {
+  tab = open_tab("/")
+  for text in ["", "warm", "41", "12.5"] {
+    tab.type("Largest spread, °C", text)
+    tab.press("enter")
+    expect tab.texts(css(".figures dt"))[0] == "Spread ≤ 20"
+  }
+}
+
+test "the earliest time is searched for again under new limits" {
+  set_time_limit(120s)
+  tab = open_tab("/")
+  wait_for_search(tab)
+  tab.type("Largest spread, °C", "15")
+  tab.click("Apply limits")
+  wait_for_search(tab)
+  expect tab.texts(css(".earliest b")) == ["None by the end of day 14"]
+}
