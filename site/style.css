@@ -46,6 +46,10 @@
   background: var(--card);
 }
 
+.panel table {
+  --row-background: var(--card);
+}
+
 .panel p {
   margin: 0;
 }
@@ -67,9 +71,9 @@
 .outside { color: var(--outside) }
 .gap { color: var(--gap) }
 
-/* The usual corner has the controls in it. */
+/* The usual corner has the controls in it, so these go over the sky. */
 .toasts {
-  --toasts-inset: auto auto 1rem 1rem;
+  --toasts-inset: 4.6rem auto auto 10rem;
 }
 
 .records {

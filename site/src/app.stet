@@ -7,6 +7,7 @@ import ./charts/charts { Charts }
 import ./panels/advice { Advice }
 import ./panels/controls { Controls }
 import ./panels/limits_form { LimitsForm }
+import ./panels/logbook_panel { LogbookPanel }
 import ./panels/status { Status }
 import ./panels/strength { Strength }
 import ./panels/top_bar { TopBar }
@@ -20,7 +21,7 @@ view Page() {
     <main>
       <div class="instruments"><Scene/><Charts/></div>
       <div class="desk"><Status/><Advice/><Controls/><Trouble/></div>
-      <div class="records"><Strength/><LimitsForm limits={session.pour.limits()}/></div>
+      <div class="records"><LogbookPanel/><Strength/><LimitsForm limits={session.pour.limits()}/></div>
     </main>
     <dialog.ConfirmDialog/>
     <toasts.ToastList/>

@@ -1,4 +1,5 @@
 // How the page puts findings and advice into words.
+import ./rules/commands { Command }
 import ./rules/limits { Finding, Limits }
 import ./rules/pour { Pour }
 import ./rules/sensors { Sensor }
@@ -35,6 +36,21 @@ pub fn why_keep_covered(obstacle: Obstacle, pour: Pour) -> Text {
 }
 
 pub const why_no_advice = "Uncovering can't be advised until every sensor works."
+
+pub fn deed(command: Command) -> Text {
+  match command {
+    :set_blankets(0) => "Uncovered the concrete"
+    :set_blankets(count) => "Changed to {count.with_noun("blanket", "blankets")}"
+    :set_flow(flow) => "Set the flow to {flow} L/min"
+    :set_water(degrees) => "Set the water to {degrees} °C"
+    :fail_pump => "The pump failed"
+    :repair_pump => "Repaired the pump"
+    :bring_cold_night => "Brought on a cold night"
+    :call_off_cold_night => "Called off the cold night"
+    :fail_sensor(sensor) => "The {sensor.label} sensor failed"
+    :repair_sensor(sensor) => "Repaired the {sensor.label} sensor"
+  }
+}
 
 pub fn capitalized(text: Str) -> Text {
   if text.is_empty() { "" } else { text[..1].upper_ascii() + text[1..] }

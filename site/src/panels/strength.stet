@@ -23,7 +23,7 @@ pub view Strength() {
     strength: session.pour.logbook.maturity.strength(sensor),
   })
 
-  live table = data_table.table(@rows, row => row.sensor, columns, is_paged: false)
+  live table = data_table.table(@rows, row => row.sensor, columns)
 
   <section class="panel strength">
     <h2>"Estimated strength"</h2>

@@ -1,0 +1,119 @@
+// The count of minutes, the list of gaps and breaches, and the diary of what has been done.
+import fields
+import extra/data_table
+import widgets/tabs
+import ../rules/logbook { Episode, Tally }
+import ../sentences
+import ../session
+import ../words
+
+table Sheet | label: Str {
+  incidents | "Gaps and breaches"
+  diary     | "Diary"
+}
+
+pub view LogbookPanel() {
+  var sheet = Sheet.incidents
+
+  <section class="panel logbook">
+    <h2>"Logbook"</h2>
+    <TallyFigures tally={session.pour.logbook.tally}/>
+    <tabs.Tabs
+      id="logbook"
+      aria-label="Logbook"
+      items={Sheet.all}
+      selected={@sheet}
+      on.select={@sheet = value}
+    >
+      view label(tab) { "{tab.label}" }
+    </tabs.Tabs>
+    <tabs.Panel id="logbook">
+      match @sheet {
+        :incidents => <Incidents/>
+        :diary => <Diary/>
+      }
+    </tabs.Panel>
+  </section>
+}
+
+view TallyFigures(tally: Tally) {
+  <dl class="tally">
+    <div><dt class="within">"Within limits"</dt><dd>"{tally.within.with_commas()} min"</dd></div>
+    <div><dt class="outside">"Outside limits"</dt><dd>"{tally.outside.with_commas()} min"</dd></div>
+    <div><dt class="gap">"Gaps"</dt><dd>"{tally.gap.with_commas()} min"</dd></div>
+  </dl>
+}
+
+data IncidentRow { from: Text, to: Text, minutes: Int, is_gap: Bool, cause: Text }
+
+IncidentRow is fields.Fields
+
+const incident_columns: List<data_table.Column> = [
+  data_table.column("from", "From", sortable: false),
+  data_table.column("to", "To", sortable: false),
+  data_table.column("minutes", "Minutes"),
+  data_table.column("cause", "What happened", sortable: false, cell_class: "wrap"),
+]
+
+fn incident_row(incident: Episode) -> IncidentRow {
+  is_gap = incident.finding.verdict() == :gap
+  trouble = sentences.trouble(incident.finding, session.pour.limits())
+  IncidentRow {
+    from: words.moment(incident.from),
+    to: words.moment(incident.to),
+    minutes: incident.to - incident.from,
+    is_gap,
+    cause: "{if is_gap { "Gap" } else { "Breach" }}: {trouble}",
+  }
+}
+
+view Incidents() {
+  live rows = session.pour.logbook.incidents().reversed().map(incident => incident_row(incident))
+  live table = data_table.table(@rows, row => row.from, incident_columns)
+
+  <data_table.Table
+    table={@table}
+    label="Gaps and breaches"
+    empty="No gaps or breaches so far."
+    style.max-height="15rem"
+  >
+    view cell(row, field) {
+      match field {
+        "cause" => <span class={if row.is_gap { "gap" } else { "outside" }}>
+          {row.cause}
+        </span>
+        else => "{@table.cell_text(row, field)}"
+      }
+    }
+  </data_table.Table>
+  if @table.page_count > 1 { <data_table.Footer table={@table}/> }
+}
+
+// Several entries can share a minute, so their position is what tells them apart.
+data DiaryRow { position: Int, time: Text, deed: Text }
+
+DiaryRow is fields.Fields
+
+const diary_columns: List<data_table.Column> = [
+  data_table.column("time", "When", sortable: false),
+  data_table.column("deed", "What was done", sortable: false),
+]
+
+view Diary() {
+  live entries = session.pour.diary
+  live rows = List.filled_by(@entries.size, position => DiaryRow {
+    position,
+    time: words.moment(@entries[position].minute),
+    deed: sentences.deed(@entries[position].command),
+  })
+
+  live table = data_table.table(@rows.reversed(), row => "{row.position}", diary_columns)
+
+  <data_table.Table
+    table={@table}
+    label="Diary"
+    empty="Nothing has been changed since the handover."
+    style.max-height="15rem"
+  />
+  if @table.page_count > 1 { <data_table.Footer table={@table}/> }
+}

@@ -1,0 +1,60 @@
+import test_tabs { css, open_tab }
+import ../helpers { at_time, opening_pour, pass_hours }
+
+with test_tabs
+
+const cells = css(".logbook td")
+const tally = css(".tally dd")
+
+test "the logbook starts with 32 clean hours, and says that its lists are empty" {
+  tab = open_tab("/")
+  expect tab.texts(tally) == ["1,920 min", "0 min", "0 min"]
+  expect tab.is_visible("No gaps or breaches so far.")
+  tab.click("Diary")
+  expect tab.is_visible("Nothing has been changed since the handover.")
+}
+
+test "minutes with a failed sensor are listed as gaps, and no limits make them count as within" {
+  set_time_limit(120s)
+  tab = open_tab("/")
+  tab.click("Top sensor failure")
+  pass_hours(tab, 2)
+  tab.click("Pipe sensor failure")
+  pass_hours(tab, 1)
+  tab.click("Top sensor failure")
+  tab.click("Pipe sensor failure")
+  pass_hours(tab, 1)
+  gaps: List<Text> = [
+    "Day 2, 10:00", "Day 2, 11:00", "60", "Gap: no signal from Top and Pipe",
+    "Day 2, 08:00", "Day 2, 10:00", "120", "Gap: no signal from Top",
+  ]
+  expect tab.texts(cells) == gaps and tab.texts(tally) == ["1,980 min", "0 min", "180 min"]
+
+  tab.type("Largest spread, °C", "40")
+  tab.click("Apply limits")
+  expect tab.texts(cells) == gaps and tab.texts(tally) == ["1,980 min", "0 min", "180 min"]
+}
+
+test "a tighter limit turns past minutes into a breach" {
+  tab = open_tab("/")
+  tab.type("Hottest, °C", "50")
+  tab.click("Apply limits")
+  minutes = 15 * opening_pour().history.count(point => (point.sample.core else 0) > 500)
+  expect tab.texts(cells)
+    == [at_time(1920 - minutes), "Day 2, 08:00", "{minutes}", "Breach: hottest over 50 °C"]
+  expect tab.texts(tally) == ["{(1920 - minutes).with_commas()} min", "{minutes} min", "0 min"]
+}
+
+test "the diary lists what was done, newest first" {
+  tab = open_tab("/")
+  tab.click("Lay a blanket")
+  tab.type("Water flow", "30")
+  pass_hours(tab, 1)
+  tab.click("Pump failure")
+  tab.click("Diary")
+  expect tab.texts(cells) == [
+    "Day 2, 09:00", "The pump failed",
+    "Day 2, 08:00", "Set the flow to 30 L/min",
+    "Day 2, 08:00", "Changed to 2 blankets",
+  ]
+}
