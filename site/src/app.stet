@@ -21,7 +21,9 @@ view Page() {
     <main>
       <div class="instruments"><Scene/><Charts/></div>
       <div class="desk"><Status/><Advice/><Controls/><Trouble/></div>
-      <div class="records"><LogbookPanel/><Strength/><LimitsForm limits={session.pour.limits()}/></div>
+      <div class="records">
+        <LogbookPanel/><Strength/><LimitsForm limits={session.pour.limits()}/>
+      </div>
     </main>
     <dialog.ConfirmDialog/>
     <toasts.ToastList/>

@@ -1,12 +1,15 @@
 // The pour that's on the page, the clock that runs it, and what's known of its future.
+import storage
 import widgets/dialog
 import widgets/toasts
 import ./rules/clock
 import ./rules/commands { Command }
 import ./rules/forecast
+import ./rules/jobs { Job }
 import ./rules/limits { Limits }
 import ./rules/model { Blankets }
 import ./rules/pour { Pour }
+import ./rules/saving { SavedPour }
 import ./sentences
 
 // This many steps of the model fit comfortably between two frames.
@@ -18,7 +21,10 @@ pub table Speed | label: Str | hours_a_second: F64 {
   fast          | "12 h/s"   | 12.0
 }
 
-pub var pour = Pour(:spring, Limits {})
+// Each tab has a pour of its own, so two tabs can try two plans.
+live saved = storage.slot("pour", SavedPour {}, area: :tab)
+
+pub var pour = saving.restore(@saved.value)
 pub var is_running = false
 pub var speed = Speed.medium
 
@@ -46,6 +52,17 @@ task search_ahead {
   }
 }
 
+task keep_saved {
+  restart on saving.save(@pour)
+
+  @saved.set(saving.save(@pour))
+}
+
+pub fn start(job: Job) {
+  @pour = Pour(job, @pour.limits())
+  look_ahead()
+}
+
 pub fn apply(command: Command) {
   @pour.apply(command)
   look_ahead()
@@ -64,7 +81,7 @@ pub action lift_blanket() {
 
   left = @pour.model.conditions.blankets - 1
   if left == 0 and objection() is some(reason) {
-    @is_running = false
+    pause()
     is_sure = await dialog.confirm(
       "Uncover against the advice?",
       detail: reason,
@@ -91,6 +108,8 @@ fn set_blankets(count: Int) {
 
 pub fn set_speed(chosen: Speed) { @speed = chosen }
 
+pub fn pause() { @is_running = false }
+
 pub fn toggle_clock() { @is_running = not @is_running and not @pour.is_over() }
 
 // This stops early, and pauses the clock, at anything that she would want to act on.
@@ -98,12 +117,12 @@ pub fn run_until(minute: Int) {
   while @pour.minute() < minute and not @pour.is_over() {
     if step() is some((alert, kind)) {
       toasts.show(alert, kind: kind)
-      @is_running = false
+      pause()
       break
     }
   }
 
-  if @pour.is_over() { @is_running = false }
+  if @pour.is_over() { pause() }
   if @search.model.minute < @pour.minute() { @search = @pour.start_search() }
 }
 

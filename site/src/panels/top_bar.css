@@ -10,7 +10,8 @@ header {
   background: var(--background);
 }
 
-hgroup {
+.extras {
+  display: flex;
   flex: 1 0 auto;
 }
 
