@@ -8,6 +8,7 @@ import ./panels/advice { Advice }
 import ./panels/controls { Controls }
 import ./panels/limits_form { LimitsForm }
 import ./panels/logbook_panel { LogbookPanel }
+import ./panels/report { Report }
 import ./panels/status { Status }
 import ./panels/strength { Strength }
 import ./panels/top_bar { TopBar }
@@ -20,7 +21,10 @@ view Page() {
     <TopBar/>
     <main>
       <div class="instruments"><Scene/><Charts/></div>
-      <div class="desk"><Status/><Advice/><Controls/><Trouble/></div>
+      <div class="desk">
+        <Status/>
+        if session.pour.is_over() { <Report/> } else { <Advice/><Controls/><Trouble/> }
+      </div>
       <div class="records">
         <LogbookPanel/><Strength/><LimitsForm limits={session.pour.limits()}/>
       </div>

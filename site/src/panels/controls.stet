@@ -6,7 +6,7 @@ import ../session
 pub view Controls() {
   live conditions = session.pour.model.conditions
 
-  <fieldset class="panel" disabled={session.pour.is_over()}>
+  <fieldset class="panel">
     <legend>"Blankets and cooling"</legend>
     <BlanketButtons count={@conditions.blankets}/>
     <div class="slider">

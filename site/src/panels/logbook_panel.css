@@ -1,3 +1,13 @@
+header {
+  display: flex;
+  align-items: start;
+  justify-content: space-between;
+}
+
+header button {
+  margin: -5px -6px;
+}
+
 .tally {
   display: flex;
   flex-wrap: wrap;

@@ -1,10 +1,13 @@
 // The count of minutes, the list of gaps and breaches, and the diary of what has been done.
 import fields
+import icons { Icon }
+import browser
 import extra/data_table
 import widgets/tabs
 import ../rules/logbook { Episode, Tally }
 import ../sentences
 import ../session
+import ../spreadsheet
 import ../words
 
 table Sheet | label: Str {
@@ -16,7 +19,10 @@ pub view LogbookPanel() {
   var sheet = Sheet.incidents
 
   <section class="panel logbook">
-    <h2>"Logbook"</h2>
+    <header>
+      <h2>"Logbook"</h2>
+      <button class="ghost small" on.click={download()}><Icon name={icons.download}/>"Download CSV"</button>
+    </header>
     <TallyFigures tally={session.pour.logbook.tally}/>
     <tabs.Tabs
       id="logbook"
@@ -35,6 +41,8 @@ pub view LogbookPanel() {
     </tabs.Panel>
   </section>
 }
+
+fn download() { Files.download(File([spreadsheet.to_csv(session.pour.logbook)], "logbook.csv")) }
 
 view TallyFigures(tally: Tally) {
   <dl class="tally">

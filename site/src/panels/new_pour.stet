@@ -5,7 +5,7 @@ import ../charts/trial
 import ../rules/jobs { Job, climate_of, mix_of }
 import ../session
 
-pub view NewPourButton() {
+pub view NewPourButton(label: Str, ...button) {
   var is_choosing = false
 
   fn open() {
@@ -19,7 +19,7 @@ pub view NewPourButton() {
     @is_choosing = false
   }
 
-  <button class="ghost" on.click={open()}><Icon name={icons.rotate_ccw}/>"New pour"</button>
+  <button on.click={open()} ...><Icon name={icons.rotate_ccw}/><span class="label">{label}</span></button>
   if @is_choosing {
     <dialog.Dialog aria-label="New pour" on.close={@is_choosing = false}>
       <div class="stack">

@@ -8,7 +8,7 @@ import ../words
 pub view Trouble() {
   live has_pump_failed = session.pour.model.conditions.has_pump_failed
 
-  <fieldset class="panel" disabled={session.pour.is_over()}>
+  <fieldset class="panel">
     <legend>"Bring on trouble"</legend>
     <div class="toggles">
       <ColdNightButton/>

@@ -113,6 +113,12 @@ pub fn Pour.coming_cold_night(self) -> ColdNight? {
   if @model.minute < night.to() { night } else { none }
 }
 
+// When the last blanket came off, unless one has been laid since.
+pub fn Pour.uncovered_since(self) -> Int? {
+  if @model.conditions.blankets > 0 { return none }
+  @diary.last_where(entry => entry.command == :set_blankets(0))?.minute
+}
+
 pub type Advice = uncover | keep_covered(Obstacle) | repair_sensors | already_uncovered
 
 // This is worked out from the pour as it is, so there's no saved answer that could go stale.

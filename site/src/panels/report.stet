@@ -1,0 +1,48 @@
+// How the pour went. This takes the place of the controls when the watch is over.
+import ../charts/traces
+import ../rules/logbook { Tally }
+import ../rules/sensors { Sensor }
+import ../session
+import ../words
+import ./new_pour { NewPourButton }
+
+pub view Report() {
+  live tally = session.pour.logbook.tally
+  live history = session.pour.history
+  live hottest = Sensor.all.map(sensor => traces.peak(@history, :sensor(sensor))).max() else 0
+
+  <section class="panel report">
+    <h2>"The watch is over"</h2>
+    <Headline tally={@tally}/>
+    <dl>
+      <div>
+        <dt>"Uncovered"</dt>
+        <dd>{session.pour.uncovered_since().map(words.moment) else "Not yet"}</dd>
+      </div>
+      <div><dt>"Hottest recorded"</dt><dd>{words.degrees(@hottest)}</dd></div>
+      <div>
+        <dt>"Largest spread recorded"</dt><dd>{words.degrees(traces.peak(@history, :spread))}</dd>
+      </div>
+      <div>
+        <dt>"Weakest concrete"</dt>
+        <dd>"{words.tenths(session.pour.logbook.maturity.weakest_strength())} MPa"</dd>
+      </div>
+      <div><dt>"Outside limits"</dt><dd>{words.duration(@tally.outside)}</dd></div>
+      <div><dt>"Gaps"</dt><dd>{words.duration(@tally.gap)}</dd></div>
+    </dl>
+    <NewPourButton class="primary" label="Try another pour"/>
+  </section>
+}
+
+view Headline(tally: Tally) {
+  if tally.outside > 0 {
+    <h3 class="outside">"The limits were broken"</h3>
+    <p>"The concrete may have cracked or been harmed. The logbook says when."</p>
+  } else if tally.gap > 0 {
+    <h3 class="gap">"The record has gaps"</h3>
+    <p>"While a sensor was out, nobody can say that the limits were kept."</p>
+  } else {
+    <h3 class="within">"Every minute was within limits"</h3>
+    <p>"All four sensors worked throughout, and none of them saw a breach."</p>
+  }
+}

@@ -1,0 +1,70 @@
+import json
+import test_tabs { BrowserTab, css, open_tab }
+import ../helpers { in_degrees }
+import ../rules/commands { Command, DiaryEntry }
+import ../rules/saving { SavedPour }
+
+with test_tabs
+
+// This opens the page an hour before the end, and runs that hour.
+fn finish(diary: List<DiaryEntry>) -> BrowserTab {
+  tab = open_tab("/")
+  tab.store(:tab, "pour", json.encode(SavedPour { minute: 14 * 1440 - 60, diary }), is_heard: false)
+  tab.reload()
+  tab.click("+1 h")
+  tab
+}
+
+fn on_day(number: Int, command: Command) -> DiaryEntry {
+  DiaryEntry { minute: (number - 1) * 1440, command }
+}
+
+test "a well kept pour's report gives its figures" {
+  set_time_limit(120s)
+  diary: List<DiaryEntry> = [
+    on_day(2, :set_blankets(3)), on_day(2, :set_flow(40)), on_day(7, :set_water(20)),
+    on_day(13, :set_blankets(0)),
+  ]
+  tab = finish(diary)
+  logbook = saving.restore(SavedPour { minute: 14 * 1440, diary }).logbook
+  readings = logbook.minutes.map(
+    sample => [sample.core, sample.top, sample.side, sample.pipe].map(it => Int(it else 0))
+  )
+  hottest = readings.map(four => four.max() else 0).max() else 0
+  spread = readings.map(four => (four.max() else 0) - (four.min() else 0)).max() else 0
+  strength = (F64(logbook.maturity.strength(:side)) / 10.0).to_fixed(1)
+  expect tab.is_visible("Every minute was within limits") and tab.is_disabled("Run")
+  expect tab.texts(css(".report dd")) == [
+    "Day 13, 00:00",
+    in_degrees(hottest),
+    in_degrees(spread),
+    "{strength} MPa",
+    "0 min",
+    "0 min",
+  ]
+
+  tab.click("Try another pour")
+  tab.click("Summer pour")
+  expect tab.is_visible("Day 2, 08:00") and tab.is_enabled("Run")
+}
+
+test "a pour with a gap is never reported as within limits" {
+  set_time_limit(120s)
+  tab = finish([
+    on_day(2, :set_blankets(3)), on_day(5, :fail_sensor(:pipe)), on_day(7, :repair_sensor(:pipe)),
+  ])
+  expect tab.texts(css(".report h3")) == ["The record has gaps"]
+  figures = tab.texts(css(".report dd"))
+  expect figures[0] == "Not yet" and figures[4] == "0 min" and figures[5] == "2 d"
+
+  tab.click("Download CSV")
+  rows = tab.downloads()[0].text().lines().map(row => "{row}")
+  expect rows.size == 1 + 14 * 1440 and rows.count(row => row.ends_with(",,gap")) == 2 * 1440
+}
+
+test "a pour that was covered again isn't reported as uncovered, and its breach is" {
+  set_time_limit(120s)
+  tab = finish([on_day(3, :set_blankets(0)), on_day(4, :set_blankets(3))])
+  expect tab.texts(css(".report h3")) == ["The limits were broken"]
+  expect tab.texts(css(".report dd"))[0] == "Not yet"
+}
