@@ -4,6 +4,7 @@ import widgets/dialog
 import widgets/toasts
 import widgets/tooltips
 import ./charts/charts { Charts }
+import ./keys
 import ./panels/advice { Advice }
 import ./panels/controls { Controls }
 import ./panels/limits_form { LimitsForm }
@@ -17,7 +18,7 @@ import ./scene/scene { Scene }
 import ./session
 
 view Page() {
-  <div class="console dark">
+  <div class="console dark" on.keydown={keys.press(event)}>
     <TopBar/>
     <main>
       <div class="instruments"><Scene/><Charts/></div>

@@ -45,4 +45,5 @@ dd {
 
 .heads-up b {
   font-weight: 500;
+  white-space: nowrap;
 }

@@ -1,5 +1,6 @@
 // How the concrete stands against the limits now, and whether that's forecast to last.
-import ../rules/limits { Verdict }
+import ../rules/limits { Finding, Limits, Verdict }
+import ../rules/remedies
 import ../rules/sensors { extremes }
 import ../sentences
 import ../session
@@ -42,18 +43,27 @@ pub view Status() {
         is_past={@finding.is_too_cold}
       />
     </dl>
-    <p class="heads-up">
-      if @finding.verdict() != :within {
-        "{sentences.capitalized(sentences.trouble(@finding, @limits))}."
-      } else if session.coming_breach is some(breach) {
-        <b class="warning">
-          "Forecast: {sentences.breaches(breach.finding, @limits)} by {words.moment(breach.minute)}."
-        </b>
-      } else {
-        "Forecast: no breach on these settings."
-      }
-    </p>
+    <HeadsUp finding={@finding} limits={@limits}/>
   </section>
+}
+
+view HeadsUp(finding: Finding, limits: Limits) {
+  <p class="heads-up">
+    if finding.verdict() != :within {
+      <span>"{sentences.capitalized(sentences.trouble(finding, limits))}."</span>
+    } else if session.coming_breach is some(breach) {
+      <span class="warning">
+        "Forecast: {sentences.breaches(breach.finding, limits)} by {words.moment(breach.minute)}."
+      </span>
+    } else {
+      "Forecast: no breach on these settings."
+    }
+    if finding.verdict() != :gap
+        and not session.pour.is_over()
+        and session.coming_breach is some(breach) {
+      " " <b>{remedies.remedy(breach, session.pour.model.conditions).hint}</b>
+    }
+  </p>
 }
 
 view Figure(name: Str, value: Int?, limit: Str, is_past: Bool) {

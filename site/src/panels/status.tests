@@ -29,9 +29,13 @@ test "the clock stops at a breach, just when it was forecast, and can be run on"
   expect tab.texts(role(:timer)) == [at_time(pour.minute() + 60)]
 }
 
-test "more blankets clear the forecast's warning" {
+test "more blankets clear the forecast's warning, and icy water brings another" {
   set_time_limit(120s)
-  expect open_wrapped().is_visible("Forecast: no breach on these settings.")
+  expect open_tab("/").is_visible("Try another blanket.")
+  tab = open_wrapped()
+  expect tab.texts(css(".heads-up")) == ["Forecast: no breach on these settings."]
+  tab.type("Water temperature", "5")
+  expect tab.is_visible("Try warmer water.")
 }
 
 test "a failed sensor is never shown as within limits" {

@@ -3,6 +3,7 @@ import icons { Icon }
 import ../rules/clock
 import ../session { Speed }
 import ../words
+import ./help { HelpButton }
 import ./new_pour { NewPourButton }
 
 pub view TopBar() {
@@ -13,7 +14,7 @@ pub view TopBar() {
       <h1>"Cooling a Giant Foundation"</h1>
       <p>"{session.pour.model.job.title} · 12 m wide, 4 m thick"</p>
     </hgroup>
-    <div class="extras"><NewPourButton class="ghost" label="New pour"/></div>
+    <div class="extras"><HelpButton/><NewPourButton class="ghost" label="New pour"/></div>
     <div class="transport">
       <p role="timer">{words.moment(session.pour.minute())}</p>
       <button class="primary run" disabled={@is_over} on.click={session.toggle_clock()}>

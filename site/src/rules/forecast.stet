@@ -38,12 +38,12 @@ pub fn uncovered_at(start: Model, minute: Int) -> List<Point> {
   forecast(model.without_blankets())
 }
 
-pub data Breach { minute: Int, finding: Finding }
+pub data Breach { minute: Int, sample: Sample, finding: Finding }
 
 // The first breach in a forecast that has already been made.
 pub fn breach_in(points: [Point], limits: Limits) -> Breach? {
   point = try points.first_where(point => judge(point.sample, limits).is_breach())
-  Breach { minute: point.minute, finding: judge(point.sample, limits) }
+  Breach { minute: point.minute, sample: point.sample, finding: judge(point.sample, limits) }
 }
 
 // The limits are kept now, and at every step to the end of the forecast.
@@ -62,8 +62,9 @@ pub fn first_breach(start: Model, limits: Limits) -> Breach? {
   loop {
     invariant stays_within(model, limits) == stays_within(start, limits)
 
-    finding = judge(expected_sample(model), limits)
-    if finding.verdict() != :within { return Breach { minute: model.minute, finding } }
+    sample = expected_sample(model)
+    finding = judge(sample, limits)
+    if finding.verdict() != :within { return Breach { minute: model.minute, sample, finding } }
     if model.minute >= end_of_forecast { return none }
     model.advance()
   }

@@ -95,3 +95,19 @@
   font-size: clamp(7px, 1.25cqw, 13px);
   line-height: 1.2;
 }
+
+.brief {
+  position: absolute;
+  top: 1.4cqw;
+  left: 50%;
+  width: max-content;
+  max-width: 66%;
+  margin: 0;
+  padding: 0.4em 0.9em;
+  translate: -50%;
+  border-radius: 0.6em;
+  background: #0c111be0;
+  font-size: clamp(9px, 1.6cqw, 16px);
+  line-height: 1.35;
+  text-align: center;
+}

@@ -1,4 +1,5 @@
 // The cross-section of the foundation, in its building site.
+import ../rules/clock
 import ../rules/model
 import ../rules/sensors { Sensor }
 import ../rules/slab { node_of }
@@ -30,6 +31,12 @@ pub view Scene() {
     </div>
     <Equipment conditions={@conditions}/>
     for sensor in Sensor.all { <SensorTag sensor={sensor}/> }
+    if @minute == clock.handover {
+      <p class="brief">
+        <b>"The night shift has handed you this pour. "</b>
+        "Keep its hottest and coolest sensors within {session.pour.limits().spread} °C of each other, and get the blankets off as early as you can."
+      </p>
+    }
     <p class="air">"Air " <b>{words.degrees(model.to_tenths(session.pour.model.air()))}</b></p>
     <div
       class="legend"

@@ -1,0 +1,9 @@
+.help {
+  width: 38rem;
+}
+
+h2,
+p,
+ul {
+  margin: 0;
+}

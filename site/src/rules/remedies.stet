@@ -1,0 +1,20 @@
+// A rule of thumb for what to try about a breach. The forecast then shows whether it worked.
+import ./forecast { Breach }
+import ./model { Conditions, most_blankets }
+import ./sensors { extremes }
+
+pub table Remedy  | hint: Str {
+  repair_pump     | "Repair the pump."
+  warmer_water    | "Try warmer water."
+  another_blanket | "Try another blanket."
+  more_cooling    | "Try more or colder water."
+}
+
+pub fn remedy(breach: Breach, conditions: Conditions) -> Remedy {
+  is_pipe_coolest = breach.sample.pipe == extremes(breach.sample)?.coolest
+  is_chilled = breach.finding.is_too_uneven or breach.finding.is_too_cold
+  if is_chilled and is_pipe_coolest and conditions.actual_flow() > 0 { return :warmer_water }
+  if is_chilled and conditions.blankets < most_blankets { return :another_blanket }
+  if conditions.has_pump_failed { return :repair_pump }
+  if breach.finding.is_too_cold { :warmer_water } else { :more_cooling }
+}
