@@ -34,6 +34,10 @@
   gap: 12px;
 }
 
+.desk > :last-child {
+  flex: 1;
+}
+
 .panel {
   display: flex;
   flex-direction: column;
@@ -79,6 +83,47 @@
 .records {
   display: grid;
   grid-column: 1 / -1;
-  grid-template-columns: minmax(0, 1fr) 350px 350px;
+  grid-template-columns: minmax(0, 1fr) 320px 350px;
   gap: 12px;
+}
+
+@media (max-width: 1220px) {
+  .records {
+    grid-template-columns: minmax(0, 1fr) 350px;
+  }
+
+  .records > :first-child {
+    grid-column: 1 / -1;
+  }
+}
+
+/* In one column, the controls come before the charts, and so stay close to the cross-section. */
+@media (max-width: 860px) {
+  .console {
+    padding-inline: 10px;
+  }
+
+  .console main {
+    grid-template-columns: repeat(auto-fit, minmax(min(320px, 100%), 1fr));
+  }
+
+  .instruments,
+  .desk,
+  .records {
+    display: contents;
+  }
+
+  .instruments > *,
+  .records > :first-child {
+    grid-column: 1 / -1;
+  }
+
+  .instruments > :last-child,
+  .records > * {
+    order: 1;
+  }
+
+  .toasts {
+    --toasts-inset: auto auto 1rem 1rem;
+  }
 }

@@ -36,3 +36,20 @@ test "a saved pour that can't be read gives a fresh one" {
   tab.reload()
   expect tab.texts(role(:timer)) == ["Day 2, 08:00"] and tab.is_visible("Spread ≤ 20")
 }
+
+test "the page fits a phone and a tablet, and the sensors' tags stay apart and in the picture" {
+  set_time_limit(120s)
+  tab = open_tab("/")
+  tab.click("Side sensor failure")
+  tab.click("+1 h")
+  for width in [360, 768, 1024] {
+    tab.resize(width, 800)
+    expect not tab.overflows_horizontally(css("html"))
+    scene = tab.bounding_box(css(".scene"))
+    tags = tab.bounding_boxes(css(".sensor .tag"))
+    for i, tag in tags {
+      expect tag.x + tag.width <= scene.x + scene.width
+      expect not tags[..i].any(other => other.overlaps(tag))
+    }
+  }
+}

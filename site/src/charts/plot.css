@@ -53,3 +53,9 @@ svg :global(path) {
 .beyond {
   opacity: 0.6;
 }
+
+@media (max-width: 600px) {
+  .days span:nth-child(odd):not(.tick) {
+    visibility: hidden;
+  }
+}

@@ -30,7 +30,8 @@ view Explanation() {
   <p>
     "Cement gives off heat as it hardens, and four meters of concrete holds that heat for weeks. "
     "If one part gets much cooler than another, it shrinks against the rest and can crack. "
-    "The difference between the hottest sensor and the coolest is the " <b>"spread"</b> "."
+    "The difference between the hottest sensor and the coolest is the " <b>"spread"</b>
+    ", and cracks are drawn as a warning while it's over your limit."
   </p>
   <ul>
     <li><b>"Blankets"</b> " keep the faces warm, but hold the heat in."</li>

@@ -57,8 +57,8 @@ data IncidentRow { from: Text, to: Text, minutes: Int, is_gap: Bool, cause: Text
 IncidentRow is fields.Fields
 
 const incident_columns: List<data_table.Column> = [
-  data_table.column("from", "From", sortable: false),
-  data_table.column("to", "To", sortable: false),
+  data_table.column("from", "From", sortable: false, cell_class: "wrap"),
+  data_table.column("to", "To", sortable: false, cell_class: "wrap"),
   data_table.column("minutes", "Minutes"),
   data_table.column("cause", "What happened", sortable: false, cell_class: "wrap"),
 ]
@@ -82,6 +82,7 @@ view Incidents() {
   <data_table.Table
     table={@table}
     label="Gaps and breaches"
+    cards={false}
     empty="No gaps or breaches so far."
     style.max-height="15rem"
   >
@@ -120,6 +121,7 @@ view Diary() {
   <data_table.Table
     table={@table}
     label="Diary"
+    cards={false}
     empty="Nothing has been changed since the handover."
     style.max-height="15rem"
   />

@@ -1,3 +1,7 @@
+.stack {
+  --gap: 10px;
+}
+
 h2,
 p {
   margin: 0;
@@ -7,6 +11,7 @@ p {
   display: grid;
   justify-content: start;
   gap: 2px;
+  width: 100%;
   height: auto;
   padding: 10px 14px;
   font-weight: 400;

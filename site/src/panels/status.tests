@@ -8,7 +8,7 @@ test "the figures are the spread, the hottest and the coolest of the sensors" {
   expect tab.texts(css(".sensor b")) == ["54.5 °C", "41.8 °C", "39.6 °C", "41.9 °C"]
   expect tab.texts(css(".figures dt")) == ["Spread ≤ 20", "Hottest ≤ 70", "Coolest ≥ 2"]
   expect tab.texts(css(".figures dd")) == ["14.9 °C", "54.5 °C", "39.6 °C"]
-  expect tab.is_visible("Within limits")
+  expect tab.texts(css(".verdict")) == ["Within limits"] and tab.count(css(".cracks")) == 0
 }
 
 test "the clock stops at a breach, just when it was forecast, and can be run on" {
@@ -25,6 +25,7 @@ test "the clock stops at a breach, just when it was forecast, and can be run on"
   expect tab.texts(role(:timer)) == [at_time(pour.minute())]
   expect tab.is_visible("Outside limits") and tab.is_visible("Stopped: spread over 20 °C.")
   expect tab.texts(css(".figures .outside dt")) == ["Spread ≤ 20"]
+    and tab.count(css(".cracks")) == 1
   tab.click("+1 h")
   expect tab.texts(role(:timer)) == [at_time(pour.minute() + 60)]
 }

@@ -42,3 +42,55 @@ hgroup p {
 .run {
   min-width: 6rem;
 }
+
+@media (max-width: 1040px) {
+  .extras {
+    justify-content: end;
+  }
+
+  .transport {
+    flex-basis: 100%;
+  }
+
+  [role="timer"] {
+    flex: 1;
+  }
+}
+
+@media (max-width: 600px) {
+  header {
+    gap: 4px;
+  }
+
+  h1,
+  [role="timer"] {
+    font-size: 1rem;
+  }
+
+  [role="timer"] {
+    margin: 0;
+    white-space: nowrap;
+  }
+
+  /* The buttons keep their words for a screen reader. */
+  .extras :global(.label) {
+    position: absolute;
+    clip-path: inset(50%);
+    width: 1px;
+    overflow: hidden;
+  }
+
+  .transport {
+    gap: 4px;
+  }
+
+  .transport button {
+    min-width: 0;
+    padding-inline: 6px;
+    font-size: 0.85rem;
+  }
+
+  .transport .run {
+    min-width: 4.6rem;
+  }
+}

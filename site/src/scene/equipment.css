@@ -20,9 +20,17 @@ path {
   animation: lay 350ms ease-out;
 }
 
-.quilting {
-  stroke: #17705f;
-  stroke-dasharray: 1.5 13;
+.stitches {
+  stroke: #b5f0e2;
+  stroke-dasharray: 3 4;
+  stroke-width: 0.7;
+}
+
+.cracks {
+  fill: none;
+  stroke: #1a0508;
+  stroke-width: 1.8;
+  filter: drop-shadow(0 0 2px #f00);
 }
 
 .pipe {

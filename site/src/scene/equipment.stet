@@ -8,13 +8,14 @@ const blanket_thickness = 7.0
 const hose_levels: List<F64> =
   slab.pipes.filter(pipe => pipe.column == slab.pipes[0].column).map(frame.y_of)
 
-pub view Equipment(conditions: Conditions) {
+pub view Equipment(conditions: Conditions, may_crack: Bool) {
   <svg
     viewBox="0 0 {frame.width} {frame.height}"
     aria-hidden="true"
     class.flowing={conditions.actual_flow() > 0}
   >
     <StarterBars/>
+    if may_crack { <Cracks/> }
     for layer in 0..conditions.blankets { <Blanket layer={layer}/> }
     <Pump has_failed={conditions.has_pump_failed}/>
     for i, pipe in slab.pipes key i {
@@ -41,12 +42,16 @@ view Blanket(layer: Int) {
 
   <g class="blanket">
     <path d={@outline} stroke-width={blanket_thickness - 1.0}/>
-    <path
-      class="quilting"
-      d={@outline}
-      stroke-width={blanket_thickness - 1.0}
-      stroke-dashoffset={layer * 7}
-    />
+    <path class="stitches" d={@outline}/>
+  </g>
+}
+
+// These are a warning sign, and not a prediction of where it would crack.
+view Cracks() {
+  <g class="cracks">
+    for i, x in [-226.0, -52.0, 172.0, 248.0] key i {
+      <path d="M {frame.center + x} {frame.top} l 3 9 l -5 8 l 6 11 l -3 8 l 2 {6 + 9 * (i % 2)} m -3 -24 l -8 6"/>
+    }
   </g>
 }
 

@@ -1,6 +1,10 @@
-.scene {
+.stage {
   position: relative;
   container-type: inline-size;
+}
+
+.scene {
+  position: relative;
   overflow: hidden;
   border-radius: var(--panel-radius);
   background: #1b2638;
@@ -71,6 +75,12 @@
   color: var(--gap);
 }
 
+@media (prefers-reduced-motion: reduce) {
+  .failed {
+    animation: none;
+  }
+}
+
 @keyframes blink {
   to {
     box-shadow: 0 0 0 5px var(--gap);
@@ -107,7 +117,45 @@
   translate: -50%;
   border-radius: 0.6em;
   background: #0c111be0;
-  font-size: clamp(9px, 1.6cqw, 16px);
+  font-size: clamp(13px, 1.6cqw, 16px);
   line-height: 1.35;
   text-align: center;
+}
+
+@container (max-width: 760px) {
+  .brief {
+    position: static;
+    width: auto;
+    max-width: none;
+    margin-top: 8px;
+    translate: none;
+  }
+}
+
+@container (max-width: 620px) {
+  .tag {
+    padding-inline: 0.35em;
+    line-height: 1.15;
+    text-align: center;
+  }
+
+  .tag small {
+    display: block;
+  }
+
+  .sensor-top .tag {
+    top: auto;
+    bottom: calc(100% + 0.55em);
+  }
+
+  .sensor-side .tag {
+    left: calc(100% + 0.3em);
+  }
+
+  .sensor-core .tag {
+    top: 50%;
+    right: calc(100% + 0.6em);
+    left: auto;
+    translate: 0 -50%;
+  }
 }

@@ -11,6 +11,21 @@ import ./frame { across, down }
 import ./heat_map { HeatMap }
 
 pub view Scene() {
+  <div class="stage">
+    <CrossSection/>
+    if session.pour.minute() == clock.handover { <Brief/> }
+  </div>
+}
+
+view Brief() {
+  <p class="brief">
+    <b>"The night shift has handed you this pour. "</b>
+    "Keep its hottest and coolest sensors within {session.pour.limits().spread} °C of each other, "
+    "and get the blankets off as early as you can."
+  </p>
+}
+
+view CrossSection() {
   live minute = session.pour.minute()
   live conditions = session.pour.model.conditions
 
@@ -29,14 +44,8 @@ pub view Scene() {
     >
       <HeatMap slab={session.pour.model.slab}/>
     </div>
-    <Equipment conditions={@conditions}/>
+    <Equipment conditions={@conditions} may_crack={session.pour.finding().is_too_uneven}/>
     for sensor in Sensor.all { <SensorTag sensor={sensor}/> }
-    if @minute == clock.handover {
-      <p class="brief">
-        <b>"The night shift has handed you this pour. "</b>
-        "Keep its hottest and coolest sensors within {session.pour.limits().spread} °C of each other, and get the blankets off as early as you can."
-      </p>
-    }
     <p class="air">"Air " <b>{words.degrees(model.to_tenths(session.pour.model.air()))}</b></p>
     <div
       class="legend"
