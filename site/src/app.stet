@@ -23,8 +23,7 @@ view Page() {
     <main>
       <div class="instruments"><Scene/><Charts/></div>
       <div class="desk">
-        <Status/>
-        if session.pour.is_over() { <Report/> } else { <Advice/><Controls/><Trouble/> }
+        if session.pour.is_over() { <Report/> } else { <Status/><Advice/><Controls/><Trouble/> }
       </div>
       <div class="records">
         <LogbookPanel/><Strength/><LimitsForm limits={session.pour.limits()}/>

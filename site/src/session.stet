@@ -46,7 +46,7 @@ fn look_ahead() {
 
 task search_ahead {
   loop {
-    await until @search.progress == :testing
+    await until @search.progress == :testing and @pour.model.conditions.blankets > 0
     @search.go_on(search_steps_a_frame)
     _ = await Window.next_frame()
   }
@@ -115,8 +115,8 @@ pub fn toggle_clock() { @is_running = not @is_running and not @pour.is_over() }
 // This stops early, and pauses the clock, at anything that she would want to act on.
 pub fn run_until(minute: Int) {
   while @pour.minute() < minute and not @pour.is_over() {
-    if step() is some((alert, kind)) {
-      toasts.show(alert, kind: kind)
+    if step() is some(alert) {
+      toasts.show("Stopped: {alert}.")
       pause()
       break
     }
@@ -126,20 +126,15 @@ pub fn run_until(minute: Int) {
   if @search.model.minute < @pour.minute() { @search = @pour.start_search() }
 }
 
-fn step() -> (Text, toasts.Kind)? {
+// Takes one step, and returns a reason to stop there if there is one.
+fn step() -> Text? {
+  // Working out the advice is slow, and the search has ruled out every time before its own.
+  may_become_ready = @search.model.minute <= @pour.minute() + clock.step and @advice != :uncover
   before = @pour.finding()
   @pour.step()
   after = @pour.finding()
-  if after.is_worse_than(before) {
-    return ("Stopped: {sentences.breaches(after, @pour.limits())}.", :warning)
-  }
-
-  is_found_time = @search.progress == :found and @search.model.minute == @pour.minute()
-  if is_found_time and @advice == :uncover {
-    ("Stopped: it's ready to uncover.", :success)
-  } else {
-    none
-  }
+  if after.is_worse_than(before) { return sentences.breaches(after, @pour.limits()) }
+  if may_become_ready and @advice == :uncover { "it's ready to uncover" } else { none }
 }
 
 task run_clock {

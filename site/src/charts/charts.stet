@@ -148,7 +148,7 @@ view TrialCaption() {
         if trial.breach is some(breach) {
           "{sentences.breaches(breach.finding, session.pour.limits())} by {words.moment(breach.minute)}."
         } else {
-          "stays within the temperature limits."
+          "within the temperature limits from then on."
         }
       </span>
     }

@@ -93,7 +93,9 @@ test "the trial goes back to the earliest time when it's cleared, and is withhel
   tab.press("enter")
   expect tab.has_text(css(".caption"), "If uncovered on Day 2, 11:00: spread over")
   tab.click("Clear")
-  expect tab.is_visible("If uncovered on Day 14, 20:00: stays within the temperature limits.")
+  expect tab.is_visible(
+    "If uncovered on Day 14, 20:00: within the temperature limits from then on."
+  )
   tab.click("Core sensor failure")
   expect line(tab, "path.trial").is_empty() and tab.texts(css(".caption .key")).is_empty()
 }

@@ -1,5 +1,6 @@
-import test_tabs { css, open_tab, role }
+import test_tabs { becomes_true, css, open_tab, role }
 import ../helpers { at_time, open_wrapped, wait_for_search, wrapped_pour }
+import ../rules/limits { Limits }
 
 with test_tabs
 
@@ -21,7 +22,8 @@ test "the earliest time that's shown is when uncovering is first advised" {
   tab.click("Lift all the blankets")
   expect tab.count(css(".blanket")) == 0
   tab.click("Skip to the end")
-  expect tab.texts(role(:timer)) == ["Day 14, 24:00"] and tab.is_visible("Within limits")
+  expect tab.texts(role(:timer)) == ["Day 14, 24:00"]
+    and tab.is_visible("Every minute was within limits")
 }
 
 test "the advice is taken back while there's trouble" {
@@ -51,7 +53,8 @@ test "skipping ahead stops at a breach on the way" {
   tab = open_tab("/")
   wait_for_search(tab)
   tab.click("Skip ahead")
-  expect tab.texts(role(:timer)) == ["Day 3, 01:00"] and tab.is_visible("Outside limits")
+  expect tab.texts(role(:timer)) == ["Day 3, 01:00"]
+    and tab.texts(css(".verdict")) == ["Outside limits"]
 }
 
 test "lifting the last blanket against the advice pauses the clock and asks first" {
@@ -65,4 +68,22 @@ test "lifting the last blanket against the advice pauses the clock and asks firs
   tab.click("Uncover anyway")
   expect tab.is_visible("No blankets") and tab.is_disabled("Lift a blanket")
   expect tab.has_text(css(".advice"), "won't stay within your limits")
+}
+
+test "a running clock stops once when it's time to uncover, and can be run on" {
+  set_time_limit(120s)
+  tab = open_wrapped()
+  tab.type("Largest spread, °C", "40")
+  tab.click("Apply limits")
+  var pour = wrapped_pour()
+  pour.set_limits(Limits { spread: 40 })
+  while pour.advice() != :uncover { pour.step() }
+
+  tab.set_frame_rate(4)
+  tab.click("12 h/s")
+  tab.click("Run")
+  expect becomes_true(20s, () => tab.is_visible("Stopped: it's ready to uncover."))
+  expect tab.texts(role(:timer)) == [at_time(pour.minute())] and tab.is_visible("Run")
+  tab.click("+1 h")
+  expect tab.texts(role(:timer)) == [at_time(pour.minute() + 60)]
 }

@@ -10,7 +10,7 @@ test "each limit takes effect only when the form is applied" {
   tab.type("Hottest, °C", "50")
   tab.type("Coolest, °C", "4")
   tab.type("Strength needed, MPa", "35")
-  expect tab.is_visible("Not applied yet") and tab.is_visible("Within limits")
+  expect tab.is_visible("Not applied yet") and tab.texts(css(".verdict")) == ["Within limits"]
 
   tab.click("Apply limits")
   expect tab.texts(css(".figures dt")) == ["Spread ≤ 30", "Hottest ≤ 50", "Coolest ≥ 4"]

@@ -1,7 +1,8 @@
 // How the pour went. This takes the place of the controls when the watch is over.
 import ../charts/traces
-import ../rules/logbook { Tally }
+import ../rules/logbook { Logbook }
 import ../rules/sensors { Sensor }
+import ../sentences
 import ../session
 import ../words
 import ./new_pour { NewPourButton }
@@ -13,7 +14,12 @@ pub view Report() {
 
   <section class="panel report">
     <h2>"The watch is over"</h2>
-    <Headline tally={@tally}/>
+    <Headline logbook={session.pour.logbook}/>
+    if session.coming_breach is some(breach) {
+      <p class="warning">
+        "Forecast for the next three days: {sentences.breaches(breach.finding, session.pour.limits())}."
+      </p>
+    }
     <dl>
       <div>
         <dt>"Uncovered"</dt>
@@ -34,11 +40,12 @@ pub view Report() {
   </section>
 }
 
-view Headline(tally: Tally) {
-  if tally.outside > 0 {
+view Headline(logbook: Logbook) {
+  // A breach that the working sensors saw during a gap isn't in the tally, but it did happen.
+  if logbook.episodes.any(episode => episode.finding.is_breach()) {
     <h3 class="outside">"The limits were broken"</h3>
     <p>"The concrete may have cracked or been harmed. The logbook says when."</p>
-  } else if tally.gap > 0 {
+  } else if logbook.tally.gap > 0 {
     <h3 class="gap">"The record has gaps"</h3>
     <p>"While a sensor was out, nobody can say that the limits were kept."</p>
   } else {

@@ -68,3 +68,18 @@ test "a pour that was covered again isn't reported as uncovered, and its breach 
   expect tab.texts(css(".report h3")) == ["The limits were broken"]
   expect tab.texts(css(".report dd"))[0] == "Not yet"
 }
+
+test "a breach isn't hidden by a gap, or by coming just after the end" {
+  set_time_limit(120s)
+  in_gap = finish([on_day(2, :fail_sensor(:top))])
+  expect in_gap.texts(css(".report h3")) == ["The limits were broken"]
+
+  last_hour = DiaryEntry { minute: 14 * 1440 - 60, command: :fail_pump }
+  late = finish([
+    on_day(2, :set_blankets(3)),
+    last_hour,
+    DiaryEntry { ..last_hour, command: :set_blankets(0) },
+  ])
+  expect late.texts(css(".report h3")) == ["Every minute was within limits"]
+  expect late.is_visible("Forecast for the next three days: spread over 20 °C.")
+}

@@ -58,9 +58,7 @@ view HeadsUp(finding: Finding, limits: Limits) {
     } else {
       "Forecast: no breach on these settings."
     }
-    if finding.verdict() != :gap
-        and not session.pour.is_over()
-        and session.coming_breach is some(breach) {
+    if finding.verdict() != :gap and session.coming_breach is some(breach) {
       " " <b>{remedies.remedy(breach, session.pour.model.conditions).hint}</b>
     }
   </p>

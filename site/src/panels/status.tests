@@ -23,7 +23,8 @@ test "the clock stops at a breach, just when it was forecast, and can be run on"
   tab.click("Run")
   wait(3s)
   expect tab.texts(role(:timer)) == [at_time(pour.minute())]
-  expect tab.is_visible("Outside limits") and tab.is_visible("Stopped: spread over 20 °C.")
+  expect tab.texts(css(".verdict")) == ["Outside limits"]
+    and tab.is_visible("Stopped: spread over 20 °C.")
   expect tab.texts(css(".figures .outside dt")) == ["Spread ≤ 20"]
     and tab.count(css(".cracks")) == 1
   tab.click("+1 h")
