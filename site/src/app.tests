@@ -53,3 +53,10 @@ test "the page fits a phone and a tablet, and the sensors' tags stay apart and i
     }
   }
 }
+
+test "random use never breaks the page" {
+  set_time_limit(240s)
+  tab = open_tab("/")
+  tab.set_frame_rate(4)
+  tab.run_random_steps(80)
+}

@@ -55,7 +55,8 @@ pub fn Model.next(self) -> Model {
 }
 
 pub fn Model.without_blankets(self) -> Model {
-  claim result.conditions.blankets == 0
+  claim result.conditions == Conditions { ..@conditions, blankets: 0 }
+  claim identical(result, Model { ..self, conditions: result.conditions })
 
   Model { ..self, conditions: Conditions { ..@conditions, blankets: 0 } }
 }

@@ -56,6 +56,11 @@ pub fn Pour.step(edit self) {
     every sensor: Sensor { (sample.at(sensor) is none) == (old @failed).at(sensor) }
   }
 
+  // A forecast is kept to: if it was clean, this step logs no breach, and it's still clean.
+  claim if stays_within(old @model, old @limits()) {
+    stays_within(@model, @limits()) and @logbook.tally.outside == old @logbook.tally.outside
+  }
+
   @model.advance()
   point = point_of(@model, @failed)
   @history.push(point)

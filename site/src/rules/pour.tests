@@ -116,3 +116,30 @@ test "nothing changes once the watch is over" {
   pour.apply(:set_blankets(3))
   expect pour.minute() == 14 * day and pour.model.conditions.blankets == 1 and pour.diary.is_empty()
 }
+
+// The coldest water that the forecast allows, or the warmest if it allows none.
+fn coldest_safe_water(pour: Pour) -> WaterDegrees {
+  var trial = copy pour.model
+  for water in 5..40 {
+    trial.conditions.water = WaterDegrees(water)
+    if forecast.first_breach(trial, pour.limits()) is none { return WaterDegrees(water) }
+  }
+
+  40
+}
+
+test "every job can be uncovered by day 13 with no breach" {
+  set_time_limit(120s)
+  var pour = Pour(each(Job.spring, Job.winter, Job.summer), Limits {})
+  pour.apply(:set_blankets(3))
+  pour.apply(:set_flow(40))
+  while pour.advice() != :uncover and pour.minute() < 13 * day {
+    pour.apply(:set_water(coldest_safe_water(pour)))
+    pour.run_until(pour.minute() + 12 * hour)
+  }
+
+  expect pour.advice() == :uncover
+  pour.apply(:set_blankets(0))
+  pour.run_until(end_of_watch)
+  expect pour.logbook.tally == Tally { within: 14 * 24 * 60 }
+}
