@@ -87,3 +87,10 @@ test "a running clock stops once when it's time to uncover, and can be run on" {
   tab.click("+1 h")
   expect tab.texts(role(:timer)) == [at_time(pour.minute() + 60)]
 }
+
+test "lifting the last blanket during a gap asks first too" {
+  tab = open_tab("/")
+  tab.click("Top sensor failure")
+  tab.click("Lift a blanket")
+  expect tab.has_text(role(:dialog), "until every sensor works")
+}

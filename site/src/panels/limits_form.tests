@@ -17,6 +17,9 @@ test "each limit takes effect only when the form is applied" {
   expect tab.is_visible("Hottest over 50 °C.") and not tab.is_visible("Not applied yet")
   expect tab.is_visible("The weakest concrete has 13.3 MPa, and needs 35.")
   expect tab.attribute(css("[aria-label='Spread over time'] .limit"), "d") == "M0,-300 H24480"
+  for line in ["M0,-500 H24480", "M0,-40 H24480"] {
+    expect tab.count(css("[aria-label='Temperatures over time'] .limit[d='{line}']")) == 1
+  }
 }
 
 test "a limit that's blank, not a number or out of range is refused" {

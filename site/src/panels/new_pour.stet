@@ -19,7 +19,9 @@ pub view NewPourButton(label: Str, ...button) {
     @is_choosing = false
   }
 
-  <button on.click={open()} ...><Icon name={icons.rotate_ccw}/><span class="label">{label}</span></button>
+  <button on.click={open()} ...>
+    <Icon name={icons.rotate_ccw}/><span class="label">{label}</span>
+  </button>
   if @is_choosing {
     <dialog.Dialog aria-label="New pour" on.close={@is_choosing = false}>
       <div class="stack">

@@ -1,5 +1,5 @@
 import test_tabs { css, open_tab, role }
-import ../helpers { expect_same_readings, pass_hours }
+import ../helpers { at_time, expect_same_readings, pass_hours }
 import ../rules/limits { Limits }
 import ../rules/pour { Pour }
 
@@ -27,4 +27,18 @@ test "closing the dialog keeps the pour" {
   tab.click("New pour")
   tab.click("Keep this one")
   expect tab.texts(role(:timer)) == ["Day 2, 09:00"]
+}
+
+test "a new pour has its own forecast, and forgets the time that was being tried" {
+  set_time_limit(120s)
+  tab = open_tab("/")
+  tab.press_in(css(".plots"), "right")
+  tab.press("enter")
+  expect tab.is_visible("Clear")
+  tab.click("New pour")
+  tab.click("Summer pour")
+  var pour = Pour(:summer, Limits {})
+  while not pour.finding().is_breach() { pour.step() }
+  expect tab.is_visible("Forecast: spread over 20 °C by {at_time(pour.minute())}.")
+  expect not tab.is_visible("Clear")
 }

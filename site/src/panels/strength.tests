@@ -27,3 +27,11 @@ test "a failed sensor's maturity stands still while the others grow" {
   after = tab.texts(css(".strength td"))
   expect after[3..6] == before[3..6] and after[1] != before[1]
 }
+
+test "only the sensors that have the strength that's needed are marked as enough" {
+  tab = open_tab("/")
+  tab.type("Strength needed, MPa", "15")
+  tab.click("Apply limits")
+  strong = tab.texts(css(".bar")).filter(text => (text.cut(' ').0.to_float() else 0.0) >= 15.0)
+  expect 0 < strong.size < 4 and tab.texts(css(".bar.enough")) == strong
+}
