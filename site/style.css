@@ -16,7 +16,7 @@
 .sensor-pipe { --sensor: #62c2ff }
 
 .console {
-  max-width: 1480px;
+  max-width: 1380px;
   margin-inline: auto;
   padding: 0 16px 32px;
 }
@@ -77,7 +77,7 @@
 
 /* The usual corner has the controls in it, so these go over the sky. */
 .toasts {
-  --toasts-inset: 4.6rem auto auto 10rem;
+  --toasts-inset: 4.6rem auto auto max(10rem, 50% - 23rem);
 }
 
 .records {

@@ -1,6 +1,7 @@
 // A console over a curing concrete foundation. The rules are in rules/, and the state in
 // session.stet.
 import widgets/dialog
+import widgets/floating
 import widgets/toasts
 import widgets/tooltips
 import ./charts/charts { Charts }
@@ -31,6 +32,6 @@ view Page() {
     </main>
     <dialog.ConfirmDialog/>
     <toasts.ToastList/>
-    <tooltips.Tooltips/>
+    <tooltips.Tooltips placement={floating.Placement { side: :top, align: :center }}/>
   </div>
 }

@@ -1,5 +1,5 @@
-// The forecast without blankets that's drawn on the charts. It starts at a time that she has picked,
-// or else at the earliest time to uncover.
+// The forecast without blankets that's drawn on the charts. It starts at a time that she has
+// picked, or else at the earliest time to uncover.
 import ../rules/clock
 import ../rules/forecast { Breach, Point }
 import ../session
@@ -9,12 +9,22 @@ var picked_minute: Int? = none
 // There's nothing to try if the blankets are off already, and no trusting it while a sensor is out.
 pub live can_try = not session.pour.is_over() and session.advice is :uncover | :keep_covered(_)
 
-pub live picked: Int? = if @picked_minute is some(minute) and is_open(minute) { minute } else { none }
+pub live picked: Int? = if @picked_minute is some(minute) and is_open(minute) {
+  minute
+} else {
+  none
+}
+
 pub live start: Int? = @picked else earliest()
-pub live points: List<Point> = @start.map(minute => forecast.uncovered_at(session.last_changed, minute)) else []
+
+pub live points: List<Point> =
+  @start.map(minute => forecast.uncovered_at(session.last_changed, minute)) else []
+
 pub live breach: Breach? = forecast.breach_in(@points, session.pour.limits())
 
-fn is_open(minute: Int) -> Bool { @can_try and session.pour.minute() <= minute <= clock.end_of_watch }
+fn is_open(minute: Int) -> Bool {
+  @can_try and session.pour.minute() <= minute <= clock.end_of_watch
+}
 
 fn earliest() -> Int? {
   if @can_try and session.advice == :uncover { return session.pour.minute() }

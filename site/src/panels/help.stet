@@ -13,7 +13,9 @@ pub view HelpButton() {
     @is_open = true
   }
 
-  <button class="ghost" on.click={open()}><Icon name={icons.info}/><span class="label">"How it works"</span></button>
+  <button class="ghost" on.click={open()}>
+    <Icon name={icons.info}/><span class="label">"How it works"</span>
+  </button>
   if @is_open {
     <dialog.Dialog class="help" aria-label="How it works" on.close={@is_open = false}>
       <div class="stack">
@@ -36,7 +38,8 @@ view Explanation() {
   <ul>
     <li><b>"Blankets"</b> " keep the faces warm, but hold the heat in."</li>
     <li>
-      <b>"Water"</b> " draws heat from the core. If it's too cold, it chills the concrete around the pipes, "
+      <b>"Water"</b>
+      " draws heat from the core. If it's too cold, it chills the concrete around the pipes, "
       "so lower it a few degrees each day."
     </li>
     <li>
@@ -44,5 +47,7 @@ view Explanation() {
       "The clock stops by itself at a new breach, and when it's time to uncover."
     </li>
   </ul>
-  <p class="muted">"This is a simplified model to learn from, and not one to design a real pour with."</p>
+  <p class="muted">
+    "This is a simplified model to learn from, and not one to design a real pour with."
+  </p>
 }

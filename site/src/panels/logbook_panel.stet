@@ -1,7 +1,7 @@
 // The count of minutes, the list of gaps and breaches, and the diary of what has been done.
+import browser
 import fields
 import icons { Icon }
-import browser
 import extra/data_table
 import widgets/tabs
 import ../rules/logbook { Episode, Tally }
@@ -21,7 +21,9 @@ pub view LogbookPanel() {
   <section class="panel logbook">
     <header>
       <h2>"Logbook"</h2>
-      <button class="ghost small" on.click={download()}><Icon name={icons.download}/>"Download CSV"</button>
+      <button class="ghost small" on.click={download()}>
+        <Icon name={icons.download}/>"Download CSV"
+      </button>
     </header>
     <TallyFigures tally={session.pour.logbook.tally}/>
     <tabs.Tabs
@@ -42,7 +44,9 @@ pub view LogbookPanel() {
   </section>
 }
 
-fn download() { Files.download(File([spreadsheet.to_csv(session.pour.logbook)], "logbook.csv")) }
+fn download() {
+  Files.download(File([spreadsheet.to_csv(session.pour.logbook)], "logbook.csv"))
+}
 
 view TallyFigures(tally: Tally) {
   <dl class="tally">

@@ -85,6 +85,8 @@ pub proof fn gaps_are_listed(logbook: Logbook, minute: Int) {
 
   found = judge(logbook.minutes[minute], logbook.limits)
   holder = logbook.episodes[position_of(minute, logbook.episodes, 0)]
+
+  // The episode that holds the minute has its finding, and so is listed if that's a gap.
   prove holder.finding == found
   prove if found.verdict() == :gap { logbook.incidents().has(holder) }
   prove every episode in logbook.incidents() {

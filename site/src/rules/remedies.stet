@@ -11,10 +11,10 @@ pub table Remedy  | hint: Str {
 }
 
 pub fn remedy(breach: Breach, conditions: Conditions) -> Remedy {
+  if conditions.has_pump_failed and not breach.finding.is_too_cold { return :repair_pump }
   is_pipe_coolest = breach.sample.pipe == extremes(breach.sample)?.coolest
   is_chilled = breach.finding.is_too_uneven or breach.finding.is_too_cold
   if is_chilled and is_pipe_coolest and conditions.actual_flow() > 0 { return :warmer_water }
   if is_chilled and conditions.blankets < most_blankets { return :another_blanket }
-  if conditions.has_pump_failed { return :repair_pump }
   if breach.finding.is_too_cold { :warmer_water } else { :more_cooling }
 }

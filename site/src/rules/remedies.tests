@@ -17,6 +17,10 @@ test "with every blanket on, it's the core that has to come down" {
     == :repair_pump
 }
 
+test "a failed pump is repaired before anything else is tried" {
+  expect remedy_for(600, 390, 450, Conditions { has_pump_failed: true }) == :repair_pump
+}
+
 test "a hot core needs cooling, and a cold face never does" {
   expect remedy_for(710, 600, 550, Conditions {}) == :more_cooling
   expect remedy_for(150, 10, 100, Conditions {}) == :another_blanket
