@@ -1,7 +1,8 @@
 // What the consultant can do to a pour, or have happen to it.
 import json { Json }
-import ./model { Blankets, LitersAMinute, WaterDegrees }
+import ./model { Blankets, Conditions, LitersAMinute, WaterDegrees }
 import ./sensors { Sensor }
+import ./weather { ColdNight }
 
 pub type Command =
   | set_blankets(Blankets)
@@ -15,6 +16,28 @@ pub type Command =
   | repair_sensor(Sensor)
 
 pub Command is Json
+
+// Each command changes the one thing that it names. A cold night that's under way has to run its
+// course.
+pub spec fn conditions_after(command: Command, before: Conditions, minute: Int) -> Conditions {
+  is_night_under_way = before.cold_night is some(night) and night.from <= minute < night.to()
+  match command {
+    :set_blankets(blankets) => Conditions { ..before, blankets }
+    :set_flow(flow) => Conditions { ..before, flow }
+    :set_water(water) => Conditions { ..before, water }
+    :fail_pump => Conditions { ..before, has_pump_failed: true }
+    :repair_pump => Conditions { ..before, has_pump_failed: false }
+    :bring_cold_night | :call_off_cold_night if is_night_under_way => before
+    :bring_cold_night => Conditions { ..before, cold_night: ColdNight.next_after(minute) }
+    :call_off_cold_night => Conditions { ..before, cold_night: none }
+    :fail_sensor(_) | :repair_sensor(_) => before
+  }
+}
+
+// A sensor that has failed stays so until that very sensor is repaired.
+pub spec fn is_failed_after(command: Command, sensor: Sensor, was_failed: Bool) -> Bool {
+  if was_failed { command != :repair_sensor(sensor) } else { command == :fail_sensor(sensor) }
+}
 
 pub data DiaryEntry { minute: Int, command: Command }
 

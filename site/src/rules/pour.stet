@@ -1,6 +1,6 @@
 // One pour as the consultant knows it: the foundation, its logbook and all that she has done to it.
 import ./clock { end_of_watch, handover }
-import ./commands { Command, DiaryEntry }
+import ./commands { Command, DiaryEntry, conditions_after, is_failed_after }
 import ./forecast { Breach, Point, point_of, stays_within }
 import ./jobs { Job }
 import ./limits { Finding, Limits, judge }
@@ -76,13 +76,24 @@ pub fn Pour.run_until(edit self, minute: Int) {
 pub fn Pour.set_limits(edit self, limits: Limits) {
   claim @limits() == limits
   claim @logbook.minutes == old @logbook.minutes and @logbook.maturity == old @logbook.maturity
+  claim identical(@model, old @model) and @failed == old @failed and @history == old @history
 
   @logbook = @logbook.with_limits(limits)
 }
 
 // A command that would change nothing, or that comes too late, is ignored.
 pub fn Pour.apply(edit self, command: Command) {
-  claim identical(@logbook, old @logbook)
+  claim if old @is_over() { identical(self, old self) }
+  claim if not old @is_over() {
+    @model.conditions == conditions_after(command, old @model.conditions, @model.minute)
+      and every sensor: Sensor {
+        @failed.at(sensor) == is_failed_after(command, sensor, (old @failed).at(sensor))
+      }
+  }
+
+  // No command touches the concrete, the clock or the record.
+  claim identical(@model, Model { ..old @model, conditions: @model.conditions })
+  claim identical(@logbook, old @logbook) and @history == old @history
 
   if @is_over() { return }
   before = (@model.conditions, @failed)

@@ -143,3 +143,16 @@ test "every job can be uncovered by day 13 with no breach" {
   pour.run_until(end_of_watch)
   expect pour.logbook.tally == Tally { within: 14 * 24 * 60 }
 }
+
+test "a second sensor's failure or repair leaves the first one failed" {
+  var pour = spring()
+  pour.apply(:fail_sensor(:top))
+  for command in [Command.fail_sensor(:pipe), :repair_sensor(:pipe)] {
+    pour.apply(command)
+    pour.step()
+  }
+
+  expect pour.logbook.minutes[handover..].all(sample => sample.top is none)
+  expect pour.logbook.minutes.count(sample => sample.pipe is none) == 15
+  expect pour.logbook.tally == Tally { within: 1920, gap: 30 }
+}

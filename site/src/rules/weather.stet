@@ -14,6 +14,8 @@ pub data ColdNight { from: Int } where 0 <= from <= end_of_forecast
 
 // The first night that hasn't yet begun at this minute.
 pub fn ColdNight.next_after(minute: Int) -> ColdNight {
+  claim minute < result.from <= minute + day and result.from % day == 18 * hour
+
   ColdNight { from: (minute - dusk).floor_div(day) * day + day + dusk }
 }
 
