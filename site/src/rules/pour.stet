@@ -1,9 +1,9 @@
 // One pour as the consultant knows it: the foundation, its logbook and all that she has done to it.
 import ./clock { end_of_watch, handover }
 import ./commands { Command, DiaryEntry, conditions_after, is_failed_after }
-import ./forecast { Breach, Point, point_of, stays_within }
+import ./forecast { Point, expected_sample, point_of, stays_within }
 import ./jobs { Job }
-import ./limits { Finding, Limits, judge }
+import ./limits { Finding, Limits, judge, keeps_limits }
 import ./logbook { Logbook }
 import ./maturity { has_kept_up }
 import ./model { Model }
@@ -21,8 +21,23 @@ pub type Pour {
   // No minute is left out of the logbook.
   claim @logbook.minutes.size == @model.minute
 
+  // The charts and the report show the logbook's readings: each minute has the one that ends its
+  // step.
+  claim @model.minute == (@history.size - 1) * clock.step
+  claim every i, point in @history { point.minute == i * clock.step }
+  claim every minute, sample in @logbook.minutes {
+    sample == @history[minute / clock.step + 1].sample
+  }
+
+  // Nothing that's done to a pour takes its maturity down, or changes what has been logged.
+  claim every method { has_kept_up(@logbook.maturity, old @logbook.maturity) }
+  claim every method { @logbook.minutes.starts_with(old @logbook.minutes) }
+
 // The pour as the night shift hands it over.
 pub fn Pour.new(job: Job, limits: Limits) -> Pour {
+  claim result.model.job == job and result.limits() == limits and result.minute() == handover
+  claim result.failed == for_all_sensors(false) and result.diary.is_empty()
+
   model = Model(job)
   var pour = Pour {
     model,
@@ -42,18 +57,29 @@ pub fn Pour.is_over(self) -> Bool { @model.minute >= end_of_watch }
 
 pub fn Pour.sample(self) -> Sample { read_sensors(@model.temperatures(), @failed) }
 
-pub fn Pour.finding(self) -> Finding { judge(@sample(), @limits()) }
+pub fn Pour.finding(self) -> Finding {
+  // The present is never called within limits while a sensor is out.
+  claim (result.verdict() == :gap) == any sensor: Sensor { @failed.at(sensor) }
+  claim (result.verdict() == :within)
+    == (@failed == for_all_sensors(false)
+      and keeps_limits(expected_sample(@model), @logbook.limits))
+
+  judge(@sample(), @limits())
+}
 
 // Moves the clock on by one step. Each minute of it is logged with the step's reading.
 pub fn Pour.step(edit self) {
   require not @is_over()
   claim @model.minute == old @model.minute + clock.step
-  claim has_kept_up(@logbook.maturity, old @logbook.maturity)
+  claim identical(@model, (old @model).next())
+  claim @failed == old @failed and @limits() == old @limits() and @diary == old @diary
 
-  // What's logged stays as it is, and a failed sensor adds no reading to it.
-  claim @logbook.minutes[..old @model.minute] == old @logbook.minutes
+  // A failed sensor logs no reading, and a working one logs its temperature at the end of the step.
   claim every sample in @logbook.minutes[old @model.minute..] {
-    every sensor: Sensor { (sample.at(sensor) is none) == (old @failed).at(sensor) }
+    every sensor: Sensor {
+      sample.at(sensor)
+        == if @failed.at(sensor) { none } else { some(@model.temperatures().at(sensor)) }
+    }
   }
 
   // A forecast is kept to: if it was clean, this step logs no breach, and it's still clean.
@@ -68,8 +94,6 @@ pub fn Pour.step(edit self) {
 }
 
 pub fn Pour.run_until(edit self, minute: Int) {
-  claim has_kept_up(@logbook.maturity, old @logbook.maturity)
-
   while @model.minute < minute and not @is_over() { @step() }
 }
 
