@@ -34,7 +34,7 @@ pub var last_changed = @pour.model
 pub var search = @pour.start_search()
 
 live last_forecast = forecast.forecast(@last_changed)
-pub live outlook = @last_forecast.filter(point => point.minute >= @pour.minute())
+pub live outlook = forecast.still_ahead(@last_forecast, @pour.minute())
 pub live coming_breach = forecast.breach_in(@outlook, @pour.limits())
 pub live advice = @pour.advice()
 

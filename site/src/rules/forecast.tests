@@ -22,3 +22,10 @@ test "the first breach is the first point of the forecast that's outside the lim
 test "there's no breach of limits that are loose enough" {
   expect first_breach(model_at(day), Limits { spread: 30 }) is none
 }
+
+test "a trial keeps the blankets on until its time, and has none from then on" {
+  var bare = model_at(9 * day)
+  bare.conditions.blankets = 0
+  expect uncovered_at(model_at(day), 9 * day) == forecast(bare)
+  expect uncovered_at(model_at(9 * day), 9 * day) == forecast(bare)
+}

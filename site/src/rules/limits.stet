@@ -57,10 +57,45 @@ pub spec fn keeps_limits(sample: Sample, limits: Limits) -> Bool {
   }
 }
 
+// The sensors that work show a breach, whatever the others would have read.
+pub spec fn breaks_limits(sample: Sample, limits: Limits) -> Bool {
+  has_hot_reading(sample, limits)
+    or has_uneven_readings(sample, limits)
+    or has_cold_reading(sample, limits)
+}
+
+spec fn has_hot_reading(sample: Sample, limits: Limits) -> Bool {
+  any sensor: Sensor {
+    sample.at(sensor) is some(reading) and reading > limits.hottest * 10
+  }
+}
+
+spec fn has_cold_reading(sample: Sample, limits: Limits) -> Bool {
+  any sensor: Sensor {
+    sample.at(sensor) is some(reading) and reading < limits.coolest * 10
+  }
+}
+
+spec fn has_uneven_readings(sample: Sample, limits: Limits) -> Bool {
+  any one: Sensor {
+    any other: Sensor {
+      sample.at(one) is some(reading)
+        and sample.at(other) is some(other_reading)
+        and reading - other_reading > limits.spread * 10
+    }
+  }
+}
+
 pub fn judge(sample: Sample, limits: Limits) -> Finding {
   claim (result.verdict() == :gap) == has_failed_sensor(sample)
   claim (result.verdict() == :within) == keeps_limits(sample, limits)
   claim every sensor: Sensor { result.failed.at(sensor) == (sample.at(sensor) is none) }
+
+  // It names just the limits that are broken, even during a gap.
+  claim result.is_breach() == breaks_limits(sample, limits)
+  claim result.is_too_hot == has_hot_reading(sample, limits)
+  claim result.is_too_uneven == has_uneven_readings(sample, limits)
+  claim result.is_too_cold == has_cold_reading(sample, limits)
 
   failed = for_each_sensor(sensor => sample.at(sensor) is none)
   range = extremes(sample) else return Finding { failed }

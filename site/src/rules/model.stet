@@ -54,6 +54,13 @@ pub fn Model.next(self) -> Model {
   later
 }
 
+// The model at the first step from this minute on, if nothing is changed until then.
+pub spec fn Model.as_of(self, minute: Int) -> Model {
+  decreases max(clock.end_of_forecast - @minute, 0)
+
+  if @minute >= min(minute, clock.end_of_forecast) { self } else { @next().as_of(minute) }
+}
+
 pub fn Model.without_blankets(self) -> Model {
   claim result.conditions == Conditions { ..@conditions, blankets: 0 }
   claim identical(result, Model { ..self, conditions: result.conditions })
