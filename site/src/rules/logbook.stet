@@ -41,6 +41,7 @@ pub fn Logbook.new(limits: Limits) -> Logbook { Logbook { limits } }
 pub fn Logbook.add_minute(edit self, sample: Sample) {
   claim @minutes == old @minutes + [sample] and @limits == old @limits
   claim has_kept_up(@maturity, old @maturity)
+  claim (@tally.outside == old @tally.outside) == (judge(sample, @limits).verdict() != :outside)
 
   finding = judge(sample, @limits)
   add_to_episodes(edit @episodes, @minutes.size, finding)

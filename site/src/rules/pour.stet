@@ -55,14 +55,17 @@ pub fn Pour.limits(self) -> Limits { @logbook.limits }
 
 pub fn Pour.is_over(self) -> Bool { @model.minute >= end_of_watch }
 
+pub spec fn Pour.do_sensors_work(self) -> Bool {
+  every sensor: Sensor { not @failed.at(sensor) }
+}
+
 pub fn Pour.sample(self) -> Sample { read_sensors(@model.temperatures(), @failed) }
 
 pub fn Pour.finding(self) -> Finding {
   // The present is never called within limits while a sensor is out.
-  claim (result.verdict() == :gap) == any sensor: Sensor { @failed.at(sensor) }
+  claim (result.verdict() == :gap) == not @do_sensors_work()
   claim (result.verdict() == :within)
-    == (@failed == for_all_sensors(false)
-      and keeps_limits(expected_sample(@model), @logbook.limits))
+    == (@do_sensors_work() and keeps_limits(expected_sample(@model), @logbook.limits))
 
   judge(@sample(), @limits())
 }
@@ -87,6 +90,8 @@ pub fn Pour.step(edit self) {
     stays_within(@model, @limits()) and @logbook.tally.outside == old @logbook.tally.outside
   }
 
+  claim if @do_sensors_work() { @logbook.tally.gap == old @logbook.tally.gap }
+
   @model.advance()
   point = point_of(@model, @failed)
   @history.push(point)
@@ -94,6 +99,14 @@ pub fn Pour.step(edit self) {
 }
 
 pub fn Pour.run_until(edit self, minute: Int) {
+  claim identical(@model, (old @model).as_of(min(minute, end_of_watch)))
+  claim @failed == old @failed and @limits() == old @limits() and @diary == old @diary
+  claim if stays_within(old @model, old @limits()) {
+    @logbook.tally.outside == old @logbook.tally.outside
+  }
+
+  claim if @do_sensors_work() { @logbook.tally.gap == old @logbook.tally.gap }
+
   while @model.minute < minute and not @is_over() { @step() }
 }
 
@@ -163,10 +176,9 @@ pub type Advice = uncover | keep_covered(Obstacle) | repair_sensors | already_un
 
 // This is worked out from the pour as it is, so there's no saved answer that could go stale.
 pub fn Pour.advice(self) -> Advice {
-  spec do_sensors_work = every sensor: Sensor { not @failed.at(sensor) }
   claim (result == :uncover)
     == (@model.conditions.blankets > 0
-      and do_sensors_work
+      and @do_sensors_work()
       and is_ready(@model, @logbook.maturity, @limits()))
 
   // Uncovering is advised only if the forecast without blankets stays within the limits.
@@ -176,6 +188,22 @@ pub fn Pour.advice(self) -> Advice {
   if @failed != for_all_sensors(false) { return :repair_sensors }
   in_the_way = obstacle(@model, @logbook.maturity, @limits()) else return :uncover
   :keep_covered(in_the_way)
+}
+
+// The harm that the advice is there to prevent. If she follows it and changes nothing else, she
+// gets the forecast that it was judged on, and every minute from then on is within her limits.
+pub proof fn following_the_advice_is_safe(pour: Pour, minute: Int) {
+  require pour.advice() == :uncover and not pour.is_over()
+
+  spec later = uncovered_until(pour, minute)
+  claim identical(later.model, pour.model.without_blankets().as_of(min(minute, end_of_watch)))
+  claim later.logbook.tally.within - pour.logbook.tally.within == later.minute() - pour.minute()
+}
+
+fn uncovered_until(take pour: Pour, minute: Int) -> Pour {
+  pour.apply(:set_blankets(0))
+  pour.run_until(minute)
+  pour
 }
 
 pub fn Pour.start_search(self) -> Search { Search(@model, @logbook.maturity, @limits()) }
