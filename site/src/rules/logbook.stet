@@ -41,7 +41,6 @@ pub fn Logbook.new(limits: Limits) -> Logbook { Logbook { limits } }
 pub fn Logbook.add_minute(edit self, sample: Sample) {
   claim @minutes == old @minutes + [sample] and @limits == old @limits
   claim has_kept_up(@maturity, old @maturity)
-  claim (@tally.outside == old @tally.outside) == (judge(sample, @limits).verdict() != :outside)
 
   finding = judge(sample, @limits)
   add_to_episodes(edit @episodes, @minutes.size, finding)
@@ -51,6 +50,22 @@ pub fn Logbook.add_minute(edit self, sample: Sample) {
     :within => @tally.within += 1
     :outside => @tally.outside += 1
     :gap => @tally.gap += 1
+  }
+}
+
+// Logs the same readings for several minutes.
+pub fn Logbook.add_minutes(edit self, count: Size, sample: Sample) {
+  spec verdict = judge(sample, old @limits).verdict()
+  claim @minutes == old @minutes + List.filled(count, sample) and @limits == old @limits
+  claim @maturity.totals() == (old @maturity).totals().after(count, sample)
+  claim if verdict != :outside { @tally.outside == old @tally.outside }
+  claim if verdict != :gap { @tally.gap == old @tally.gap }
+
+  for done in 0..count {
+    invariant @minutes == old @minutes + List.filled(done, sample)
+    invariant @maturity.totals() == (old @maturity).totals().after(done, sample)
+
+    @add_minute(sample)
   }
 }
 

@@ -47,11 +47,16 @@ pub fn Maturity.degree_hours(self, sensor: Sensor) -> Int {
 }
 
 // Strengths are in tenths of a megapascal.
-pub fn Maturity.strength(self, sensor: Sensor) -> Int { strength_after(@degree_hours(sensor)) }
+pub fn Maturity.strength(self, sensor: Sensor) -> Int {
+  claim result == strength_of(@units.at(sensor))
+
+  strength_after(@degree_hours(sensor))
+}
 
 pub fn Maturity.weakest_strength(self) -> Int {
   claim every sensor: Sensor { result <= @strength(sensor) }
   claim any sensor: Sensor { result == @strength(sensor) }
+  claim result == @totals().weakest_strength()
 
   min(min(@strength(:core), @strength(:top)), min(@strength(:side), @strength(:pipe)))
 }
@@ -64,5 +69,34 @@ fn strength_after(degree_hours: Int) -> Int {
 
 pub proof fn more_mature_is_never_weaker(later: Maturity, earlier: Maturity, sensor: Sensor) {
   require has_kept_up(later, earlier)
+  claim later.degree_hours(sensor) >= earlier.degree_hours(sensor)
   claim later.strength(sensor) >= earlier.strength(sensor)
+}
+
+// The strength curve, for a total of any size.
+spec fn strength_of(units: Int) -> Int {
+  opaque
+
+  since_setting = max(units / 600 - 240, 0)
+  600 * since_setting / (since_setting + 2500)
+}
+
+// Each sensor's maturity as a proof adds it up when it looks ahead, where it can't overflow.
+pub spec data Totals { core: Int, top: Int, side: Int, pipe: Int }
+
+pub spec fn Maturity.totals(self) -> Totals {
+  Totals { core: @units.core, top: @units.top, side: @units.side, pipe: @units.pipe }
+}
+
+pub spec fn Totals.after(self, minutes: Int, sample: Sample) -> Totals {
+  Totals {
+    core: @core + minutes * earned(sample.core),
+    top: @top + minutes * earned(sample.top),
+    side: @side + minutes * earned(sample.side),
+    pipe: @pipe + minutes * earned(sample.pipe),
+  }
+}
+
+pub spec fn Totals.weakest_strength(self) -> Int {
+  min(min(strength_of(@core), strength_of(@top)), min(strength_of(@side), strength_of(@pipe)))
 }

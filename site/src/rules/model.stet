@@ -57,6 +57,10 @@ pub fn Model.next(self) -> Model {
 // The model at the first step from this minute on, if nothing is changed until then.
 pub spec fn Model.as_of(self, minute: Int) -> Model {
   decreases max(clock.end_of_forecast - @minute, 0)
+  claim result.conditions == @conditions and result.job == @job
+  claim result.minute >= @minute and (result.minute - @minute) % clock.step == 0
+  claim if minute <= clock.end_of_forecast { minute <= result.minute }
+  claim result.minute == @minute or result.minute < minute + clock.step
 
   if @minute >= min(minute, clock.end_of_forecast) { self } else { @next().as_of(minute) }
 }

@@ -8,7 +8,7 @@ import ./logbook { Logbook }
 import ./maturity { has_kept_up }
 import ./model { Model }
 import ./sensors { PerSensor, Sample, Sensor, for_all_sensors, for_each_sensor, read_sensors }
-import ./uncovering { Obstacle, Search, is_ready, obstacle }
+import ./uncovering { Obstacle, Search, earliest_ready, is_ready, obstacle }
 import ./weather { ColdNight }
 
 pub type Pour {
@@ -19,7 +19,7 @@ pub type Pour {
   pub readonly diary: List<DiaryEntry> = [],
 }
   // No minute is left out of the logbook.
-  claim @logbook.minutes.size == @model.minute
+  claim @logbook.minutes.size == @model.minute and @model.minute <= end_of_watch
 
   // The charts and the report show the logbook's readings: each minute has the one that ends its
   // step.
@@ -92,10 +92,15 @@ pub fn Pour.step(edit self) {
 
   claim if @do_sensors_work() { @logbook.tally.gap == old @logbook.tally.gap }
 
+  // Time passing doesn't move the earliest time to uncover, until that has gone by.
+  claim if @do_sensors_work() and old @earliest() != old @model.minute {
+    @earliest() == old @earliest()
+  }
+
   @model.advance()
   point = point_of(@model, @failed)
   @history.push(point)
-  for _ in 0..clock.step { @logbook.add_minute(point.sample) }
+  @logbook.add_minutes(clock.step, point.sample)
 }
 
 pub fn Pour.run_until(edit self, minute: Int) {
@@ -106,6 +111,10 @@ pub fn Pour.run_until(edit self, minute: Int) {
   }
 
   claim if @do_sensors_work() { @logbook.tally.gap == old @logbook.tally.gap }
+  claim if @do_sensors_work()
+      and not (old @earliest() is some(earliest) and earliest < @model.minute) {
+    @earliest() == old @earliest()
+  }
 
   while @model.minute < minute and not @is_over() { @step() }
 }
@@ -206,4 +215,32 @@ fn uncovered_until(take pour: Pour, minute: Int) -> Pour {
   pour
 }
 
-pub fn Pour.start_search(self) -> Search { Search(@model, @logbook.maturity, @limits()) }
+// The earliest time to uncover, by her limits and the maturity that has been logged.
+pub spec fn Pour.earliest(self) -> Int? {
+  earliest_ready(@model, @logbook.maturity.totals(), @logbook.limits)
+}
+
+pub fn Pour.start_search(self) -> Search {
+  claim result.answer() == @earliest() and result.model.minute == @model.minute
+
+  Search(@model, @logbook.maturity, @limits())
+}
+
+// The search and the advice agree. If the clock is run on and nothing is changed, uncovering is
+// advised at the earliest time and at no time before it. If there's no such time, it never is.
+pub proof fn advice_comes_at_the_earliest_time(pour: Pour, minute: Int) {
+  require pour.do_sensors_work() and pour.model.conditions.blankets > 0
+
+  spec later = left_until(pour, minute)
+  claim if pour.earliest() is some(earliest) and minute <= earliest {
+    (later.advice() == :uncover) == (later.minute() == earliest)
+  }
+
+  claim if pour.earliest() == minute { later.minute() == minute and later.advice() == :uncover }
+  claim if pour.earliest() is none { later.advice() != :uncover }
+}
+
+fn left_until(take pour: Pour, minute: Int) -> Pour {
+  pour.run_until(minute)
+  pour
+}

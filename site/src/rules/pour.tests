@@ -156,3 +156,19 @@ test "a second sensor's failure or repair leaves the first one failed" {
   expect pour.logbook.minutes.count(sample => sample.pipe is none) == 15
   expect pour.logbook.tally == Tally { within: 1920, gap: 30 }
 }
+
+test "the search goes by her limits, and by the maturity that a gap has held back" {
+  set_time_limit(120s)
+  var pour = spring()
+  pour.set_limits(Limits { spread: 40, strength: 30 })
+  without_gap = earliest(pour)
+  pour.apply(:fail_sensor(:side))
+  pour.run_until(handover + day)
+  pour.apply(:repair_sensor(:side))
+  found = earliest(pour)
+  expect without_gap + day <= found < end_of_watch
+  pour.run_until(found - clock.step)
+  expect pour.advice() == :keep_covered(:too_weak)
+  pour.step()
+  expect pour.advice() == :uncover
+}

@@ -3,7 +3,7 @@
 import ./clock { end_of_watch }
 import ./forecast { Breach, expected_sample, first_breach, stays_within }
 import ./limits { Limits }
-import ./maturity { Maturity }
+import ./maturity { Maturity, Totals }
 import ./model { Model }
 import ./sensors { Sensor }
 
@@ -14,9 +14,26 @@ pub spec fn is_ready(model: Model, maturity: Maturity, limits: Limits) -> Bool {
     and every sensor: Sensor { maturity.strength(sensor) >= limits.strength * 10 }
 }
 
+// The first step of the clock at which the concrete is ready, if nothing is changed and every
+// sensor works. It's none if the watch ends first.
+pub spec fn earliest_ready(model: Model, totals: Totals, limits: Limits) -> Int? {
+  decreases max(end_of_watch - model.minute, 0)
+  claim if result is some(minute) {
+    minute >= model.minute and (minute - model.minute) % clock.step == 0
+      and (minute == model.minute or minute < end_of_watch + clock.step)
+  }
+
+  is_strong = totals.weakest_strength() >= limits.strength * 10
+  if is_strong and stays_within(model.without_blankets(), limits) { return model.minute }
+  if model.minute >= end_of_watch { return none }
+  next = model.next()
+  earliest_ready(next, totals.after(clock.step, expected_sample(next)), limits)
+}
+
 // What stands in the way of lifting every blanket at this moment.
 pub fn obstacle(model: Model, maturity: Maturity, limits: Limits) -> Obstacle? {
   claim (result is none) == is_ready(model, maturity, limits)
+  claim (result is none) == (earliest_ready(model, maturity.totals(), limits) == model.minute)
 
   if maturity.weakest_strength() < limits.strength * 10 { return :too_weak }
   :would_breach(try first_breach(model.without_blankets(), limits))
@@ -34,6 +51,16 @@ pub type Search {
   pub readonly progress: Progress = :testing,
 }
   claim if @progress == :found { is_ready(@model, @maturity, @limits) }
+
+  // However the work is cut up, a search ends with the answer that it set out to find.
+  claim every method {
+    @answer() == old @answer() and @model.minute >= old @model.minute
+  }
+  claim if @progress == :found { @answer() == @model.minute }
+  claim if @progress == :out_of_time { @answer() is none }
+
+// What the search will have found when it's over.
+pub spec fn Search.answer(self) -> Int? { earliest_ready(@model, @maturity.totals(), @limits) }
 
 pub fn Search.new(model: Model, maturity: Maturity, limits: Limits) -> Search {
   Search { model, maturity, limits }
@@ -68,6 +95,9 @@ pub fn Search.test_next(edit self) -> Int {
 
 // Goes on until the search is over, or has taken about this many steps of the model.
 pub fn Search.go_on(edit self, steps: Int) {
+  // A search never stalls.
+  claim if steps > 0 and @progress == :testing { @model.minute > old @model.minute }
+
   var taken = 0
   while @progress == :testing and taken < steps { taken += @test_next() }
 }
