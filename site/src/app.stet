@@ -15,8 +15,19 @@ import ./panels/status { Status }
 import ./panels/strength { Strength }
 import ./panels/top_bar { TopBar }
 import ./panels/trouble { Trouble }
+import ./rules/pour { Pour }
+import ./rules/saving
+import ./rules/uncovering { Search }
 import ./scene/scene { Scene }
 import ./session
+
+// Only these functions change the pour or move the search on, and each is proved to leave the
+// forecast and the search up to date. `restore` makes the pour that the page opens with.
+claim never uses Pour.new except [session.start, saving.restore]
+claim never uses Pour.apply except [session.apply, saving.restore]
+claim never uses Pour.set_limits except [session.set_limits]
+claim never uses Pour.step except [session.step_until, session.start, saving.restore]
+claim never uses Search.test_next except [session.search_a_while]
 
 view Page() {
   <div class="console dark" on.keydown={keys.press(event)}>

@@ -1,7 +1,10 @@
 // What the page tests share.
+import json
 import test_tabs { BrowserTab, becomes_true, css, open_tab }
+import ./rules/commands { Command, DiaryEntry }
 import ./rules/limits { Limits }
 import ./rules/pour { Pour }
+import ./rules/saving { SavedPour }
 import ./rules/sensors { Sensor }
 
 // The pour that the page opens with, for a test to run alongside it.
@@ -31,6 +34,18 @@ pub fn open_wrapped() -> BrowserTab {
   tab.click("Lay a blanket")
   wait_for_search(tab)
   tab
+}
+
+// Opens the page on a pour that's further on.
+pub fn open_saved(saved: SavedPour) -> BrowserTab {
+  tab = open_tab("/")
+  tab.store(:tab, "pour", json.encode(saved), is_heard: false)
+  tab.reload()
+  tab
+}
+
+pub fn on_day(number: Int, command: Command) -> DiaryEntry {
+  DiaryEntry { minute: (number - 1) * 1440, command }
 }
 
 pub fn wrapped_pour() -> Pour {

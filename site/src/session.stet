@@ -7,9 +7,10 @@ import ./rules/commands { Command }
 import ./rules/forecast
 import ./rules/jobs { Job }
 import ./rules/limits { Limits }
-import ./rules/model { Blankets }
+import ./rules/model { Blankets, Model, stops_change_nothing }
 import ./rules/pour { Pour }
 import ./rules/saving { SavedPour }
+import ./rules/uncovering { Search }
 import ./sentences
 
 // This many steps of the model fit comfortably between two frames.
@@ -38,8 +39,17 @@ pub live outlook = forecast.still_ahead(@last_forecast, @pour.minute())
 pub live coming_breach = forecast.breach_in(@outlook, @pour.limits())
 pub live advice = @pour.advice()
 
+// The forecast and the search are of the pour as it is now. No earliest time is shown during a gap.
+spec fn is_up_to_date(pour: Pour, last_changed: Model, search: Search) -> Bool {
+  identical(last_changed.as_of(pour.minute()), pour.model)
+    and search.model.minute >= pour.minute()
+    and if pour.do_sensors_work() { search.answer() == pour.earliest() }
+}
+
 // Every change to the pour ends with this, unless it's only time passing.
 fn look_ahead() {
+  claim is_up_to_date(@pour, @last_changed, @search)
+
   @last_changed = @pour.model
   @search = @pour.start_search()
 }
@@ -47,9 +57,17 @@ fn look_ahead() {
 task search_ahead {
   loop {
     await until @search.progress == :testing and @pour.model.conditions.blankets > 0
-    @search.go_on(search_steps_a_frame)
+    search_a_while()
     _ = await Window.next_frame()
   }
+}
+
+fn search_a_while() {
+  claim if is_up_to_date(old @pour, old @last_changed, old @search) {
+    is_up_to_date(@pour, @last_changed, @search)
+  }
+
+  @search.go_on(search_steps_a_frame)
 }
 
 task keep_saved {
@@ -59,16 +77,22 @@ task keep_saved {
 }
 
 pub fn start(job: Job) {
+  claim is_up_to_date(@pour, @last_changed, @search)
+
   @pour = Pour(job, @pour.limits())
   look_ahead()
 }
 
 pub fn apply(command: Command) {
+  claim is_up_to_date(@pour, @last_changed, @search)
+
   @pour.apply(command)
   look_ahead()
 }
 
 pub fn set_limits(limits: Limits) {
+  claim is_up_to_date(@pour, @last_changed, @search)
+
   @pour.set_limits(limits)
   look_ahead()
 }
@@ -114,16 +138,33 @@ pub fn toggle_clock() { @is_running = not @is_running and not @pour.is_over() }
 
 // This stops early, and pauses the clock, at anything that she would want to act on.
 pub fn run_until(minute: Int) {
-  while @pour.minute() < minute and not @pour.is_over() {
-    if step() is some(alert) {
-      toasts.show("Stopped: {alert}.")
-      pause()
-      break
-    }
+  if step_until(minute) is some(alert) {
+    toasts.show("Stopped: {alert}.")
+    pause()
   }
 
   if @pour.is_over() { pause() }
+}
+
+// Returns the reason, if it stops early. A search that the clock has passed is started again.
+fn step_until(minute: Int) -> Text? {
+  spec was_up_to_date = is_up_to_date(old @pour, old @last_changed, old @search)
+  claim if was_up_to_date { is_up_to_date(@pour, @last_changed, @search) }
+
+  var alert: Text? = none
+  while alert is none and @pour.minute() < minute and not @pour.is_over() {
+    invariant if was_up_to_date {
+      identical(@last_changed.as_of(@pour.minute()), @pour.model)
+        and if @pour.do_sensors_work() and @search.model.minute >= @pour.minute() {
+          @search.answer() == @pour.earliest()
+        }
+    }
+
+    alert = step()
+  }
+
   if @search.model.minute < @pour.minute() { @search = @pour.start_search() }
+  alert
 }
 
 // Takes one step, and returns a reason to stop there if there is one.
@@ -131,6 +172,7 @@ fn step() -> Text? {
   // Working out the advice is slow, and the search has ruled out every time before its own.
   may_become_ready = @search.model.minute <= @pour.minute() + clock.step and @advice != :uncover
   before = @pour.finding()
+  proof stops_change_nothing(@last_changed, @pour.minute(), @pour.minute() + clock.step)
   @pour.step()
   after = @pour.finding()
   if after.is_worse_than(before) { return sentences.breaches(after, @pour.limits()) }

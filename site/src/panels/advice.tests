@@ -1,6 +1,9 @@
 import test_tabs { becomes_true, css, open_tab, role }
-import ../helpers { at_time, open_wrapped, wait_for_search, wrapped_pour }
+import ../helpers {
+  at_time, on_day, open_saved, open_wrapped, pass_hours, wait_for_search, wrapped_pour,
+}
 import ../rules/limits { Limits }
+import ../rules/saving { SavedPour }
 
 with test_tabs
 
@@ -93,4 +96,31 @@ test "lifting the last blanket during a gap asks first too" {
   tab.click("Top sensor failure")
   tab.click("Lift a blanket")
   expect tab.has_text(role(:dialog), "until every sensor works")
+}
+
+// Concrete that's bared well before a cold night has cooled a little by then, and concrete that's
+// bared at dusk hasn't. So here the chance to uncover goes, and comes again in the night.
+test "once a time to uncover has gone by, the search finds the next one" {
+  set_time_limit(120s)
+  saved = SavedPour {
+    limits: Limits { spread: 17 },
+    minute: 12 * 1440 + 11 * 60,
+    diary: [on_day(2, :set_flow(40)), on_day(2, :set_water(10)), on_day(13, :bring_cold_night)],
+  }
+
+  var pour = saving.restore(saved)
+  pour.run_until(saved.minute + 3 * 60)
+  while pour.advice() != :uncover { pour.step() }
+  next_chance = at_time(pour.minute())
+
+  tab = open_saved(saved)
+  expect tab.is_visible("Ready to uncover")
+  pass_hours(tab, 3)
+  wait_for_search(tab)
+  expect tab.is_visible("Keep it covered") and tab.texts(earliest) == [next_chance]
+  expect tab.is_visible(
+    "If uncovered on {next_chance}: within the temperature limits from then on."
+  )
+  tab.click("Skip ahead")
+  expect tab.texts(role(:timer)) == [next_chance] and tab.is_visible("Ready to uncover")
 }

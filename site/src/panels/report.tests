@@ -1,22 +1,15 @@
-import json
-import test_tabs { BrowserTab, css, open_tab }
-import ../helpers { in_degrees }
-import ../rules/commands { Command, DiaryEntry }
+import test_tabs { BrowserTab, css }
+import ../helpers { in_degrees, on_day, open_saved }
+import ../rules/commands { DiaryEntry }
 import ../rules/saving { SavedPour }
 
 with test_tabs
 
 // This opens the page an hour before the end, and runs that hour.
 fn finish(diary: List<DiaryEntry>) -> BrowserTab {
-  tab = open_tab("/")
-  tab.store(:tab, "pour", json.encode(SavedPour { minute: 14 * 1440 - 60, diary }), is_heard: false)
-  tab.reload()
+  tab = open_saved(SavedPour { minute: 14 * 1440 - 60, diary })
   tab.click("+1 h")
   tab
-}
-
-fn on_day(number: Int, command: Command) -> DiaryEntry {
-  DiaryEntry { minute: (number - 1) * 1440, command }
 }
 
 test "a well kept pour's report gives its figures" {

@@ -26,7 +26,7 @@ pub type Logbook {
   claim every i in 1..@episodes.size { @episodes[i].from == @episodes[i - 1].to }
   claim every episode in @episodes { describes(episode, @minutes, @limits) }
 
-  claim every sensor: Sensor {
+  claim every sensor in Sensor.all {
     @maturity.units.at(sensor) == @minutes.sum(sample => earned(sample.at(sensor)))
   }
 

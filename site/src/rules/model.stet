@@ -65,6 +65,17 @@ pub spec fn Model.as_of(self, minute: Int) -> Model {
   if @minute >= min(minute, clock.end_of_forecast) { self } else { @next().as_of(minute) }
 }
 
+// Stopping on the way makes no difference.
+pub proof fn stops_change_nothing(model: Model, stop: Int, minute: Int) {
+  require stop <= minute
+  decreases max(clock.end_of_forecast - model.minute, 0)
+  claim identical(model.as_of(stop).as_of(minute), model.as_of(minute))
+
+  if model.minute < min(stop, clock.end_of_forecast) {
+    stops_change_nothing(model.next(), stop, minute)
+  }
+}
+
 pub fn Model.without_blankets(self) -> Model {
   claim result.conditions == Conditions { ..@conditions, blankets: 0 }
   claim identical(result, Model { ..self, conditions: result.conditions })

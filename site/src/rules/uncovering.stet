@@ -19,7 +19,8 @@ pub spec fn is_ready(model: Model, maturity: Maturity, limits: Limits) -> Bool {
 pub spec fn earliest_ready(model: Model, totals: Totals, limits: Limits) -> Int? {
   decreases max(end_of_watch - model.minute, 0)
   claim if result is some(minute) {
-    minute >= model.minute and (minute - model.minute) % clock.step == 0
+    minute >= model.minute
+      and (minute - model.minute) % clock.step == 0
       and (minute == model.minute or minute < end_of_watch + clock.step)
   }
 
