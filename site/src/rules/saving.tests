@@ -1,24 +1,62 @@
 import ./clock
 import ./commands { Command }
 
-type Hours = Int where 0 <= it <= 2
+// Quick moves share a minute or a night, and long ones reach the last days and the end of the
+// watch.
+table Wait     | minutes: Int {
+  no_time      | 0
+  quarter_hour | 15
+  hour         | 60
+  two_hours    | 120
+  night        | 11 * 60
+  day          | 25 * 60 + 15
+  days         | 4 * 1440 + 45
+}
+
+fn reloaded(pour: Pour) -> Pour { restore(json.decode<SavedPour>(json.encode(save(pour)))) }
+
+fn expect_same(restored: Pour, pour: Pour) {
+  expect restored.model == pour.model and restored.failed == pour.failed
+  expect restored.history == pour.history and restored.logbook == pour.logbook
+}
 
 test "a pour that's saved and restored has the same readings, settings and logbook" (
   job: Job,
   limits: Limits,
-  moves: List<(Hours, Command)>,
+  moves: List<(Wait, Command)>,
 ) {
   set_time_limit(120s)
   var pour = Pour(job, Limits {})
-  for (hours, command) in moves {
+  for (wait, command) in moves {
     pour.apply(command)
-    pour.run_until(pour.minute() + hours * clock.hour)
+    pour.run_until(pour.minute() + wait.minutes)
   }
 
   pour.set_limits(limits)
-  restored = restore(json.decode<SavedPour>(json.encode(save(pour))))
-  expect restored.model == pour.model and restored.failed == pour.failed
-  expect restored.history == pour.history and restored.logbook == pour.logbook
+  expect_same(reloaded(pour), pour)
+}
+
+test "maturity and gaps that last for days survive a reload at any point of the watch" {
+  set_time_limit(120s)
+  var pour = Pour(:winter, Limits { spread: 25 })
+  for (minute, command) in [
+    (2 * clock.day, Command.fail_sensor(:top)),
+    (5 * clock.day + 15, :fail_sensor(:pipe)),
+    (6 * clock.day, :bring_cold_night),
+    (7 * clock.day, :repair_sensor(:top)),
+    (9 * clock.day, :repair_sensor(:pipe)),
+    (10 * clock.day, :bring_cold_night),
+    (12 * clock.day, :set_blankets(0)),
+    (14 * clock.day - 15, :fail_sensor(:core)),
+    (14 * clock.day, :repair_sensor(:core)),
+  ] {
+    pour.run_until(minute)
+    expect_same(reloaded(pour), pour)
+    pour.apply(command)
+    expect_same(reloaded(pour), pour)
+  }
+
+  expect reloaded(pour).logbook.tally.gap == 7 * clock.day + 15
 }
 
 test "times that make no sense still restore a pour" {
