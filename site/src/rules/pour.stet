@@ -7,6 +7,7 @@ import ./limits { Finding, Limits, judge, keeps_limits }
 import ./logbook { Logbook }
 import ./maturity { has_kept_up }
 import ./model { Model }
+import ./replay { Course, only_the_last_counts, pauses_change_nothing, played }
 import ./sensors { PerSensor, Sample, Sensor, for_all_sensors, for_each_sensor, read_sensors }
 import ./uncovering { Obstacle, Search, earliest_ready, is_ready, obstacle }
 import ./weather { ColdNight }
@@ -33,10 +34,27 @@ pub type Pour {
   claim every method { has_kept_up(@logbook.maturity, old @logbook.maturity) }
   claim every method { @logbook.minutes.starts_with(old @logbook.minutes) }
 
+  // Nothing is done to a pour that the diary doesn't account for.
+  claim every pub method {
+    if old @follows_its_diary() { @follows_its_diary() }
+  }
+
+pub spec fn Pour.course(self) -> Course {
+  Course { model: @model, failed: @failed, minutes: @logbook.minutes }
+}
+
+// It has been handed over, and is just what playing its diary would give.
+pub spec fn Pour.follows_its_diary(self) -> Bool {
+  @model.minute >= handover
+    and @diary.all(entry => handover <= entry.minute <= @model.minute)
+    and identical(@course(), played(@model.job, @diary).until(@model.minute))
+}
+
 // The pour as the night shift hands it over.
 pub fn Pour.new(job: Job, limits: Limits) -> Pour {
   claim result.model.job == job and result.limits() == limits and result.minute() == handover
   claim result.failed == for_all_sensors(false) and result.diary.is_empty()
+  claim result.follows_its_diary()
 
   model = Model(job)
   var pour = Pour {
@@ -75,6 +93,7 @@ pub fn Pour.step(edit self) {
   require not @is_over()
   claim @model.minute == old @model.minute + clock.step
   claim identical(@model, (old @model).next())
+  claim identical(@course(), (old @course()).stepped())
   claim @failed == old @failed and @limits() == old @limits() and @diary == old @diary
 
   // A failed sensor logs no reading, and a working one logs its temperature at the end of the step.
@@ -97,6 +116,7 @@ pub fn Pour.step(edit self) {
     @earliest() == old @earliest()
   }
 
+  proof pauses_change_nothing(played(@model.job, @diary), @model.minute, @model.minute + clock.step)
   @model.advance()
   point = point_of(@model, @failed)
   @history.push(point)
@@ -105,6 +125,7 @@ pub fn Pour.step(edit self) {
 
 pub fn Pour.run_until(edit self, minute: Int) {
   claim identical(@model, (old @model).as_of(min(minute, end_of_watch)))
+  claim identical(@course(), (old @course()).until(minute))
   claim @failed == old @failed and @limits() == old @limits() and @diary == old @diary
   claim if stays_within(old @model, old @limits()) {
     @logbook.tally.outside == old @logbook.tally.outside
@@ -129,6 +150,7 @@ pub fn Pour.set_limits(edit self, limits: Limits) {
 
 // A command that would change nothing, or that comes too late, is ignored.
 pub fn Pour.apply(edit self, command: Command) {
+  claim identical(@course(), (old @course()).after(command))
   claim if old @is_over() { identical(self, old self) }
   claim if not old @is_over() {
     @model.conditions == conditions_after(command, old @model.conditions, @model.minute)
@@ -147,11 +169,15 @@ pub fn Pour.apply(edit self, command: Command) {
   if (@model.conditions, @failed) == before { return }
 
   entry = DiaryEntry { minute: @model.minute, command }
+  proof if old @follows_its_diary() { only_the_last_counts(@model.job, @diary, entry) }
   if @diary.last() is some(last) and entry.replaces(last) { _ = @diary.pop() }
   @diary.push(entry)
 }
 
 fn Pour.carry_out(edit self, command: Command) {
+  claim if not old @is_over() { identical(@course(), (old @course()).after(command)) }
+  claim identical(@logbook, old @logbook) and @history == old @history and @diary == old @diary
+
   has_night_begun = @coming_cold_night() is some(night) and night.from <= @model.minute
   edit conditions = @model.conditions
   match command {

@@ -1,10 +1,12 @@
 // What's kept of a pour across a reload. The model is deterministic, so playing the diary again
 // gives back every reading.
 import json { Json }
+import ./clock { handover }
 import ./commands { DiaryEntry }
 import ./jobs { Job }
 import ./limits { Limits }
 import ./pour { Pour }
+import ./replay { pauses_change_nothing, played }
 
 pub data SavedPour {
   job: Job = :spring,
@@ -20,12 +22,48 @@ pub fn save(pour: Pour) -> SavedPour {
 }
 
 pub fn restore(saved: SavedPour) -> Pour {
+  claim result.limits() == saved.limits
+  claim if saved.minute >= handover and every entry in saved.diary { entry.minute >= handover } {
+    identical(result.course(), played(saved.job, saved.diary).until(saved.minute))
+  }
+
   var pour = Pour(saved.job, saved.limits)
-  for entry in saved.diary {
+  for done, entry in saved.diary {
+    invariant pour.minute() >= handover and pour.limits() == saved.limits
+    invariant if every any_entry in saved.diary { any_entry.minute >= handover } {
+      identical(
+        pour.course(),
+        if done == 0 {
+          played(saved.job, []).until(handover)
+        } else {
+          played(saved.job, saved.diary[..done])
+        },
+      )
+    }
+
+    proof if entry.minute >= handover {
+      pauses_change_nothing(played(saved.job, []), handover, entry.minute)
+    }
+
     pour.run_until(entry.minute)
     pour.apply(entry.command)
   }
 
+  proof if saved.minute >= handover {
+    pauses_change_nothing(played(saved.job, []), handover, saved.minute)
+  }
+
   pour.run_until(saved.minute)
   pour
+}
+
+// A reload takes no maturity away and loses no gap, however long the diary is.
+pub proof fn a_reload_loses_nothing(pour: Pour) {
+  require pour.follows_its_diary()
+
+  spec restored = restore(save(pour))
+  claim identical(restored.model, pour.model) and restored.failed == pour.failed
+  claim restored.limits() == pour.limits() and restored.logbook.minutes == pour.logbook.minutes
+  claim restored.logbook.maturity == pour.logbook.maturity
+  claim restored.logbook.tally == pour.logbook.tally
 }
