@@ -22,24 +22,19 @@ pub fn save(pour: Pour) -> SavedPour {
 }
 
 pub fn restore(saved: SavedPour) -> Pour {
+  spec is_after_handover = saved.minute >= handover and saved.diary.all(it => it.minute >= handover)
   claim result.limits() == saved.limits
-  claim if saved.minute >= handover and every entry in saved.diary { entry.minute >= handover } {
+  claim if is_after_handover {
     identical(result.course(), played(saved.job, saved.diary).until(saved.minute))
   }
 
   var pour = Pour(saved.job, saved.limits)
+  spec handed_over = pour.course()
   for done, entry in saved.diary {
+    spec so_far = if done == 0 { handed_over } else { played(saved.job, saved.diary[..done]) }
+
     invariant pour.minute() >= handover and pour.limits() == saved.limits
-    invariant if every any_entry in saved.diary { any_entry.minute >= handover } {
-      identical(
-        pour.course(),
-        if done == 0 {
-          played(saved.job, []).until(handover)
-        } else {
-          played(saved.job, saved.diary[..done])
-        },
-      )
-    }
+    invariant if is_after_handover { identical(pour.course(), so_far) }
 
     proof if entry.minute >= handover {
       pauses_change_nothing(played(saved.job, []), handover, entry.minute)
@@ -66,4 +61,9 @@ pub proof fn a_reload_loses_nothing(pour: Pour) {
   claim restored.limits() == pour.limits() and restored.logbook.minutes == pour.logbook.minutes
   claim restored.logbook.maturity == pour.logbook.maturity
   claim restored.logbook.tally == pour.logbook.tally
+}
+
+// The page keeps it as JSON.
+pub proof fn saved_text_reads_back(saved: SavedPour) {
+  claim json.try_decode<SavedPour>(json.encode(saved)) == saved
 }
