@@ -29,6 +29,18 @@ test "a reload brings back the pour as it was" {
   expect tab.screen() == before
 }
 
+test "a failure or a limit is kept by a reload, though the clock hasn't moved since" {
+  set_time_limit(120s)
+  tab = open_tab("/")
+  tab.click("Top sensor failure")
+  tab.reload()
+  expect tab.is_visible("No signal from Top.")
+  tab.type("Largest spread, °C", "25")
+  tab.click("Apply limits")
+  tab.reload()
+  expect tab.is_visible("Spread ≤ 25")
+}
+
 test "a saved pour that can't be read gives a fresh one" {
   tab = open_tab("/")
   tab.click("+1 h")

@@ -13,3 +13,10 @@ test "a failed sensor's cell is blank, and its minute is a gap" {
     "2,15.0,2.0,-0.5,10.0,outside",
   ]
 }
+
+test "the verdicts go by her limits, and a breach during a gap is still a gap" {
+  var logbook = Logbook(Limits { hottest: 50 })
+  logbook.add_minute(PerSensor { core: 505, top: 400, side: 390, pipe: 450 })
+  logbook.add_minute(PerSensor { core: 505, top: none, side: 390, pipe: 450 })
+  expect to_csv(logbook).lines()[1..] == ["0,50.5,40.0,39.0,45.0,outside", "1,50.5,,39.0,45.0,gap"]
+}

@@ -99,3 +99,28 @@ test "the trial goes back to the earliest time when it's cleared, and is withhel
   tab.click("Core sensor failure")
   expect line(tab, "path.trial").is_empty() and tab.texts(css(".caption .key")).is_empty()
 }
+
+test "a trial is judged by her limits" {
+  set_time_limit(120s)
+  tab = open_tab("/")
+  point_at_hour(tab, 334)
+  tab.pointer_down()
+  tab.pointer_up()
+  expect tab.is_visible(
+    "If uncovered on Day 14, 22:00: within the temperature limits from then on."
+  )
+  tab.type("Largest spread, °C", "19")
+  tab.click("Apply limits")
+  expect tab.has_text(css(".caption"), "If uncovered on Day 14, 22:00: spread over 19 °C by")
+}
+
+test "a trial is dropped once its time has gone by" {
+  set_time_limit(120s)
+  tab = open_tab("/")
+  tab.press_in(css(".plots"), "right")
+  tab.press("enter")
+  pass_hours(tab, 3)
+  expect tab.has_text(css(".caption"), "If uncovered on Day 2, 11:00")
+  pass_hours(tab, 1)
+  expect not tab.has_text(css(".caption"), "If uncovered on Day 2, 11:00")
+}

@@ -124,3 +124,24 @@ test "once a time to uncover has gone by, the search finds the next one" {
   tab.click("Skip ahead")
   expect tab.texts(role(:timer)) == [next_chance] and tab.is_visible("Ready to uncover")
 }
+
+test "strong concrete that would still breach is asked about, and ready concrete isn't" {
+  set_time_limit(120s)
+  tab = open_saved(SavedPour { minute: 14 * 1440 - 5 * 60 })
+  tab.click("Lift a blanket")
+  expect tab.has_text(role(:dialog), "Uncovered now: spread over 20 °C by")
+  tab.press("escape")
+  pass_hours(tab, 1)
+  tab.click("Lift a blanket")
+  expect tab.is_visible("No blankets")
+}
+
+test "bare concrete is said to stay within limits only while its forecast does" {
+  set_time_limit(120s)
+  tab = open_saved(SavedPour { minute: 14 * 1440 - 4 * 60 })
+  tab.click("Lift all the blankets")
+  expect tab.has_text(css(".advice"), "is forecast to stay within your limits")
+  tab.type("Largest spread, °C", "19")
+  tab.click("Apply limits")
+  expect tab.has_text(css(".advice"), "won't stay within your limits")
+}

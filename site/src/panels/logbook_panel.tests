@@ -58,3 +58,13 @@ test "the diary lists what was done, newest first" {
     "Day 2, 08:00", "Changed to 2 blankets",
   ]
 }
+
+test "a breach during a gap is listed as a gap that names the breach" {
+  tab = open_tab("/")
+  tab.click("Top sensor failure")
+  pass_hours(tab, 1)
+  tab.type("Hottest, °C", "50")
+  tab.click("Apply limits")
+  expect tab.texts(cells)[..4]
+    == ["Day 2, 08:00", "Day 2, 09:00", "60", "Gap: no signal from Top; hottest over 50 °C"]
+}

@@ -1,5 +1,5 @@
 import test_tabs { css, open_tab, role, wait }
-import ../helpers { at_time, in_degrees, open_wrapped, opening_pour, wait_for_search }
+import ../helpers { at_time, in_degrees, open_wrapped, opening_pour, wait_for_search, wrapped_pour }
 
 with test_tabs
 
@@ -58,4 +58,20 @@ test "the sliders stay where they are while the forecast changes" {
     wait_for_search(tab)
     expect tab.bounding_box("Water temperature") == before
   }
+}
+
+test "the forecast's warning goes by her limits, and ends when the breach is over" {
+  set_time_limit(120s)
+  var pour = wrapped_pour()
+  while pour.model.temperatures().core <= 580 { pour.step() }
+
+  tab = open_wrapped()
+  tab.type("Hottest, °C", "58")
+  tab.click("Apply limits")
+  expect tab.is_visible("Forecast: hottest over 58 °C by {at_time(pour.minute())}.")
+  wait_for_search(tab)
+  tab.click("Skip ahead")
+  expect tab.is_visible("Stopped: hottest over 58 °C.")
+  tab.click("Skip ahead")
+  expect tab.texts(css(".heads-up")) == ["Forecast: no breach on these settings."]
 }
