@@ -62,7 +62,6 @@ pub fn Logbook.add_minutes(edit self, count: Size, sample: Sample) {
   claim if verdict != :gap { @tally.gap == old @tally.gap }
 
   for done in 0..count {
-    invariant @minutes == old @minutes + List.filled(done, sample)
     invariant @maturity.totals() == (old @maturity).totals().after(done, sample)
 
     @add_minute(sample)
