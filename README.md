@@ -19,18 +19,35 @@ It's written in Stet, whose pages are experimental, and it has only been tried i
 
 ## The rules that it keeps
 
-These are proved, for any readings and settings, of the code in site/src/rules/.
+### Proved
 
-1. **Uncovering is advised only if the forecast without blankets stays within your temperature limits,** at all four sensors and at every quarter of an hour through day 17. It's advised exactly when that holds, every sensor works, each has the strength that you ask for, and there's a blanket to lift. A time that the search finds passes the same tests of temperature and strength. While a forecast is clean and nothing is changed, no step of the clock logs a breach.
+These hold for any readings, settings and limits.
+
+1. **Uncovering is advised only if the forecast without blankets stays within your temperature limits,** at all four sensors and at every quarter of an hour to the forecast's end. It's advised exactly when that holds, every sensor works, each has the strength that you ask for, and there's a blanket to lift.
+   - **Following the advice is safe.** If you lift the blankets when it's advised, before the watch is over, and change nothing else, you get the very forecast that was judged, and every later minute is logged as within limits.
+   - **The search finds the earliest time.** While every sensor works and a blanket is on, running the clock brings the advice at the time that was found, and not before. If it finds none, the advice never comes.
+   - **A forecast's warning, and "If uncovered on …", pass the same test of temperature as the advice.** The trial keeps the blankets on until its time, and has none after that. It doesn't look at strength.
+   - **Nothing goes stale.** A new pour, a command, new limits, the clock and the search's own work each leave the forecast and the search in step with the pour. While a forecast is clean and nothing is changed, no minute is counted as outside limits.
 2. **Estimated maturity never decreases.** At each sensor it's the sum of that sensor's readings above 0 °C, minute by minute. Time can only add to it, and neither a command nor new limits can change it. More maturity never gives a lower strength.
 3. **Minutes with a failed sensor are listed as gaps, and never counted as within limits.** Every minute is logged. One is listed in a gap exactly when a sensor had failed, and counted as within limits exactly when all four had readings that kept them. That still holds after the limits are changed.
+   - A working sensor logs the model's temperature at the end of the step, and a failed one logs nothing. The history that the charts draw has the same readings. Nothing alters a reading once it's logged.
+   - Each command changes just the thing that it names. A sensor stays failed until that sensor is repaired.
+4. **A reload loses nothing.** Saving a pour as JSON and restoring it gives the same concrete, settings, failed sensors, limits, readings, maturity and counts of minutes, however long its diary is.
 
-The rest is only tested:
+### Where the proofs stop
 
-- **The physics.** The proofs take the model's temperatures as given. Tests compare it with the exact solution for a cooling face, and check that it conserves heat. Its constants and its strength curve are plausible, but aren't fitted to a real mix.
-- **That the time that's shown is the earliest.** It's proved that one move of the search skips no time that's ready. Starting it again after each change is tested.
-- **All that the page draws and says:** the figures, the charts and their forecast lines, the heat map, the logbook's tables, the report and the CSV. Page tests read those back.
-- **Saving.** A reload plays the diary again, and a test compares the result on generated diaries.
+- **They take the model's temperatures as given,** and the forecast's end as the code sets it.
+- **They stop short of the screen.** They cover site/src/rules/, and the functions in session.stet that change the pour or the search. That the views and live values pass those the right things, and show their answers, is only tested. So is the forecast and the search that the page opens with.
+- **Claims in app.stet keep other code from calling the methods that change a pour or a search.** They name today's methods, so add a line for a new one. They don't stop session.stet from assigning to its vars. Claims about a page's vars are experimental in Stet.
+- **They're about calls that return.** Indexes, overflow and each `require` are checked at run time wherever the compiler hasn't ruled a failure out. One that failed would stop that piece of work, and give no answer.
+
+### Only tested
+
+- **The physics.** Tests compare it with the exact solution for a cooling face, and check that it conserves heat. Its constants and its strength curve are plausible, but aren't fitted to a real mix.
+- **That forecasts run through day 17.**
+- **All that the page draws and says:** the figures, the charts and their forecast lines, the heat map, the logbook's tables, the report and the CSV. Page tests read those back. That includes which breach the advice names, and the hints.
+- **That the clock stops** at a new breach and when it's time to uncover, and that lifting the last blanket against the advice asks first.
+- **That the browser keeps the pour** after each change.
 
 ## Where the brief was silent
 
@@ -40,13 +57,14 @@ The rest is only tested:
 - Uncovering isn't advised while any sensor has failed. You can always uncover against the advice, after a question.
 - A failed sensor earns no maturity, so its strength is underestimated from then on.
 - If the working sensors show a breach during a gap, the minute counts as a gap, and its row names the breach too.
+- The earliest time can be the very end of day 14, when it's too late to lift a blanket.
 - New limits judge the whole record again. They can clear a breach, but never a gap.
 
 ## The code
 
 | In site/src/ | |
 |-|-|
-| rules/ | The model, the logbook, the forecast and the advice, with their claims. Start at pour.stet |
+| rules/ | The model, the logbook, the forecast and the advice, with their claims. Start at pour.stet. replay.stet is only for proofs |
 | session.stet | The page's state, its clock, and the search that runs between frames |
 | scene/, charts/, panels/ | The views |
 

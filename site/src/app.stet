@@ -21,8 +21,9 @@ import ./rules/uncovering { Search }
 import ./scene/scene { Scene }
 import ./session
 
-// Only these functions change the pour or move the search on, and each is proved to leave the
-// forecast and the search up to date. `restore` makes the pour that the page opens with.
+// The pour is changed, and the search moved on, only through the session's functions that are
+// proved to leave the forecast and the search up to date. `restore` makes the pour that the page
+// opens with.
 claim never uses Pour.new except [session.start, saving.restore]
 claim never uses Pour.apply except [session.apply, saving.restore]
 claim never uses Pour.set_limits except [session.set_limits]
