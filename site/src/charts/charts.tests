@@ -124,3 +124,14 @@ test "a trial is dropped once its time has gone by" {
   pass_hours(tab, 1)
   expect not tab.has_text(css(".caption"), "If uncovered on Day 2, 11:00")
 }
+
+test "uncovering can be tried in the last hour of the watch, but not at its end" {
+  set_time_limit(120s)
+  tab = open_tab("/")
+  for hours in [335, 336] {
+    point_at_hour(tab, hours)
+    tab.pointer_down()
+    tab.pointer_up()
+    expect tab.has_text(css(".caption"), "If uncovered on Day 14, 23:00")
+  }
+}

@@ -145,3 +145,19 @@ test "bare concrete is said to stay within limits only while its forecast does" 
   tab.click("Apply limits")
   expect tab.has_text(css(".advice"), "won't stay within your limits")
 }
+
+// On these settings the weakest concrete gets to 46 MPa in the very last step of the watch.
+test "the end of the watch, when no blanket can be lifted, isn't offered as a time to uncover" {
+  set_time_limit(120s)
+  tab = open_saved(SavedPour {
+    limits: Limits { spread: 40, strength: 46 },
+    minute: 14 * 1440 - 60,
+    diary: [on_day(2, :set_flow(18)), on_day(2, :set_water(22))],
+  })
+
+  wait_for_search(tab)
+  expect tab.texts(earliest) == ["None by the end of day 14"]
+  tab.click("+1 h")
+  expect tab.has_text(css(".report"), "46.0 MPa")
+    and not tab.is_visible("Stopped: it's ready to uncover.")
+}
