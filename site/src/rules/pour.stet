@@ -225,12 +225,14 @@ pub fn Pour.advice(self) -> Advice {
   :keep_covered(in_the_way)
 }
 
-// The harm that the advice is there to prevent. If she follows it and changes nothing else, she
-// gets the forecast that it was judged on, and every minute from then on is within her limits.
+// The harm that the advice is there to prevent. She can always follow it. If she does and changes
+// nothing else, she gets the forecast that it was judged on, and every minute from then on is
+// within her limits.
 pub proof fn following_the_advice_is_safe(pour: Pour, minute: Int) {
-  require pour.advice() == :uncover and not pour.is_over()
+  require pour.advice() == :uncover
 
   spec later = uncovered_until(pour, minute)
+  claim later.model.conditions.blankets == 0
   claim identical(later.model, pour.model.without_blankets().as_of(min(minute, end_of_watch)))
   claim later.logbook.tally.within - pour.logbook.tally.within == later.minute() - pour.minute()
 }
