@@ -23,8 +23,8 @@ It's written in Stet, whose pages are experimental, and it has only been tried i
 
 These hold for any readings, settings and limits.
 
-1. **Uncovering is advised only if the forecast without blankets stays within your temperature limits,** at all four sensors and at every quarter of an hour to the forecast's end. It's advised exactly when that holds, every sensor works, each has the strength that you ask for, and there's a blanket to lift.
-   - **Following the advice is safe.** If you lift the blankets when it's advised, before the watch is over, and change nothing else, you get the very forecast that was judged, and every later minute is logged as within limits.
+1. **Uncovering is advised only if the forecast without blankets stays within your temperature limits,** at all four sensors and at every quarter of an hour to the forecast's end. It's advised exactly when that holds, every sensor works, each has the strength that you ask for, and there's a blanket to lift before the watch is over.
+   - **Following the advice is safe.** You can lift the blankets whenever it's advised. If you do, and change nothing else, you get the very forecast that was judged, and every later minute is logged as within limits.
    - **The search finds the earliest time.** While every sensor works and a blanket is on, running the clock brings the advice at the time that was found, and not before. If it finds none, the advice never comes.
    - **A forecast's warning, and "If uncovered on …", pass the same test of temperature as the advice.** The trial keeps the blankets on until its time, and has none after that. It doesn't look at strength.
    - **Nothing goes stale.** A new pour, a command, new limits, the clock and the search's own work each leave the forecast and the search in step with the pour. While a forecast is clean and nothing is changed, no minute is counted as outside limits.
@@ -57,7 +57,6 @@ These hold for any readings, settings and limits.
 - Uncovering isn't advised while any sensor has failed. You can always uncover against the advice, after a question.
 - A failed sensor earns no maturity, so its strength is underestimated from then on.
 - If the working sensors show a breach during a gap, the minute counts as a gap, and its row names the breach too.
-- The earliest time can be the very end of day 14, when it's too late to lift a blanket.
 - New limits judge the whole record again. They can clear a breach, but never a gap.
 
 ## The code

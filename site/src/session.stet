@@ -122,7 +122,7 @@ fn objection() -> Text? {
   match @advice {
     :keep_covered(obstacle) => sentences.why_keep_covered(obstacle, @pour)
     :repair_sensors => sentences.why_no_advice
-    :uncover | :already_uncovered => none
+    :uncover | :already_uncovered | :too_late => none
   }
 }
 

@@ -7,7 +7,7 @@ import ../session
 var picked_minute: Int? = none
 
 // There's nothing to try if the blankets are off already, and no trusting it while a sensor is out.
-pub live can_try = not session.pour.is_over() and session.advice is :uncover | :keep_covered(_)
+pub live can_try = session.advice is :uncover | :keep_covered(_)
 
 pub live picked: Int? = if @picked_minute is some(minute) and is_open(minute) {
   minute
@@ -23,11 +23,11 @@ pub live points: List<Point> =
 pub live breach: Breach? = forecast.breach_in(@points, session.pour.limits())
 
 fn is_open(minute: Int) -> Bool {
-  @can_try and session.pour.minute() <= minute <= clock.end_of_watch
+  @can_try and session.pour.minute() <= minute < clock.end_of_watch
 }
 
 fn earliest() -> Int? {
-  if @can_try and session.advice == :uncover { return session.pour.minute() }
+  if session.advice == :uncover { return session.pour.minute() }
   found = session.search.model.minute
   if session.search.progress == :found and is_open(found) { found } else { none }
 }

@@ -33,6 +33,7 @@ pub view Advice() {
         <p>{sentences.why_no_advice}</p>
       }
       :already_uncovered => <Uncovered/>
+      :too_late => <h3>"The watch is over"</h3>
     }
   </section>
 }

@@ -207,18 +207,20 @@ pub fn Pour.uncovered_since(self) -> Int? {
   @diary.last_where(entry => entry.command == :set_blankets(0))?.minute
 }
 
-pub type Advice = uncover | keep_covered(Obstacle) | repair_sensors | already_uncovered
+pub type Advice = uncover | keep_covered(Obstacle) | repair_sensors | already_uncovered | too_late
 
 // This is worked out from the pour as it is, so there's no saved answer that could go stale.
 pub fn Pour.advice(self) -> Advice {
   claim (result == :uncover)
     == (@model.conditions.blankets > 0
+      and not @is_over()
       and @do_sensors_work()
       and is_ready(@model, @logbook.maturity, @limits()))
 
   // Uncovering is advised only if the forecast without blankets stays within the limits.
   claim if result == :uncover { stays_within(@model.without_blankets(), @limits()) }
 
+  if @is_over() { return :too_late }
   if @model.conditions.blankets == 0 { return :already_uncovered }
   if @failed != for_all_sensors(false) { return :repair_sensors }
   in_the_way = obstacle(@model, @logbook.maturity, @limits()) else return :uncover

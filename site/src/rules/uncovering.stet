@@ -15,18 +15,16 @@ pub spec fn is_ready(model: Model, maturity: Maturity, limits: Limits) -> Bool {
 }
 
 // The first step of the clock at which the concrete is ready, if nothing is changed and every
-// sensor works. It's none if the watch ends first.
+// sensor works. It's none unless that comes before the watch ends, while a blanket can be lifted.
 pub spec fn earliest_ready(model: Model, totals: Totals, limits: Limits) -> Int? {
   decreases max(end_of_watch - model.minute, 0)
   claim if result is some(minute) {
-    minute >= model.minute
-      and (minute - model.minute) % clock.step == 0
-      and (minute == model.minute or minute < end_of_watch + clock.step)
+    model.minute <= minute < end_of_watch and (minute - model.minute) % clock.step == 0
   }
 
+  if model.minute >= end_of_watch { return none }
   is_strong = totals.weakest_strength() >= limits.strength * 10
   if is_strong and stays_within(model.without_blankets(), limits) { return model.minute }
-  if model.minute >= end_of_watch { return none }
   next = model.next()
   earliest_ready(next, totals.after(clock.step, expected_sample(next)), limits)
 }
@@ -34,7 +32,9 @@ pub spec fn earliest_ready(model: Model, totals: Totals, limits: Limits) -> Int?
 // What stands in the way of lifting every blanket at this moment.
 pub fn obstacle(model: Model, maturity: Maturity, limits: Limits) -> Obstacle? {
   claim (result is none) == is_ready(model, maturity, limits)
-  claim (result is none) == (earliest_ready(model, maturity.totals(), limits) == model.minute)
+  claim if model.minute < end_of_watch {
+    (result is none) == (earliest_ready(model, maturity.totals(), limits) == model.minute)
+  }
 
   if maturity.weakest_strength() < limits.strength * 10 { return :too_weak }
   :would_breach(try first_breach(model.without_blankets(), limits))
@@ -49,8 +49,9 @@ pub type Search {
   pub readonly model: Model,
   pub readonly maturity: Maturity,
   pub readonly limits: Limits,
-  pub readonly progress: Progress = :testing,
+  pub readonly progress: Progress,
 }
+  claim (@progress == :out_of_time) == (@model.minute >= end_of_watch)
   claim if @progress == :found { is_ready(@model, @maturity, @limits) }
 
   // However the work is cut up, a search ends with the answer that it set out to find.
@@ -64,7 +65,8 @@ pub type Search {
 pub spec fn Search.answer(self) -> Int? { earliest_ready(@model, @maturity.totals(), @limits) }
 
 pub fn Search.new(model: Model, maturity: Maturity, limits: Limits) -> Search {
-  Search { model, maturity, limits }
+  progress: Progress = if model.minute < end_of_watch { :testing } else { :out_of_time }
+  Search { model, maturity, limits, progress }
 }
 
 // Returns about how many steps of the model the test took.
@@ -73,19 +75,15 @@ pub fn Search.test_next(edit self) -> Int {
 
   // It stops at the first time that's ready, and never skips one.
   claim (@progress == :found) == is_ready(old @model, old @maturity, old @limits)
-  claim @model.minute == old @model.minute + if @progress == :testing { clock.step } else { 0 }
+  claim @model.minute == old @model.minute + if @progress == :found { 0 } else { clock.step }
 
   in_the_way = obstacle(@model, @maturity, @limits) else {
     @progress = :found
     return 0
   }
 
-  if @model.minute >= end_of_watch {
-    @progress = :out_of_time
-    return 0
-  }
-
   @model.advance()
+  if @model.minute >= end_of_watch { @progress = :out_of_time }
   sample = expected_sample(@model)
   for _ in 0..clock.step { @maturity.add_minute(sample) }
   match in_the_way {
