@@ -19,3 +19,28 @@ test "a cold night takes back the notice that it's ready to uncover" {
   tab.click("Cold night")
   expect tab.is_visible("Keep it covered") and not tab.is_visible(ready_notice)
 }
+
+type Deed = command | key | slider | new_limits | new_pour | time_passing | just_looking
+
+test "the notice of a stop stays just as long as the pour is as it was then" {
+  set_time_limit(240s)
+  tab = stopped_when_ready()
+  deed = Deed.all[each(0..Deed.all.size)]
+  match deed {
+    :command => tab.click("Top sensor failure")
+    :key => tab.press("l")
+    :slider => tab.type("Water temperature", "5")
+    :new_limits => {
+      tab.type("Largest spread, °C", "10")
+      tab.click("Apply limits")
+    }
+    :new_pour => {
+      tab.click("New pour")
+      tab.click("Winter pour")
+    }
+    :time_passing => tab.click("+1 h")
+    :just_looking => tab.click("Diary")
+  }
+
+  expect tab.is_visible(ready_notice) == (deed == :just_looking)
+}
