@@ -29,6 +29,9 @@ pub var pour = saving.restore(@saved.value)
 pub var is_running = false
 pub var speed = Speed.medium
 
+// Why the clock has just stopped. Any change to the pour could make that false, and so clears it.
+var stopped_for: Text? = none
+
 // The model as it was at the last change. The clock follows a forecast exactly, so one that's made
 // from here stays true until the next change, and so does the search.
 pub var last_changed = @pour.model
@@ -48,8 +51,9 @@ spec fn is_up_to_date(pour: Pour, last_changed: Model, search: Search) -> Bool {
 
 // Every change to the pour ends with this, unless it's only time passing.
 fn look_ahead() {
-  claim is_up_to_date(@pour, @last_changed, @search)
+  claim is_up_to_date(@pour, @last_changed, @search) and @stopped_for is none
 
+  @stopped_for = none
   @last_changed = @pour.model
   @search = @pour.start_search()
 }
@@ -138,12 +142,17 @@ pub fn toggle_clock() { @is_running = not @is_running and not @pour.is_over() }
 
 // This stops early, and pauses the clock, at anything that she would want to act on.
 pub fn run_until(minute: Int) {
-  if step_until(minute) is some(alert) {
-    toasts.show("Stopped: {alert}.")
-    pause()
-  }
+  @stopped_for = step_until(minute)
+  if @stopped_for is not none or @pour.is_over() { pause() }
+}
 
-  if @pour.is_over() { pause() }
+// Only a toast that has a button goes away when its task is stopped.
+task announce_stop {
+  restart on @stopped_for
+
+  reason = @stopped_for else return
+  _ = await toasts.show_with_button("Stopped: {reason}.", "OK", duration: 5s)
+  @stopped_for = none
 }
 
 // Returns the reason, if it stops early. A search that the clock has passed is started again.
