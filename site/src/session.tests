@@ -1,5 +1,5 @@
-import test_tabs { BrowserTab }
-import ./helpers { open_saved }
+import test_tabs { BrowserTab, wait }
+import ./helpers { on_day, open_saved }
 
 with test_tabs
 
@@ -43,4 +43,21 @@ test "the notice of a stop stays just as long as the pour is as it was then" {
   }
 
   expect tab.is_visible(ready_notice) == (deed == :just_looking)
+}
+
+fn running_from(saved: SavedPour) -> BrowserTab {
+  tab = open_saved(saved)
+  tab.set_frame_rate(5)
+  tab.click("1 h/s")
+  tab.click("Run")
+  tab
+}
+
+test "a running clock stops at a breach that a repaired sensor brings to light" {
+  set_time_limit(120s)
+  tab = running_from(SavedPour { minute: 3 * 1440, diary: [on_day(2, :fail_sensor(:side))] })
+  tab.click("Side sensor failure")
+  wait(1s)
+  expect tab.is_visible("Outside limits") and tab.is_visible("Stopped: spread over 20 °C.")
+  expect tab.is_visible("Run")
 }
