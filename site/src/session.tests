@@ -1,4 +1,4 @@
-import test_tabs { BrowserTab, wait }
+import test_tabs { BrowserTab, role, wait }
 import ./helpers { on_day, open_saved }
 
 with test_tabs
@@ -20,6 +20,11 @@ test "a cold night takes back the notice that it's ready to uncover" {
   expect tab.is_visible("Keep it covered") and not tab.is_visible(ready_notice)
 }
 
+fn set_limit(tab: BrowserTab, label: Str, number: Str) {
+  tab.type(label, number)
+  tab.click("Apply limits")
+}
+
 type Deed = command | key | slider | new_limits | new_pour | time_passing | just_looking
 
 test "the notice of a stop stays just as long as the pour is as it was then" {
@@ -30,10 +35,7 @@ test "the notice of a stop stays just as long as the pour is as it was then" {
     :command => tab.click("Top sensor failure")
     :key => tab.press("l")
     :slider => tab.type("Water temperature", "5")
-    :new_limits => {
-      tab.type("Largest spread, °C", "10")
-      tab.click("Apply limits")
-    }
+    :new_limits => set_limit(tab, "Largest spread, °C", "10")
     :new_pour => {
       tab.click("New pour")
       tab.click("Winter pour")
@@ -45,8 +47,8 @@ test "the notice of a stop stays just as long as the pour is as it was then" {
   expect tab.is_visible(ready_notice) == (deed == :just_looking)
 }
 
-fn running_from(saved: SavedPour) -> BrowserTab {
-  tab = open_saved(saved)
+fn running_from(start_from: SavedPour) -> BrowserTab {
+  tab = open_saved(start_from)
   tab.set_frame_rate(5)
   tab.click("1 h/s")
   tab.click("Run")
@@ -60,4 +62,54 @@ test "a running clock stops at a breach that a repaired sensor brings to light" 
   wait(1s)
   expect tab.is_visible("Outside limits") and tab.is_visible("Stopped: spread over 20 °C.")
   expect tab.is_visible("Run")
+}
+
+table Change       | notice: Str {
+  tighter_limit    | "Stopped: spread over 10 °C."
+  looser_limit     | "Stopped: it's ready to uncover."
+  repaired_sensor  | "Stopped: it's ready to uncover."
+  cooler_water     | "Stopped: it's ready to uncover."
+  called_off_night | "Stopped: it's ready to uncover."
+  another_blanket  | ""
+}
+
+// By day 11, a pour that has been cooled hard is ready, unless something stands in the way.
+fn held_back_until(change: Change) -> SavedPour {
+  var held_back = SavedPour {
+    minute: 10 * 1440,
+    diary: [on_day(2, :set_flow(40)), on_day(2, :set_water(20))],
+  }
+
+  match change {
+    :repaired_sensor => held_back.diary.push(on_day(11, :fail_sensor(:top)))
+    :cooler_water => held_back.diary.push(on_day(11, :set_water(40)))
+    :called_off_night => held_back.diary.push(on_day(11, :bring_cold_night))
+    :tighter_limit | :looser_limit | :another_blanket => held_back.limits.strength = 50
+  }
+
+  held_back
+}
+
+test "a running clock stops for any change that brings a breach or the advice, and for no other" {
+  set_time_limit(240s)
+  change = Change.all[each(0..Change.all.size)]
+  tab = running_from(held_back_until(change))
+  wait(1s)
+  expect tab.is_visible("Keep it covered") and tab.is_visible("Pause")
+  match change {
+    :tighter_limit => set_limit(tab, "Largest spread, °C", "10")
+    :looser_limit => set_limit(tab, "Strength needed, MPa", "25")
+    :repaired_sensor => tab.click("Top sensor failure")
+    :cooler_water => tab.type("Water temperature", "20")
+    :called_off_night => tab.click("Cold night")
+    :another_blanket => tab.click("Lay a blanket")
+  }
+
+  changed_at = tab.texts(role(:timer))
+  wait(1s)
+  if change.notice.is_empty() {
+    expect tab.is_visible("Pause") and tab.texts(role(:timer)) != changed_at
+  } else {
+    expect tab.is_visible(change.notice) and tab.texts(role(:timer)) == changed_at
+  }
 }
