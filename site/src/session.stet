@@ -6,7 +6,7 @@ import ./rules/clock
 import ./rules/commands { Command }
 import ./rules/forecast
 import ./rules/jobs { Job }
-import ./rules/limits { Limits }
+import ./rules/limits { Finding, Limits }
 import ./rules/model { Blankets, Model, stops_change_nothing }
 import ./rules/pour { Pour }
 import ./rules/saving { SavedPour }
@@ -178,11 +178,25 @@ fn step_until(minute: Int) -> Text? {
 
 // Takes one step, and returns a reason to stop there if there is one.
 fn step() -> Text? {
+  claim @pour.minute() == old @pour.minute() + clock.step and @pour.failed == old @pour.failed
+  claim if identical(@last_changed.as_of(old @pour.minute()), old @pour.model) {
+    identical(@last_changed.as_of(@pour.minute()), @pour.model)
+  }
+
+  claim if @pour.do_sensors_work() and old @pour.earliest() != old @pour.minute() {
+    @pour.earliest() == old @pour.earliest()
+  }
+
   // Working out the advice is slow, and the search has ruled out every time before its own.
   may_become_ready = @search.model.minute <= @pour.minute() + clock.step and @advice != :uncover
   before = @pour.finding()
   proof stops_change_nothing(@last_changed, @pour.minute(), @pour.minute() + clock.step)
   @pour.step()
+  reason_to_stop(before, may_become_ready)
+}
+
+// A limit is broken that wasn't before, or uncovering has just come to be advised.
+fn reason_to_stop(before: Finding, may_become_ready: Bool) -> Text? {
   after = @pour.finding()
   if after.is_worse_than(before) { return sentences.breaches(after, @pour.limits()) }
   if may_become_ready and @advice == :uncover { "it's ready to uncover" } else { none }
@@ -191,12 +205,20 @@ fn step() -> Text? {
 task run_clock {
   run while @is_running
 
-  var last_frame = await Window.next_frame(), minutes_owed = 0.0
+  var last_frame: F64? = none, minutes_owed = 0.0
   loop {
+    // She can change the pour between two frames, and that too can be a reason to stop.
+    before = @pour.finding()
+    was_ready = @advice == :uncover
     now = await Window.next_frame()
+    if reason_to_stop(before, not was_ready) is some(reason) {
+      @stopped_for = reason
+      pause()
+      return
+    }
 
     // A hidden tab gets no frames, so a long wait counts as a short one.
-    seconds = min(now - last_frame, 250.0) / 1000.0
+    seconds = min(now - (last_frame else now), 250.0) / 1000.0
     last_frame = now
     minutes_owed += seconds * @speed.hours_a_second * F64(clock.hour)
     minutes = minutes_owed.to_int_clamped() / clock.step * clock.step
