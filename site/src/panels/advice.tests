@@ -161,3 +161,12 @@ test "the end of the watch, when no blanket can be lifted, isn't offered as a ti
   expect tab.has_text(css(".report"), "46.0 MPa")
     and not tab.is_visible("Stopped: it's ready to uncover.")
 }
+
+test "bare concrete isn't said to stay within limits while a sensor is out" {
+  set_time_limit(120s)
+  tab = open_saved(SavedPour { minute: 14 * 1440 - 4 * 60 })
+  tab.click("Lift all the blankets")
+  tab.click("Top sensor failure")
+  expect tab.texts(css(".advice p"))
+    == ["While a sensor is out, nobody can say that the bare concrete keeps your limits."]
+}
