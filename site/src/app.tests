@@ -1,4 +1,6 @@
-import test_tabs { css, open_tab, role, wait }
+import test_tabs { BrowserTab, css, open_tab, role, wait }
+import ./helpers { on_day, open_saved }
+import ./rules/saving { SavedPour }
 
 with test_tabs
 
@@ -71,4 +73,21 @@ test "random use never breaks the page" {
   tab = open_tab("/")
   tab.set_frame_rate(4)
   tab.run_random_steps(80)
+}
+
+// The logbook's count of past minutes is the only place left out.
+fn gives_all_clear(tab: BrowserTab) -> Bool {
+  said = tab.texts(css(".desk, .caption")).join(" ").lower_ascii()
+  ["within", "no breach", "ready to uncover"].any(phrase => said.contains(phrase))
+}
+
+test "nothing gives the all-clear while a sensor is out, covered or bare, or at the end" {
+  set_time_limit(240s)
+  var diary =
+    [on_day(2, :set_blankets(3)), on_day(2, :set_flow(40)), on_day(7, :set_water(20))].list()
+  if each(false, true) { diary.push(on_day(13, :set_blankets(0))) }
+  minute = each(13 * 1440, 14 * 1440)
+  expect gives_all_clear(open_saved(SavedPour { minute, diary }))
+  diary.push(on_day(14, :fail_sensor(:side)))
+  expect not gives_all_clear(open_saved(SavedPour { minute, diary }))
 }
