@@ -62,7 +62,9 @@ view Earliest() {
 view Uncovered() {
   <h3>"Uncovered"</h3>
   <p>
-    if session.coming_breach is none {
+    if session.pour.finding().verdict() == :gap {
+      "While a sensor is out, nobody can say that the bare concrete keeps your limits."
+    } else if session.coming_breach is none {
       "The bare concrete is forecast to stay within your limits, if the water stays as it is."
     } else {
       "The bare concrete won't stay within your limits on these settings. Blankets can be laid again."
