@@ -135,3 +135,11 @@ test "uncovering can be tried in the last hour of the watch, but not at its end"
     expect tab.has_text(css(".caption"), "If uncovered on Day 14, 23:00")
   }
 }
+
+test "a trial that finds no breach says how far it has looked" {
+  set_time_limit(120s)
+  tab = open_tab("/")
+  wait_for_search(tab)
+  expect tab.texts(css(".caption .trial"))
+    == ["If uncovered on Day 14, 20:00: within the temperature limits through day 17."]
+}
