@@ -1,5 +1,6 @@
 import test_tabs { BrowserTab, css, open_tab, role, wait }
-import ./helpers { on_day, open_saved }
+import ./helpers { on_day, open_saved, opening_pour }
+import ./rules/forecast
 import ./rules/saving { SavedPour }
 
 with test_tabs
@@ -90,4 +91,17 @@ test "nothing gives the all-clear while a sensor is out, covered or bare, or at 
   expect gives_all_clear(open_saved(SavedPour { minute, diary }))
   diary.push(on_day(14, :fail_sensor(:side)))
   expect not gives_all_clear(open_saved(SavedPour { minute, diary }))
+}
+
+test "each promise about bare concrete names the last day that the forecast covers" {
+  set_time_limit(120s)
+  tab = open_saved(SavedPour { minute: 14 * 1440 - 4 * 60 })
+  last_minute = forecast.forecast(opening_pour().model).last()?.minute else panic("it has points")
+  var promises = tab.texts(css(".advice p, .caption .trial"))
+  tab.click("Lift all the blankets")
+  promises += tab.texts(css(".advice p, .caption .trial"))
+  expect promises.size == 3
+  for promise in promises {
+    expect promise.contains("limits through day {last_minute / 1440}")
+  }
 }
