@@ -148,7 +148,7 @@ view TrialCaption() {
         if trial.breach is some(breach) {
           "{sentences.breaches(breach.finding, session.pour.limits())} by {words.moment(breach.minute)}."
         } else {
-          "within the temperature limits from then on."
+          "within the temperature limits through day {clock.last_forecast_day}."
         }
       </span>
     }

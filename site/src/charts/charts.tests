@@ -94,7 +94,7 @@ test "the trial goes back to the earliest time when it's cleared, and is withhel
   expect tab.has_text(css(".caption"), "If uncovered on Day 2, 11:00: spread over")
   tab.click("Clear")
   expect tab.is_visible(
-    "If uncovered on Day 14, 20:00: within the temperature limits from then on."
+    "If uncovered on Day 14, 20:00: within the temperature limits through day 17."
   )
   tab.click("Core sensor failure")
   expect line(tab, "path.trial").is_empty() and tab.texts(css(".caption .key")).is_empty()
@@ -107,7 +107,7 @@ test "a trial is judged by her limits" {
   tab.pointer_down()
   tab.pointer_up()
   expect tab.is_visible(
-    "If uncovered on Day 14, 22:00: within the temperature limits from then on."
+    "If uncovered on Day 14, 22:00: within the temperature limits through day 17."
   )
   tab.type("Largest spread, °C", "19")
   tab.click("Apply limits")

@@ -1,10 +1,8 @@
 // Whether to uncover the concrete, and if not, when.
-import ../rules/clock
+import ../rules/clock { last_forecast_day }
 import ../sentences
 import ../session
 import ../words
-
-const last_forecast_day = clock.end_of_forecast / clock.day
 
 pub view Advice() {
   <section
@@ -65,7 +63,7 @@ view Uncovered() {
     if session.pour.finding().verdict() == :gap {
       "While a sensor is out, nobody can say that the bare concrete keeps your limits."
     } else if session.coming_breach is none {
-      "The bare concrete is forecast to stay within your limits, if the water stays as it is."
+      "The bare concrete is forecast to stay within your limits through day {last_forecast_day}, if the water stays as it is."
     } else {
       "The bare concrete won't stay within your limits on these settings. Blankets can be laid again."
     }

@@ -119,7 +119,7 @@ test "once a time to uncover has gone by, the search finds the next one" {
   wait_for_search(tab)
   expect tab.is_visible("Keep it covered") and tab.texts(earliest) == [next_chance]
   expect tab.is_visible(
-    "If uncovered on {next_chance}: within the temperature limits from then on."
+    "If uncovered on {next_chance}: within the temperature limits through day 17."
   )
   tab.click("Skip ahead")
   expect tab.texts(role(:timer)) == [next_chance] and tab.is_visible("Ready to uncover")

@@ -13,5 +13,6 @@ pub const end_of_watch = watched_days * day
 
 // Forecasts run past the end of the watch, so that even the last one has three nights in it.
 pub const end_of_forecast = end_of_watch + 3 * day
+pub const last_forecast_day = end_of_forecast / day
 
 pub fn hour_of_day(minute: Int) -> F64 { F64(minute % day) / F64(hour) }

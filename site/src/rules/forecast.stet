@@ -82,7 +82,7 @@ pub fn uncovered_at(start: Model, minute: Int) -> List<Point> {
   spec bare = start.as_of(minute).without_blankets()
   claim result == points_from(bare)
 
-  // "Within the temperature limits from then on" is said exactly when the advice would find so.
+  // "Within the temperature limits" is said exactly when the advice would find so.
   claim every limits: Limits {
     (breach_in(result, limits) is none) == stays_within(bare, limits)
   }
