@@ -76,3 +76,11 @@ test "a breach isn't hidden by a gap, or by coming just after the end" {
   expect late.texts(css(".report h3")) == ["Every minute was within limits"]
   expect late.is_visible("Forecast for the next three days: spread over 20 °C.")
 }
+
+test "the largest spread counts what the working sensors recorded during a gap" {
+  set_time_limit(120s)
+
+  // The Top sensor is never the hottest or the coolest when the spread is at its worst.
+  expect finish([]).texts(css(".report dd"))[2] == "26.2 °C"
+  expect finish([on_day(2, :fail_sensor(:top))]).texts(css(".report dd"))[2] == "26.2 °C"
+}
