@@ -27,7 +27,8 @@ pub view Report() {
       </div>
       <div><dt>"Hottest recorded"</dt><dd>{words.degrees(@hottest)}</dd></div>
       <div>
-        <dt>"Largest spread recorded"</dt><dd>{words.degrees(traces.peak(@history, :spread))}</dd>
+        <dt>"Largest spread recorded"</dt>
+        <dd>{words.degrees(session.pour.logbook.largest_spread())}</dd>
       </div>
       <div>
         <dt>"Weakest concrete"</dt>
