@@ -93,7 +93,6 @@ pub fn Logbook.largest_spread(self) -> Int {
 
   var largest = 0
   for sample in @minutes {
-    if Sensor.all.any(sensor => sample.at(sensor) is none) { continue }
     if extremes(sample) is some(range) { largest = max(largest, range.spread()) }
   }
 
