@@ -64,3 +64,13 @@ test "times that make no sense still restore a pour" {
   pour = restore(SavedPour { minute, diary: [DiaryEntry { minute, command: :bring_cold_night }] })
   expect clock.handover <= pour.minute() <= clock.end_of_watch
 }
+
+test "a slider that's dragged back to where it began keeps its row in the diary after a reload" {
+  var pour = Pour(:spring, Limits {})
+  for command in [Command.set_water(24), :set_flow(25), :set_flow(20), :set_water(22)] {
+    pour.apply(command)
+  }
+
+  expect reloaded(pour).diary.map(entry => entry.command)
+    == [:set_water(24), :set_flow(20), :set_water(22)]
+}
