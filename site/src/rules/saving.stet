@@ -52,7 +52,7 @@ pub fn restore(saved: SavedPour) -> Pour {
   pour
 }
 
-// A reload takes no maturity away and loses no gap, however long the diary is.
+// A reload takes no maturity away, and loses no gap and no row of the diary, however long that is.
 pub proof fn a_reload_loses_nothing(pour: Pour) {
   require pour.follows_its_diary()
 
@@ -61,6 +61,7 @@ pub proof fn a_reload_loses_nothing(pour: Pour) {
   claim restored.limits() == pour.limits() and restored.logbook.minutes == pour.logbook.minutes
   claim restored.logbook.maturity == pour.logbook.maturity
   claim restored.logbook.tally == pour.logbook.tally
+  claim restored.diary == pour.diary
 }
 
 // The page keeps it as JSON.

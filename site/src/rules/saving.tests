@@ -18,6 +18,7 @@ fn reloaded(pour: Pour) -> Pour { restore(json.decode<SavedPour>(json.encode(sav
 fn expect_same(restored: Pour, pour: Pour) {
   expect restored.model == pour.model and restored.failed == pour.failed
   expect restored.history == pour.history and restored.logbook == pour.logbook
+  expect restored.diary == pour.diary
 }
 
 test "a pour that's saved and restored has the same readings, settings and logbook" (
