@@ -32,7 +32,7 @@ These hold for any readings, settings and limits.
 3. **Minutes with a failed sensor are listed as gaps, and never counted as within limits.** Every minute is logged. One is listed in a gap exactly when a sensor had failed, and counted as within limits exactly when all four had readings that kept them. That still holds after the limits are changed.
    - A working sensor logs the model's temperature at the end of the step, and a failed one logs nothing. The history that the charts draw has the same readings. Nothing alters a reading once it's logged.
    - Each command changes just the thing that it names. A sensor stays failed until that sensor is repaired.
-4. **A reload loses nothing.** Saving a pour as JSON and restoring it gives the same concrete, settings, failed sensors, limits, readings, maturity and counts of minutes, however long its diary is.
+4. **A reload loses nothing.** Saving a pour as JSON and restoring it gives the same concrete, settings, failed sensors, limits, readings, maturity, counts of minutes and diary, however long that is.
 
 ### Where the proofs stop
 

@@ -25,7 +25,8 @@ import ./session
 // proved to leave the forecast and the search up to date. `restore` makes the pour that the page
 // opens with.
 claim never uses Pour.new except [session.start, saving.restore]
-claim never uses Pour.apply except [session.apply, saving.restore]
+claim never uses Pour.apply except [session.apply]
+claim never uses Pour.redo except [saving.restore]
 claim never uses Pour.set_limits except [session.set_limits]
 claim never uses Pour.step except [session.step_until, session.start, saving.restore]
 claim never uses Search.test_next except [session.search_a_while]

@@ -7,7 +7,7 @@ import ./limits { Finding, Limits, judge, keeps_limits }
 import ./logbook { Logbook }
 import ./maturity { has_kept_up }
 import ./model { Model }
-import ./replay { Course, only_the_last_counts, pauses_change_nothing, played }
+import ./replay { Course, is_in_order, only_the_last_counts, pauses_change_nothing, played }
 import ./sensors { PerSensor, Sample, Sensor, for_all_sensors, for_each_sensor, read_sensors }
 import ./uncovering { Obstacle, Search, earliest_ready, is_ready, obstacle }
 import ./weather { ColdNight }
@@ -47,6 +47,7 @@ pub spec fn Pour.course(self) -> Course {
 pub spec fn Pour.follows_its_diary(self) -> Bool {
   @model.minute >= handover
     and @diary.all(entry => handover <= entry.minute <= @model.minute)
+    and is_in_order(@diary)
     and identical(@course(), played(@model.job, @diary).until(@model.minute))
 }
 
@@ -171,6 +172,21 @@ pub fn Pour.apply(edit self, command: Command) {
   entry = DiaryEntry { minute: @model.minute, command }
   proof if old @follows_its_diary() { only_the_last_counts(@model.job, @diary, entry) }
   if @diary.last() is some(last) and entry.replaces(last) { _ = @diary.pop() }
+  @diary.push(entry)
+}
+
+// This is how a saved diary is played again. `apply` would drop the row for a slider that was
+// dragged back to where it began, since that changes nothing.
+pub fn Pour.redo(edit self, command: Command) {
+  claim identical(@course(), (old @course()).after(command)) and @limits() == old @limits()
+  claim if not old @is_over() {
+    @diary == old @diary + [DiaryEntry { minute: @model.minute, command }]
+  }
+
+  if @is_over() { return }
+  @carry_out(command)
+  entry = DiaryEntry { minute: @model.minute, command }
+  proof if old @follows_its_diary() { only_the_last_counts(@model.job, @diary, entry) }
   @diary.push(entry)
 }
 

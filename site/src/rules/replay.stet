@@ -1,6 +1,6 @@
 // What a diary says about a pour. This is for proofs: a pour always agrees with its diary, which is
 // why the diary is all that has to be saved.
-import ./clock { end_of_watch }
+import ./clock { end_of_watch, handover }
 import ./commands { Command, DiaryEntry, conditions_after, is_failed_after }
 import ./jobs { Job }
 import ./model { Model }
@@ -9,6 +9,15 @@ import ./sensors { PerSensor, Sample, for_all_sensors, for_each_sensor, read_sen
 // The foundation, its sensors and all that they've read. Maturity and gaps follow from the
 // readings.
 pub spec data Course { model: Model, failed: PerSensor<Bool>, minutes: List<Sample> }
+
+// Each entry was made at a step of the clock during her watch, and they're in order of time.
+pub spec fn is_in_order(diary: [DiaryEntry]) -> Bool {
+  every i, entry in diary {
+    handover <= entry.minute < end_of_watch
+      and entry.minute % clock.step == 0
+      and (i == 0 or diary[i - 1].minute <= entry.minute)
+  }
+}
 
 // The course of a job up to the diary's last entry.
 pub spec fn played(job: Job, diary: [DiaryEntry]) -> Course {

@@ -6,7 +6,7 @@ import ./commands { DiaryEntry }
 import ./jobs { Job }
 import ./limits { Limits }
 import ./pour { Pour }
-import ./replay { pauses_change_nothing, played }
+import ./replay { is_in_order, pauses_change_nothing, played }
 
 pub data SavedPour {
   job: Job = :spring,
@@ -28,6 +28,8 @@ pub fn restore(saved: SavedPour) -> Pour {
     identical(result.course(), played(saved.job, saved.diary).until(saved.minute))
   }
 
+  claim if is_in_order(saved.diary) { result.diary == saved.diary }
+
   var pour = Pour(saved.job, saved.limits)
   spec handed_over = pour.course()
   for done, entry in saved.diary {
@@ -35,13 +37,17 @@ pub fn restore(saved: SavedPour) -> Pour {
 
     invariant pour.minute() >= handover and pour.limits() == saved.limits
     invariant if is_after_handover { identical(pour.course(), so_far) }
+    invariant if is_in_order(saved.diary) {
+      pour.diary == saved.diary[..done]
+        and pour.minute() == if done == 0 { handover } else { saved.diary[done - 1].minute }
+    }
 
     proof if entry.minute >= handover {
       pauses_change_nothing(played(saved.job, []), handover, entry.minute)
     }
 
     pour.run_until(entry.minute)
-    pour.apply(entry.command)
+    pour.redo(entry.command)
   }
 
   proof if saved.minute >= handover {
