@@ -105,3 +105,16 @@ test "each promise about bare concrete names the last day that the forecast cove
     expect promise.contains("limits through day {last_minute / 1440}")
   }
 }
+
+test "closing the tab loses neither the pour nor her limits" {
+  set_time_limit(120s)
+  tab = open_tab("/")
+  tab.type("Largest spread, °C", "15")
+  tab.click("Apply limits")
+  tab.click("Top sensor failure")
+  tab.click("+1 h")
+  tab.close()
+  again = open_tab("/")
+  expect again.is_visible("Spread ≤ 15")
+  expect again.texts(css(".tally dd")) == ["1,920 min", "0 min", "60 min"]
+}
