@@ -1,5 +1,5 @@
 import test_tabs { BrowserTab, css, open_tab, role, wait }
-import ./helpers { on_day, open_saved, opening_pour }
+import ./helpers { on_day, open_saved, opening_pour, pass_hours }
 import ./rules/forecast
 import ./rules/saving { SavedPour }
 
@@ -117,4 +117,32 @@ test "closing the tab loses neither the pour nor her limits" {
   again = open_tab("/")
   expect again.is_visible("Spread ≤ 15")
   expect again.texts(css(".tally dd")) == ["1,920 min", "0 min", "60 min"]
+}
+
+test "each open tab keeps its own pour, and a new tab takes up the one that was changed last" {
+  set_time_limit(240s)
+  first = open_tab("/")
+  second = open_tab("/")
+  first.click("Top sensor failure")
+  second.click("Core sensor failure")
+  first.click("+1 h")
+  match each("command", "limits", "clock", "new pour") {
+    "command" => second.click("Lay a blanket")
+    "limits" => {
+      second.type("Hottest, °C", "65")
+      second.click("Apply limits")
+    }
+    "clock" => pass_hours(second, 2)
+    else => {
+      second.click("New pour")
+      second.click("Winter pour")
+      second.click("Side sensor failure")
+    }
+  }
+
+  (in_first, in_second) = (first.screen(), second.screen())
+  second.close()
+  first.reload()
+  expect first.screen() == in_first
+  expect open_tab("/").screen() == in_second
 }
