@@ -15,7 +15,7 @@ It's written in Stet, whose pages are experimental, and it has only been tried i
 - **Bring on trouble:** a cold night, a pump failure or a failed sensor.
 - **Test ahead.** The page searches for the earliest time to uncover. Click any later time on the charts to see what uncovering then would do.
 - **Set your limits** below the charts, beside the estimated strength and the logbook, which downloads as CSV.
-- **New pour** offers spring, winter and summer. A pour survives a reload, and goes when its tab is closed.
+- **New pour** offers spring, winter and summer. Each tab has its own pour, which survives a reload. A new tab takes up the one that was changed last, with its limits.
 
 ## The rules that it keeps
 

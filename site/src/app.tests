@@ -44,10 +44,17 @@ test "a failure or a limit is kept by a reload, though the clock hasn't moved si
   expect tab.is_visible("Spread ≤ 25")
 }
 
-test "a saved pour that can't be read gives a fresh one" {
+test "a saved pour that can't be read gives the latest one, or failing that a fresh one" {
+  set_time_limit(120s)
+  unreadable = `{"limits": {"spread": 900}}`
   tab = open_tab("/")
   tab.click("+1 h")
-  tab.store(:tab, "pour", `{"limits": {"spread": 900}}`, is_heard: false)
+  tab.store(:tab, "pour", unreadable, is_heard: false)
+  tab.reload()
+  expect tab.texts(role(:timer)) == ["Day 2, 09:00"]
+
+  tab.store(:tab, "pour", unreadable, is_heard: false)
+  tab.store(:local, "latest-pour", unreadable, is_heard: false)
   tab.reload()
   expect tab.texts(role(:timer)) == ["Day 2, 08:00"] and tab.is_visible("Spread ≤ 20")
 }
@@ -109,13 +116,13 @@ test "each promise about bare concrete names the last day that the forecast cove
 test "closing the tab loses neither the pour nor her limits" {
   set_time_limit(120s)
   tab = open_tab("/")
-  tab.type("Largest spread, °C", "15")
+  tab.type("Largest spread, °C", "18")
   tab.click("Apply limits")
   tab.click("Top sensor failure")
   tab.click("+1 h")
   tab.close()
   again = open_tab("/")
-  expect again.is_visible("Spread ≤ 15")
+  expect again.is_visible("Spread ≤ 18")
   expect again.texts(css(".tally dd")) == ["1,920 min", "0 min", "60 min"]
 }
 

@@ -22,10 +22,12 @@ pub table Speed | label: Str | hours_a_second: F64 {
   fast          | "12 h/s"   | 12.0
 }
 
-// Each tab has a pour of its own, so two tabs can try two plans.
+// Each tab has a pour of its own, so two tabs can try two plans. The one that was changed last
+// outlives its tab, and a new tab starts from it.
 live saved = storage.slot("pour", SavedPour {}, area: :tab)
+live latest = storage.slot("latest-pour", SavedPour {})
 
-pub var pour = saving.restore(@saved.value)
+pub var pour = saving.restore(@saved.found else @latest.value)
 pub var is_running = false
 pub var speed = Speed.medium
 
@@ -77,7 +79,11 @@ fn search_a_while() {
 task keep_saved {
   restart on saving.save(@pour)
 
-  @saved.set(saving.save(@pour))
+  // A reload isn't a change, and mustn't replace what another tab has left behind.
+  current = saving.save(@pour)
+  if current == @saved.value { return }
+  @saved.set(current)
+  @latest.set(current)
 }
 
 pub fn start(job: Job) {
