@@ -143,3 +143,11 @@ test "a trial that finds no breach says how far it has looked" {
   expect tab.texts(css(".caption .trial"))
     == ["If uncovered on Day 14, 20:00: within the temperature limits through day 17."]
 }
+
+test "the keyboard can try uncovering an hour from now, as a click can" {
+  set_time_limit(120s)
+  tab = open_tab("/")
+  tab.press_in(css(".plots"), "up")
+  tab.press("enter")
+  expect tab.has_text(css(".caption"), "If uncovered on Day 2, 09:00")
+}
