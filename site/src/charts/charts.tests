@@ -151,3 +151,19 @@ test "the keyboard can try uncovering an hour from now, as a click can" {
   tab.press("enter")
   expect tab.has_text(css(".caption"), "If uncovered on Day 2, 09:00")
 }
+
+test "the keyboard reaches each hour on either side of now, and reads what a pointer does" {
+  set_time_limit(240s)
+  tab = open_tab("/")
+  readout = css(".plots header")
+  for hours_on in [-3, -2, -1, 1, 2, 3] {
+    point_at_hour(tab, 32 + hours_on)
+    by_pointer = tab.texts(readout)
+    tab.hover("Run")
+    for _ in 0..hours_on.abs() {
+      tab.press_in(css(".plots"), if hours_on > 0 { "up" } else { "down" })
+    }
+
+    expect tab.texts(readout) == by_pointer
+  }
+}
