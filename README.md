@@ -13,7 +13,7 @@ It's written in Stet, whose pages are experimental, and it has only been tried i
 - **Run** the clock. It stops by itself at a new breach, and when it's time to uncover.
 - **Lay or lift blankets, and set the water's flow and temperature.** The thin lines on the charts are the forecast, and follow each change. Water that's too cold chills the concrete around the pipes, so bring it down over days.
 - **Bring on trouble:** a cold night, a pump failure or a failed sensor.
-- **Test ahead.** The page searches for the earliest time to uncover. Click any later time on the charts to see what uncovering then would do.
+- **Test ahead.** The page searches for the earliest time to uncover. Click any later time on the charts, or reach it with the arrow keys and press Enter, to see what uncovering then would do.
 - **Set your limits** below the charts, beside the estimated strength and the logbook, which downloads as CSV.
 - **New pour** offers spring, winter and summer. Each tab has its own pour, which survives a reload. A new tab takes up the one that was changed last, with its limits.
 

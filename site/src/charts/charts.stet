@@ -57,6 +57,8 @@ pub view Charts() {
       on.blur={@cursor = none}
       on.keydown.left.prevent={nudge(-3)}
       on.keydown.right.prevent={nudge(3)}
+      on.keydown.down.prevent={nudge(-1)}
+      on.keydown.up.prevent={nudge(1)}
       on.keydown.enter={try_at_cursor()}
     >
       <TemperatureChart/>

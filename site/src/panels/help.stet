@@ -46,6 +46,10 @@ view Explanation() {
       <b>"The thin lines"</b> " on the charts are the forecast, if nothing is changed. "
       "The clock stops by itself at a new breach, and when it's time to uncover."
     </li>
+    <li>
+      <b>"On the charts,"</b> " ← and → move by three hours, and ↑ and ↓ by one. "
+      "Enter tries uncovering at that time."
+    </li>
   </ul>
   <p class="muted">
     "This is a simplified model to learn from, and not one to design a real pour with."
