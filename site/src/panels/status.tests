@@ -75,3 +75,14 @@ test "the forecast's warning goes by her limits, and ends when the breach is ove
   tab.click("Skip ahead")
   expect tab.texts(css(".heads-up")) == ["Forecast: no breach on these settings."]
 }
+
+test "more cooling isn't hinted when the water is at its fastest and coldest" {
+  set_time_limit(120s)
+  tab = open_wrapped()
+  tab.type("Hottest, °C", "50")
+  tab.click("Apply limits")
+  tab.type("Water flow", "40")
+  expect tab.is_visible("Try more or colder water.")
+  tab.type("Water temperature", "5")
+  expect tab.texts(css(".heads-up")) == ["Hottest over 50 °C."]
+}
