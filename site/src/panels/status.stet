@@ -59,7 +59,9 @@ view HeadsUp(finding: Finding, limits: Limits) {
       "Forecast: no breach on these settings."
     }
     if finding.verdict() != :gap and session.coming_breach is some(breach) {
-      " " <b>{remedies.remedy(breach, session.pour.model.conditions).hint}</b>
+      if remedies.remedy(breach, session.pour.model.conditions) is some(remedy) {
+        " " <b>{remedy.hint}</b>
+      }
     }
   </p>
 }

@@ -1,7 +1,7 @@
 import ./limits { Limits, judge }
 import ./sensors { PerSensor, Sample, Tenths }
 
-fn remedy_for(core: Tenths, side: Tenths, pipe: Tenths, conditions: Conditions) -> Remedy {
+fn remedy_for(core: Tenths, side: Tenths, pipe: Tenths, conditions: Conditions) -> Remedy? {
   sample: Sample = PerSensor { core, top: side, side, pipe }
   remedy(Breach { minute: 0, sample, finding: judge(sample, Limits {}) }, conditions)
 }
@@ -48,8 +48,8 @@ test "a hint is always for a change that she can make, and one to the water need
   // It's too hot, uneven at a face or at a pipe, or too cold at a face or at a pipe.
   (core, side, pipe) =
     each((710, 600, 550), (600, 390, 450), (600, 450, 390), (150, 10, 100), (150, 100, 10))
-  hint: Remedy? = remedy_for(Tenths(core), Tenths(side), Tenths(pipe), conditions)
-  after = followed(hint else return, conditions)
+  hint = remedy_for(Tenths(core), Tenths(side), Tenths(pipe), conditions) else return
+  after = followed(hint, conditions)
   expect after != conditions
-  if hint is some(:warmer_water | :more_cooling) { expect after.actual_flow() > 0 }
+  if hint is :warmer_water | :more_cooling { expect after.actual_flow() > 0 }
 }
