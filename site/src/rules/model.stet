@@ -97,6 +97,7 @@ pub fn Model.temperatures(self) -> Temperatures {
   })
 }
 
+// Only a model that had gone unstable would be clamped, and its reading would break any limits.
 pub fn to_tenths(degrees: F64) -> Tenths {
   (degrees * 10.0).round().to_int_clamped(-10_000, 10_000)
 }

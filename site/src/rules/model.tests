@@ -1,5 +1,6 @@
 import ./clock { day, hour }
-import ./sensors { Sensor }
+import ./limits { Limits, judge }
+import ./sensors { Sample, Sensor, for_all_sensors }
 
 fn on_day_four(conditions: Conditions) -> Temperatures {
   var model = Model { ..Model(:spring), conditions }
@@ -45,4 +46,9 @@ test "the model stays sane at the ends of every setting" {
   var model = Model { ..Model(each(Job.winter, Job.summer)), conditions }
   while model.minute < clock.end_of_forecast { model.advance() }
   expect Sensor.all.all(sensor => 20 < model.temperatures().at(sensor) < 840)
+}
+
+test "a temperature that makes no sense is never within limits" (limits: Limits) {
+  sample: Sample = for_all_sensors(some(to_tenths(each(1e30, -1e30, (-1.0).sqrt()))))
+  expect judge(sample, limits).verdict() == :outside
 }
