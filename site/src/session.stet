@@ -7,6 +7,7 @@ import ./rules/commands { Command }
 import ./rules/forecast
 import ./rules/jobs { Job }
 import ./rules/limits { Finding, Limits }
+import ./rules/maturity { has_kept_up }
 import ./rules/model { Blankets, Model, stops_change_nothing }
 import ./rules/pour { Pour }
 import ./rules/saving { SavedPour }
@@ -53,6 +54,7 @@ spec fn is_up_to_date(pour: Pour, last_changed: Model, search: Search) -> Bool {
 
 // Every change to the pour ends with this, unless it's only time passing.
 fn look_ahead() {
+  claim identical(@pour, old @pour)
   claim is_up_to_date(@pour, @last_changed, @search) and @stopped_for is none
 
   @stopped_for = none
@@ -87,6 +89,7 @@ task keep_saved {
 }
 
 pub fn start(job: Job) {
+  claim @pour.model.job == job and @pour.limits() == old @pour.limits()
   claim is_up_to_date(@pour, @last_changed, @search)
 
   @pour = Pour(job, @pour.limits())
@@ -94,6 +97,8 @@ pub fn start(job: Job) {
 }
 
 pub fn apply(command: Command) {
+  claim identical(@pour.course(), (old @pour).course().after(command))
+  claim identical(@pour.logbook, (old @pour).logbook)
   claim is_up_to_date(@pour, @last_changed, @search)
 
   @pour.apply(command)
@@ -101,6 +106,8 @@ pub fn apply(command: Command) {
 }
 
 pub fn set_limits(limits: Limits) {
+  claim @pour.limits() == limits and identical(@pour.course(), (old @pour).course())
+  claim @pour.logbook.maturity == (old @pour).logbook.maturity
   claim is_up_to_date(@pour, @last_changed, @search)
 
   @pour.set_limits(limits)
@@ -165,6 +172,11 @@ task announce_stop {
 fn step_until(minute: Int) -> Text? {
   spec was_up_to_date = is_up_to_date(old @pour, old @last_changed, old @search)
   claim if was_up_to_date { is_up_to_date(@pour, @last_changed, @search) }
+
+  // Running the clock takes no maturity away, and changes neither her limits nor the record so far.
+  claim has_kept_up(@pour.logbook.maturity, (old @pour).logbook.maturity)
+  claim @pour.logbook.minutes.starts_with((old @pour).logbook.minutes)
+  claim @pour.limits() == old @pour.limits() and @pour.failed == old @pour.failed
 
   var alert: Text? = none
   while alert is none and @pour.minute() < minute and not @pour.is_over() {
