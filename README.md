@@ -8,9 +8,21 @@ A console over a skyscraper's concrete foundation, 12 m wide and 4 m thick, as i
 
 It's written in Stet, whose pages are experimental, and it has only been tried in Chromium. The model is simplified, so don't design a real pour with it.
 
+## Open questions for the owner
+
+The spec doesn't settle these. In each, the page keeps its rules, and a harm is still possible. Settle the first three before a release.
+
+1. **Should the limits hold for all of the concrete, or only at the sensors?** They're judged at the four sensors. Uncovered at the advised time, under a 20 °C limit on the spread, a well cooled slab reaches 23.5 to 23.8 °C between its core and its coolest place, in all three seasons. The forecast could judge every node, or a sensor could go in the corner. Either would make uncovering later.
+2. **Should the advice allow for a cold night, or for a pump being repaired?** It supposes that nothing more changes. A cold night just after uncovering at the earliest time gives 13 to 16 hours outside limits. Uncovering can be advised while the pump is out, and repairing it with the water set to an extreme gave up to 54 hours. The advice could have to pass a cold night too, and wait for the pump as it does for a sensor.
+3. **Should looser limits clear a past breach?** New limits judge the whole record again, and the diary doesn't list the change. Raising the spread from 20 to 27 °C turns a week outside limits into "Every minute was within limits". Each minute could keep the limits that it was logged under.
+4. **Is day 17 far enough to look?** A winter pour with a coolest limit of 4 °C can be advised on day 10, and would break that limit early on day 18. A longer forecast would slow the search.
+5. **Should "If uncovered on …" look at strength?** It's about temperature only, so under loose limits it's green for concrete that the advice calls too weak. It could name the strength too.
+6. **Should a failed sensor earn some maturity?** It earns none, which errs on the safe side, but for good. A Top sensor that's out from day 2 ends at 13.5 MPa in place of about 48. The gap could be filled from the coolest sensor that works.
+7. **Should every closed tab's pour be kept?** Only the one that was changed last outlives its tab, so of two plans in two tabs, one can be lost. The page could keep a list of pours.
+
 ## Using it
 
-- **Run** the clock. It stops by itself at a new breach, and when it's time to uncover.
+- **Run** the clock. It stops by itself at a new breach, and when it's time to uncover, even if a change of yours brought that about.
 - **Lay or lift blankets, and set the water's flow and temperature.** The thin lines on the charts are the forecast, and follow each change. Water that's too cold chills the concrete around the pipes, so bring it down over days.
 - **Bring on trouble:** a cold night, a pump failure or a failed sensor.
 - **Test ahead.** The page searches for the earliest time to uncover. Click any later time on the charts, or reach it with the arrow keys and press Enter, to see what uncovering then would do.
@@ -24,7 +36,7 @@ It's written in Stet, whose pages are experimental, and it has only been tried i
 These hold for any readings, settings and limits.
 
 1. **Uncovering is advised only if the forecast without blankets stays within your temperature limits,** at all four sensors and at every quarter of an hour to the forecast's end. It's advised exactly when that holds, every sensor works, each has the strength that you ask for, and there's a blanket to lift before the watch is over.
-   - **Following the advice is safe.** You can lift the blankets whenever it's advised. If you do, and change nothing else, you get the very forecast that was judged, and every later minute is logged as within limits.
+   - **Following the advice keeps the sensors within limits.** You can lift the blankets whenever it's advised. If you do, and change nothing else, you get the very forecast that was judged, and every later minute is logged as within limits.
    - **The search finds the earliest time.** While every sensor works and a blanket is on, running the clock brings the advice at the time that was found, and not before. If it finds none, the advice never comes.
    - **A forecast's warning, and "If uncovered on …", pass the same test of temperature as the advice.** The trial keeps the blankets on until its time, and has none after that. It doesn't look at strength.
    - **Nothing goes stale.** A new pour, a command, new limits, the clock and the search's own work each leave the forecast and the search in step with the pour. While a forecast is clean and nothing is changed, no minute is counted as outside limits.
@@ -32,6 +44,7 @@ These hold for any readings, settings and limits.
 3. **Minutes with a failed sensor are listed as gaps, and never counted as within limits.** Every minute is logged. One is listed in a gap exactly when a sensor had failed, and counted as within limits exactly when all four had readings that kept them. That still holds after the limits are changed.
    - A working sensor logs the model's temperature at the end of the step, and a failed one logs nothing. The history that the charts draw has the same readings. Nothing alters a reading once it's logged.
    - Each command changes just the thing that it names. A sensor stays failed until that sensor is repaired.
+   - The report's largest spread is the furthest apart that two working sensors have read in any minute, even during a gap.
 4. **A reload loses nothing.** Saving a pour as JSON and restoring it gives the same concrete, settings, failed sensors, limits, readings, maturity, counts of minutes and diary, however long that is.
 
 ### Where the proofs stop
@@ -46,18 +59,17 @@ These hold for any readings, settings and limits.
 - **The physics.** Tests compare it with the exact solution for a cooling face, and check that it conserves heat. Its constants and its strength curve are plausible, but aren't fitted to a real mix.
 - **That forecasts run through day 17.**
 - **All that the page draws and says:** the figures, the charts and their forecast lines, the heat map, the logbook's tables, the report and the CSV. Page tests read those back. That includes which breach the advice names, and the hints.
-- **That the clock stops** at a new breach and when it's time to uncover, and that lifting the last blanket against the advice asks first.
-- **That the browser keeps the pour** after each change.
+- **That the clock stops** at a new breach and when it's time to uncover, that its notice goes when the pour changes, and that lifting the last blanket against the advice asks first.
+- **That the browser keeps the pour** after each change, and that a new tab takes up the latest.
 
 ## Where the brief was silent
 
-- The temperature limits are on the hottest sensor, the coolest, and the spread between those two. They're judged only at the sensors, and a corner can be cooler than any of them. A reading exactly at a limit is within it.
+- The temperature limits are on the hottest sensor, the coolest, and the spread between those two. A reading exactly at a limit is within it.
 - The model moves 15 minutes at a time, and each of those minutes is logged with the reading at the end of them.
-- A forecast supposes that nothing more is changed. A failed pump stays failed, and the only cold night is one that has been brought on. Uncovering at the earliest time leaves no margin for another.
-- Uncovering isn't advised while any sensor has failed. You can always uncover against the advice, after a question.
-- A failed sensor earns no maturity, so its strength is underestimated from then on.
+- While any sensor has failed, uncovering isn't advised, and nothing is said to stay within limits. You can always uncover against the advice, after a question.
 - If the working sensors show a breach during a gap, the minute counts as a gap, and its row names the breach too.
-- New limits judge the whole record again. They can clear a breach, but never a gap.
+- The last time to uncover is Day 14, 23:45, since nothing can be changed once the watch is over.
+- There's no hint for a breach if the control that would help can go no further.
 
 ## The code
 
