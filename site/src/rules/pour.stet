@@ -170,6 +170,8 @@ pub fn Pour.apply(edit self, command: Command) {
   if (@model.conditions, @failed) == before { return }
 
   entry = DiaryEntry { minute: @model.minute, command }
+
+  // Leaving out the entry that this one replaces doesn't change what the diary plays back.
   proof if old @follows_its_diary() { only_the_last_counts(@model.job, @diary, entry) }
   if @diary.last() is some(last) and entry.replaces(last) { _ = @diary.pop() }
   @diary.push(entry)
@@ -185,9 +187,7 @@ pub fn Pour.redo(edit self, command: Command) {
 
   if @is_over() { return }
   @carry_out(command)
-  entry = DiaryEntry { minute: @model.minute, command }
-  proof if old @follows_its_diary() { only_the_last_counts(@model.job, @diary, entry) }
-  @diary.push(entry)
+  @diary.push(DiaryEntry { minute: @model.minute, command })
 }
 
 fn Pour.carry_out(edit self, command: Command) {
