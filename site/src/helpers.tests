@@ -23,6 +23,11 @@ pub fn pass_hours(tab: BrowserTab, hours: Int) {
   for _ in 0..hours { tab.click("+1 h") }
 }
 
+pub fn set_limit(tab: BrowserTab, label: Str, number: Str) {
+  tab.type(label, number)
+  tab.click("Apply limits")
+}
+
 pub fn wait_for_search(tab: BrowserTab) {
   expect becomes_true(60s, () => tab.count(css(".earliest[aria-busy=true]")) == 0)
 }

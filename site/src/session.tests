@@ -1,5 +1,5 @@
 import test_tabs { BrowserTab, role, wait }
-import ./helpers { on_day, open_saved }
+import ./helpers { on_day, open_saved, set_limit }
 
 with test_tabs
 
@@ -18,11 +18,6 @@ test "a cold night takes back the notice that it's ready to uncover" {
   tab = stopped_when_ready()
   tab.click("Cold night")
   expect tab.is_visible("Keep it covered") and not tab.is_visible(ready_notice)
-}
-
-fn set_limit(tab: BrowserTab, label: Str, number: Str) {
-  tab.type(label, number)
-  tab.click("Apply limits")
 }
 
 type Deed = command | key | slider | new_limits | new_pour | time_passing | just_looking

@@ -1,5 +1,5 @@
 import test_tabs { BrowserTab, css }
-import ../helpers { in_degrees, on_day, open_saved }
+import ../helpers { in_degrees, on_day, open_saved, set_limit }
 import ../rules/commands { DiaryEntry }
 import ../rules/saving { SavedPour }
 
@@ -83,4 +83,30 @@ test "the largest spread counts what the working sensors recorded during a gap" 
   // The Top sensor is never the hottest or the coolest when the spread is at its worst.
   expect finish([]).texts(css(".report dd"))[2] == "26.2 °C"
   expect finish([on_day(2, :fail_sensor(:top))]).texts(css(".report dd"))[2] == "26.2 °C"
+}
+
+const spread_field = "Largest spread, °C"
+
+// The three counts, the headline, and the count of cleared minutes that both panels give, if any.
+fn expect_record(tab: BrowserTab, counts: [Str], headline: Str, cleared: Str?) {
+  expect tab.texts(css(".tally dd")) == counts.map(count => "{count} min")
+  expect tab.texts(css(".report h3")) == ["{headline}"]
+  for panel in [".logbook", ".report"] {
+    said = tab.texts(css("{panel} p")).filter(text => text.contains("in force"))
+    if cleared is some(count) {
+      expect said
+        == ["{count} min broke the limits in force at the time, and break none of today's."]
+    } else {
+      expect said.is_empty()
+    }
+  }
+}
+
+test "a looser limit doesn't clean a week of breaches out of the report" {
+  set_time_limit(120s)
+  tab = finish([])
+  expect_record(tab, ["10,125", "10,035", "0"], "The limits were broken", none)
+  set_limit(tab, spread_field, "27")
+  expect not tab.is_visible("Every minute was within limits")
+  expect_record(tab, ["20,160", "0", "0"], "Earlier limits were broken", "10,035")
 }
