@@ -42,15 +42,18 @@ pub view Report() {
 }
 
 view Headline(logbook: Logbook) {
-  // A breach that the working sensors saw during a gap isn't in the tally, but it did happen.
-  if logbook.episodes.any(episode => episode.finding.is_breach()) {
-    <h3 class="outside">"The limits were broken"</h3>
-    <p>"The concrete may have cracked or been harmed. The logbook says when."</p>
-  } else if logbook.tally.gap > 0 {
-    <h3 class="gap">"The record has gaps"</h3>
-    <p>"While a sensor was out, nobody can say that the limits were kept."</p>
-  } else {
-    <h3 class="within">"Every minute was within limits"</h3>
-    <p>"All four sensors worked throughout, and none of them saw a breach."</p>
+  match logbook.outcome() {
+    :broken => {
+      <h3 class="outside">"The limits were broken"</h3>
+      <p>"The concrete may have cracked or been harmed. The logbook says when."</p>
+    }
+    :has_gaps => {
+      <h3 class="gap">"The record has gaps"</h3>
+      <p>"While a sensor was out, nobody can say that the limits were kept."</p>
+    }
+    :all_within => {
+      <h3 class="within">"Every minute was within limits"</h3>
+      <p>"All four sensors worked throughout, and none of them saw a breach."</p>
+    }
   }
 }

@@ -1,5 +1,5 @@
 // The record of every minute since the pour, and what follows from it.
-import ./limits { Finding, Limits, Verdict, has_failed_sensor, judge, keeps_limits }
+import ./limits { Finding, Limits, Verdict, breaks_limits, has_failed_sensor, judge, keeps_limits }
 import ./maturity { Maturity, earned, has_kept_up }
 import ./sensors { Sample, Sensor, extremes }
 
@@ -12,10 +12,15 @@ pub data Tally { within: Int = 0, outside: Int = 0, gap: Int = 0 }
 pub type Logbook {
   pub readonly limits: Limits,
   pub readonly minutes: List<Sample> = [],
+
+  // For each minute, the limits that were set when it was logged.
+  pub readonly in_force: List<Limits> = [],
   pub readonly maturity: Maturity = Maturity(),
   pub readonly tally: Tally = Tally {},
   pub readonly episodes: List<Episode> = [],
 }
+  claim @in_force.size == @minutes.size
+
   // A minute with a failed sensor counts as a gap, and never as within the limits.
   claim @tally.gap == @minutes.count(sample => has_failed_sensor(sample))
   claim @tally.within == @minutes.count(sample => keeps_limits(sample, @limits))
@@ -40,11 +45,13 @@ pub fn Logbook.new(limits: Limits) -> Logbook { Logbook { limits } }
 
 pub fn Logbook.add_minute(edit self, sample: Sample) {
   claim @minutes == old @minutes + [sample] and @limits == old @limits
+  claim @in_force == old @in_force + [@limits]
   claim has_kept_up(@maturity, old @maturity)
 
   finding = judge(sample, @limits)
   add_to_episodes(edit @episodes, @minutes.size, finding)
   @minutes.push(sample)
+  @in_force.push(@limits)
   @maturity.add_minute(sample)
   match finding.verdict() {
     :within => @tally.within += 1
@@ -57,6 +64,7 @@ pub fn Logbook.add_minute(edit self, sample: Sample) {
 pub fn Logbook.add_minutes(edit self, count: Size, sample: Sample) {
   spec verdict = judge(sample, old @limits).verdict()
   claim @minutes == old @minutes + List.filled(count, sample) and @limits == old @limits
+  claim @in_force == old @in_force + List.filled(count, @limits)
   claim @maturity.totals() == (old @maturity).totals().after(count, sample)
   claim if verdict != :outside { @tally.outside == old @tally.outside }
   claim if verdict != :gap { @tally.gap == old @tally.gap }
@@ -77,13 +85,31 @@ fn add_to_episodes(edit episodes: List<Episode>, minute: Int, finding: Finding) 
 }
 
 // The same readings, with every minute judged again.
-pub fn Logbook.with_limits(self, limits: Limits) -> Logbook {
+pub fn Logbook.with_limits(take self, limits: Limits) -> Logbook {
   claim result.minutes == @minutes and result.limits == limits
-  claim result.maturity == @maturity
+  claim result.maturity == @maturity and result.in_force == @in_force
 
   var rejudged = Logbook(limits)
   for sample in @minutes { rejudged.add_minute(sample) }
-  rejudged
+  Logbook { ..rejudged, in_force: @in_force }
+}
+
+// What the report's headline says of the whole record.
+pub type Outcome = broken | has_gaps | all_within
+
+pub fn Logbook.outcome(self) -> Outcome {
+  // No change of limits can make a record look clean, or look as if it only had gaps.
+  claim (result is :has_gaps | :all_within) == every minute, sample in @minutes {
+    not breaks_limits(sample, @limits) and not breaks_limits(sample, @in_force[minute])
+  }
+
+  claim (result == :all_within) == every minute, sample in @minutes {
+    keeps_limits(sample, @limits) and keeps_limits(sample, @in_force[minute])
+  }
+
+  // A breach that the working sensors saw during a gap isn't in the tally, but it did happen.
+  if @episodes.any(episode => episode.finding.is_breach()) { return :broken }
+  if @tally.gap > 0 { :has_gaps } else { :all_within }
 }
 
 // The furthest apart that two sensors have read in the same minute, in tenths of a degree.

@@ -33,6 +33,7 @@ pub type Pour {
   // Nothing that's done to a pour takes its maturity down, or changes what has been logged.
   claim every method { has_kept_up(@logbook.maturity, old @logbook.maturity) }
   claim every method { @logbook.minutes.starts_with(old @logbook.minutes) }
+  claim every method { @logbook.in_force.starts_with(old @logbook.in_force) }
 
   // Nothing is done to a pour that the diary doesn't account for.
   claim every pub method {
