@@ -26,6 +26,7 @@ pub view LogbookPanel() {
       </button>
     </header>
     <TallyFigures tally={session.pour.logbook.tally}/>
+    <ClearedMinutes/>
     <tabs.Tabs
       id="logbook"
       aria-label="Logbook"
@@ -54,6 +55,17 @@ view TallyFigures(tally: Tally) {
     <div><dt class="outside">"Outside limits"</dt><dd>"{tally.outside.with_commas()} min"</dd></div>
     <div><dt class="gap">"Gaps"</dt><dd>"{tally.gap.with_commas()} min"</dd></div>
   </dl>
+}
+
+// The trace that looser limits leave, which the report shows too.
+pub view ClearedMinutes() {
+  live minutes = session.pour.logbook.cleared
+
+  if @minutes > 0 {
+    <p class="outside">
+      "{@minutes.with_commas()} min broke the limits in force at the time, and break none of today's."
+    </p>
+  }
 }
 
 data IncidentRow { from: Text, to: Text, minutes: Int, is_gap: Bool, cause: Text }

@@ -5,6 +5,7 @@ import ../rules/sensors { Sensor }
 import ../sentences
 import ../session
 import ../words
+import ./logbook_panel { ClearedMinutes }
 import ./new_pour { NewPourButton }
 
 pub view Report() {
@@ -15,6 +16,7 @@ pub view Report() {
   <section class="panel report">
     <h2>"The watch is over"</h2>
     <Headline logbook={session.pour.logbook}/>
+    <ClearedMinutes/>
     if session.coming_breach is some(breach) {
       <p class="warning">
         "Forecast for the next three days: {sentences.breaches(breach.finding, session.pour.limits())}."
@@ -46,6 +48,10 @@ view Headline(logbook: Logbook) {
     :broken => {
       <h3 class="outside">"The limits were broken"</h3>
       <p>"The concrete may have cracked or been harmed. The logbook says when."</p>
+    }
+    :broken_earlier => {
+      <h3 class="outside">"Earlier limits were broken"</h3>
+      <p>"The limits have been loosened since. The diary says when."</p>
     }
     :has_gaps => {
       <h3 class="gap">"The record has gaps"</h3>

@@ -110,3 +110,20 @@ test "a looser limit doesn't clean a week of breaches out of the report" {
   expect not tab.is_visible("Every minute was within limits")
   expect_record(tab, ["20,160", "0", "0"], "Earlier limits were broken", "10,035")
 }
+
+test "the count of cleared minutes follows each change of limits" {
+  set_time_limit(120s)
+  tab = finish([])
+  set_limit(tab, spread_field, "27")
+  set_limit(tab, spread_field, "25")
+  expect_record(tab, ["17,535", "2,625", "0"], "The limits were broken", "7,410")
+  set_limit(tab, spread_field, "20")
+  expect_record(tab, ["10,125", "10,035", "0"], "The limits were broken", none)
+}
+
+test "a breach during a gap is counted when it's cleared, and stays a gap" {
+  set_time_limit(120s)
+  tab = finish([DiaryEntry { minute: 1920, command: :fail_sensor(:top) }])
+  set_limit(tab, spread_field, "27")
+  expect_record(tab, ["1,920", "0", "18,240"], "Earlier limits were broken", "10,035")
+}

@@ -18,8 +18,15 @@ pub type Logbook {
   pub readonly maturity: Maturity = Maturity(),
   pub readonly tally: Tally = Tally {},
   pub readonly episodes: List<Episode> = [],
+
+  // How many minutes broke the limits in force, and break none of today's.
+  pub readonly cleared: Int = 0,
 }
   claim @in_force.size == @minutes.size
+  claim @cleared == range_list(0, @minutes.size).count(minute => {
+    breaks_limits(@minutes[minute], @in_force[minute])
+      and not breaks_limits(@minutes[minute], @limits)
+  })
 
   // A minute with a failed sensor counts as a gap, and never as within the limits.
   claim @tally.gap == @minutes.count(sample => has_failed_sensor(sample))
@@ -89,15 +96,22 @@ pub fn Logbook.with_limits(take self, limits: Limits) -> Logbook {
   claim result.minutes == @minutes and result.limits == limits
   claim result.maturity == @maturity and result.in_force == @in_force
 
-  var rejudged = Logbook(limits)
-  for sample in @minutes { rejudged.add_minute(sample) }
-  Logbook { ..rejudged, in_force: @in_force }
+  var rejudged = Logbook(limits), cleared = 0
+  for minute, sample in @minutes {
+    rejudged.add_minute(sample)
+    was_breach = judge(sample, @in_force[minute]).is_breach()
+    if was_breach and not judge(sample, limits).is_breach() { cleared += 1 }
+  }
+
+  Logbook { ..rejudged, in_force: @in_force, cleared }
 }
 
 // What the report's headline says of the whole record.
-pub type Outcome = broken | has_gaps | all_within
+pub type Outcome = broken | broken_earlier | has_gaps | all_within
 
 pub fn Logbook.outcome(self) -> Outcome {
+  claim (result == :broken) == any sample in @minutes { breaks_limits(sample, @limits) }
+
   // No change of limits can make a record look clean, or look as if it only had gaps.
   claim (result is :has_gaps | :all_within) == every minute, sample in @minutes {
     not breaks_limits(sample, @limits) and not breaks_limits(sample, @in_force[minute])
@@ -109,6 +123,7 @@ pub fn Logbook.outcome(self) -> Outcome {
 
   // A breach that the working sensors saw during a gap isn't in the tally, but it did happen.
   if @episodes.any(episode => episode.finding.is_breach()) { return :broken }
+  if @cleared > 0 { return :broken_earlier }
   if @tally.gap > 0 { :has_gaps } else { :all_within }
 }
 
@@ -157,6 +172,24 @@ pub proof fn gaps_are_listed(logbook: Logbook, minute: Int) {
   prove every episode in logbook.incidents() {
     if episode.from <= minute < episode.to { episode.finding == found }
   }
+}
+
+// However the limits have been changed, a minute that broke those in force still shows. Either it's
+// listed with a breach, or it's one of the minutes that are counted as cleared.
+pub proof fn a_breach_always_shows(logbook: Logbook, minute: Int) {
+  require 0 <= minute < logbook.minutes.size
+  require breaks_limits(logbook.minutes[minute], logbook.in_force[minute])
+  claim if breaks_limits(logbook.minutes[minute], logbook.limits) {
+    any episode in logbook.incidents() {
+      episode.from <= minute < episode.to and episode.finding.is_breach()
+    }
+  } else {
+    logbook.cleared > 0
+  }
+
+  holder = logbook.episodes[position_of(minute, logbook.episodes, 0)]
+  prove holder.finding == judge(logbook.minutes[minute], logbook.limits)
+  prove if holder.finding.is_breach() { logbook.incidents().has(holder) }
 }
 
 // Which episode holds a minute, searching on from `start`.

@@ -30,3 +30,18 @@ test "looser limits can clear a breach, but never a gap" {
   expect logbook.tally == Tally { within: 2, gap: 1 }
   expect logbook.incidents() == [Episode { from: 1, to: 2, finding: top_gap }]
 }
+
+test "a minute is cleared if it broke the limits that it was logged under, and none of today's" {
+  uneven_in_gap = PerSensor { ..uneven, top: none }
+  var logbook = logged([uneven, uneven_in_gap, even]).with_limits(Limits { spread: 25 })
+  logbook.add_minute(uneven)
+  expect logbook.cleared == 2 and logbook.tally == Tally { within: 3, gap: 1 }
+  expect logbook.outcome() == :broken_earlier
+
+  // Breaking another limit is still a breach.
+  logbook = logbook.with_limits(Limits { spread: 25, hottest: 60 })
+  expect logbook.cleared == 0 and logbook.outcome() == :broken
+
+  // No minute was logged under that hottest limit.
+  expect logbook.with_limits(Limits { spread: 40 }).cleared == 2
+}
