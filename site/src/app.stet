@@ -27,7 +27,6 @@ import ./session
 claim never uses Pour.new except [session.start, saving.restore]
 claim never uses Pour.apply except [session.apply]
 claim never uses Pour.redo except [saving.restore]
-claim never uses Pour.set_limits except [session.set_limits]
 claim never uses Pour.step except [session.step_until, session.start, saving.restore]
 claim never uses Search.test_next except [session.search_a_while]
 

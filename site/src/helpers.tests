@@ -28,6 +28,12 @@ pub fn set_limit(tab: BrowserTab, label: Str, number: Str) {
   tab.click("Apply limits")
 }
 
+// The diary's cells, newest row first.
+pub fn diary_of(tab: BrowserTab) -> List<Text> {
+  tab.click("Diary")
+  tab.texts(css(".logbook td"))
+}
+
 pub fn wait_for_search(tab: BrowserTab) {
   expect becomes_true(60s, () => tab.count(css(".earliest[aria-busy=true]")) == 0)
 }

@@ -37,7 +37,8 @@ pub fn why_keep_covered(obstacle: Obstacle, pour: Pour) -> Text {
 
 pub const why_no_advice = "Uncovering can't be advised until every sensor works."
 
-pub fn deed(command: Command) -> Text {
+// `limits` are those that were set before the command.
+pub fn deed(command: Command, limits: Limits) -> Text {
   match command {
     :set_blankets(0) => "Uncovered the concrete"
     :set_blankets(count) => "Changed to {count.with_noun("blanket", "blankets")}"
@@ -49,7 +50,18 @@ pub fn deed(command: Command) -> Text {
     :call_off_cold_night => "Called off the cold night"
     :fail_sensor(sensor) => "The {sensor.label} sensor failed"
     :repair_sensor(sensor) => "Repaired the {sensor.label} sensor"
+    :set_limits(chosen) => "Changed the limits: {changes(limits, chosen)}"
   }
+}
+
+// As in "spread 20 to 27 °C, strength 25 to 30 MPa", in the order of the form.
+fn changes(from: Limits, to: Limits) -> Text {
+  var parts = List<Text>()
+  if from.spread != to.spread { parts.push("spread {from.spread} to {to.spread} °C") }
+  if from.hottest != to.hottest { parts.push("hottest {from.hottest} to {to.hottest} °C") }
+  if from.coolest != to.coolest { parts.push("coolest {from.coolest} to {to.coolest} °C") }
+  if from.strength != to.strength { parts.push("strength {from.strength} to {to.strength} MPa") }
+  parts.join(", ")
 }
 
 pub fn capitalized(text: Str) -> Text {

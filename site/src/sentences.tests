@@ -12,3 +12,6 @@ test "a gap names its sensors, and any breach that the others show" {
   expect capitalized(trouble(Finding { failed, is_too_uneven: true }, tight))
     == "No signal from Core, Side and Pipe; spread over 18 °C"
 }
+
+expect deed(:set_limits(Limits { spread: 27, hottest: 75, coolest: 0, strength: 30 }), Limits {})
+  == "Changed the limits: spread 20 to 27 °C, hottest 70 to 75 °C, coolest 2 to 0 °C, strength 25 to 30 MPa"

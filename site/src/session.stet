@@ -6,7 +6,7 @@ import ./rules/clock
 import ./rules/commands { Command }
 import ./rules/forecast
 import ./rules/jobs { Job }
-import ./rules/limits { Finding, Limits }
+import ./rules/limits { Finding }
 import ./rules/maturity { has_kept_up }
 import ./rules/model { Blankets, Model, stops_change_nothing }
 import ./rules/pour { Pour }
@@ -90,6 +90,7 @@ task keep_saved {
 
 pub fn start(job: Job) {
   claim @pour.model.job == job and @pour.limits() == old @pour.limits()
+  claim @pour.first_limits == @pour.limits() and @pour.diary.is_empty()
   claim is_up_to_date(@pour, @last_changed, @search)
 
   @pour = Pour(job, @pour.limits())
@@ -98,19 +99,11 @@ pub fn start(job: Job) {
 
 pub fn apply(command: Command) {
   claim identical(@pour.course(), (old @pour).course().after(command))
-  claim identical(@pour.logbook, (old @pour).logbook)
+  claim @pour.logbook.maturity == (old @pour).logbook.maturity
+  claim if command is not :set_limits(_) { identical(@pour.logbook, (old @pour).logbook) }
   claim is_up_to_date(@pour, @last_changed, @search)
 
   @pour.apply(command)
-  look_ahead()
-}
-
-pub fn set_limits(limits: Limits) {
-  claim @pour.limits() == limits and identical(@pour.course(), (old @pour).course())
-  claim @pour.logbook.maturity == (old @pour).logbook.maturity
-  claim is_up_to_date(@pour, @last_changed, @search)
-
-  @pour.set_limits(limits)
   look_ahead()
 }
 

@@ -79,7 +79,7 @@ test "a running clock stops once when it's time to uncover, and can be run on" {
   tab.type("Largest spread, °C", "40")
   tab.click("Apply limits")
   var pour = wrapped_pour()
-  pour.set_limits(Limits { spread: 40 })
+  pour.apply(:set_limits(Limits { spread: 40 }))
   while pour.advice() != :uncover { pour.step() }
 
   tab.set_frame_rate(4)

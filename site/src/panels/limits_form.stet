@@ -17,7 +17,10 @@ pub view LimitsForm(limits: Limits) {
     }
   }
 
-  <form class="panel" on.submit={if entered() is some(chosen) { session.set_limits(chosen) }}>
+  <form
+    class="panel"
+    on.submit={if entered() is some(chosen) { session.apply(:set_limits(chosen)) }}
+  >
     <h2>"Your limits"</h2>
     <div class="fields">
       <label>"Largest spread, °C" <input inputmode="numeric" required value={edit @spread}/></label>

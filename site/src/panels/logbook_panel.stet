@@ -4,6 +4,8 @@ import fields
 import icons { Icon }
 import extra/data_table
 import widgets/tabs
+import ../rules/commands { DiaryEntry }
+import ../rules/limits { Limits }
 import ../rules/logbook { Episode, Tally }
 import ../sentences
 import ../session
@@ -121,17 +123,24 @@ DiaryRow is fields.Fields
 
 const diary_columns: List<data_table.Column> = [
   data_table.column("time", "When", sortable: false),
-  data_table.column("deed", "What was done", sortable: false),
+  data_table.column("deed", "What was done", sortable: false, cell_class: "wrap"),
 ]
+
+fn diary_rows(entries: [DiaryEntry], first_limits: Limits) -> List<DiaryRow> {
+  var rows = List<DiaryRow>(), limits = first_limits
+  for position, entry in entries {
+    deed = sentences.deed(entry.command, limits)
+    rows.push(DiaryRow { position, time: words.moment(entry.minute), deed })
+    if entry.command is :set_limits(chosen) { limits = chosen }
+  }
+
+  rows
+}
 
 view Diary() {
   live entries = session.pour.diary
-  live rows = List.filled_by(@entries.size, position => DiaryRow {
-    position,
-    time: words.moment(@entries[position].minute),
-    deed: sentences.deed(@entries[position].command),
-  })
-
+  live first_limits = session.pour.first_limits
+  live rows = diary_rows(@entries, @first_limits)
   live table = data_table.table(@rows.reversed(), row => "{row.position}", diary_columns)
 
   <data_table.Table

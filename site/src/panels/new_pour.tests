@@ -1,7 +1,10 @@
 import test_tabs { css, open_tab, role }
-import ../helpers { at_time, expect_same_readings, pass_hours }
+import ../helpers {
+  at_time, diary_of, expect_same_readings, open_saved, opening_pour, pass_hours, set_limit,
+}
 import ../rules/limits { Limits }
 import ../rules/pour { Pour }
+import ../rules/saving { SavedPour }
 
 with test_tabs
 
@@ -41,4 +44,23 @@ test "a new pour has its own forecast, and forgets the time that was being tried
   while not pour.finding().is_breach() { pour.step() }
   expect tab.is_visible("Forecast: spread over 20 °C by {at_time(pour.minute())}.")
   expect not tab.is_visible("Clear")
+}
+
+test "a new pour has had today's limits from the start, and has an empty diary" {
+  set_time_limit(120s)
+  tab = open_saved(SavedPour { minute: 3 * 1440 })
+  set_limit(tab, "Largest spread, °C", "27")
+  set_limit(tab, "Hottest, °C", "50")
+  tab.click("New pour")
+  tab.click("Spring pour")
+  expect diary_of(tab).is_empty()
+
+  // The night shift's minutes were logged under that hottest limit.
+  minutes = 15 * opening_pour().history.count(point => (point.sample.core else 0) > 500)
+  set_limit(tab, "Hottest, °C", "70")
+  tab.reload()
+  expect tab.is_visible(
+    "{minutes} min broke the limits in force at the time, and break none of today's."
+  )
+  expect diary_of(tab) == ["Day 2, 08:00", "Changed the limits: hottest 50 to 70 °C"]
 }

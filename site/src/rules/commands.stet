@@ -1,5 +1,7 @@
 // What the consultant can do to a pour, or have happen to it.
 import json { Json }
+import ./clock { end_of_watch }
+import ./limits { Limits }
 import ./model { Blankets, Conditions, LitersAMinute, WaterDegrees }
 import ./sensors { Sensor }
 import ./weather { ColdNight }
@@ -14,8 +16,14 @@ pub type Command =
   | call_off_cold_night
   | fail_sensor(Sensor)
   | repair_sensor(Sensor)
+  | set_limits(Limits)
 
 pub Command is Json
+
+// Once the watch is over, only her limits can still be changed.
+pub fn Command.is_too_late(self, minute: Int) -> Bool {
+  minute >= end_of_watch and self is not :set_limits(_)
+}
 
 // Each command changes the one thing that it names. A cold night that's under way has to run its
 // course.
@@ -30,13 +38,17 @@ pub spec fn conditions_after(command: Command, before: Conditions, minute: Int) 
     :bring_cold_night | :call_off_cold_night if is_night_under_way => before
     :bring_cold_night => Conditions { ..before, cold_night: ColdNight.next_after(minute) }
     :call_off_cold_night => Conditions { ..before, cold_night: none }
-    :fail_sensor(_) | :repair_sensor(_) => before
+    :fail_sensor(_) | :repair_sensor(_) | :set_limits(_) => before
   }
 }
 
 // A sensor that has failed stays so until that very sensor is repaired.
 pub spec fn is_failed_after(command: Command, sensor: Sensor, was_failed: Bool) -> Bool {
   if was_failed { command != :repair_sensor(sensor) } else { command == :fail_sensor(sensor) }
+}
+
+pub spec fn limits_after(command: Command, before: Limits) -> Limits {
+  if command is :set_limits(limits) { limits } else { before }
 }
 
 pub data DiaryEntry { minute: Int, command: Command }

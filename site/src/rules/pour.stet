@@ -1,6 +1,6 @@
 // One pour as the consultant knows it: the foundation, its logbook and all that she has done to it.
 import ./clock { end_of_watch, handover }
-import ./commands { Command, DiaryEntry, conditions_after, is_failed_after }
+import ./commands { Command, DiaryEntry, conditions_after, is_failed_after, limits_after }
 import ./forecast { Point, expected_sample, point_of, stays_within }
 import ./jobs { Job }
 import ./limits { Finding, Limits, judge, keeps_limits }
@@ -18,6 +18,9 @@ pub type Pour {
   pub readonly logbook: Logbook,
   pub readonly history: List<Point>,
   pub readonly diary: List<DiaryEntry> = [],
+
+  // The limits that it began with. The diary has each change to them.
+  pub readonly first_limits: Limits,
 }
   // No minute is left out of the logbook.
   claim @logbook.minutes.size == @model.minute and @model.minute <= end_of_watch
@@ -34,6 +37,7 @@ pub type Pour {
   claim every method { has_kept_up(@logbook.maturity, old @logbook.maturity) }
   claim every method { @logbook.minutes.starts_with(old @logbook.minutes) }
   claim every method { @logbook.in_force.starts_with(old @logbook.in_force) }
+  claim every method { @first_limits == old @first_limits }
 
   // Nothing is done to a pour that the diary doesn't account for.
   claim every pub method {
@@ -41,7 +45,13 @@ pub type Pour {
   }
 
 pub spec fn Pour.course(self) -> Course {
-  Course { model: @model, failed: @failed, minutes: @logbook.minutes }
+  Course {
+    model: @model,
+    failed: @failed,
+    limits: @logbook.limits,
+    minutes: @logbook.minutes,
+    in_force: @logbook.in_force,
+  }
 }
 
 // It has been handed over, and is just what playing its diary would give.
@@ -49,13 +59,14 @@ pub spec fn Pour.follows_its_diary(self) -> Bool {
   @model.minute >= handover
     and @diary.all(entry => handover <= entry.minute <= @model.minute)
     and is_in_order(@diary)
-    and identical(@course(), played(@model.job, @diary).until(@model.minute))
+    and identical(@course(), played(@model.job, @first_limits, @diary).until(@model.minute))
 }
 
 // The pour as the night shift hands it over.
 pub fn Pour.new(job: Job, limits: Limits) -> Pour {
   claim result.model.job == job and result.limits() == limits and result.minute() == handover
   claim result.failed == for_all_sensors(false) and result.diary.is_empty()
+  claim result.first_limits == limits and result.logbook.in_force.all(it => it == limits)
   claim result.follows_its_diary()
 
   model = Model(job)
@@ -63,6 +74,7 @@ pub fn Pour.new(job: Job, limits: Limits) -> Pour {
     model,
     logbook: Logbook(limits),
     history: [point_of(model, for_all_sensors(false))],
+    first_limits: limits,
   }
 
   pour.run_until(handover)
@@ -106,6 +118,9 @@ pub fn Pour.step(edit self) {
     }
   }
 
+  // The limits in force for those minutes are the ones that are set now.
+  claim @logbook.in_force == old @logbook.in_force + List.filled(clock.step, @limits())
+
   // A forecast is kept to: if it was clean, this step logs no breach, and it's still clean.
   claim if stays_within(old @model, old @limits()) {
     stays_within(@model, @limits()) and @logbook.tally.outside == old @logbook.tally.outside
@@ -118,7 +133,11 @@ pub fn Pour.step(edit self) {
     @earliest() == old @earliest()
   }
 
-  proof pauses_change_nothing(played(@model.job, @diary), @model.minute, @model.minute + clock.step)
+  proof pauses_change_nothing(
+    played(@model.job, @first_limits, @diary),
+    @model.minute,
+    @model.minute + clock.step,
+  )
   @model.advance()
   point = point_of(@model, @failed)
   @history.push(point)
@@ -142,18 +161,11 @@ pub fn Pour.run_until(edit self, minute: Int) {
   while @model.minute < minute and not @is_over() { @step() }
 }
 
-pub fn Pour.set_limits(edit self, limits: Limits) {
-  claim @limits() == limits
-  claim @logbook.minutes == old @logbook.minutes and @logbook.maturity == old @logbook.maturity
-  claim identical(@model, old @model) and @failed == old @failed and @history == old @history
-
-  @logbook = @logbook.with_limits(limits)
-}
-
 // A command that would change nothing, or that comes too late, is ignored.
 pub fn Pour.apply(edit self, command: Command) {
   claim identical(@course(), (old @course()).after(command))
-  claim if old @is_over() { identical(self, old self) }
+  claim @limits() == limits_after(command, old @limits())
+  claim if old @is_over() and command is not :set_limits(_) { identical(self, old self) }
   claim if not old @is_over() {
     @model.conditions == conditions_after(command, old @model.conditions, @model.minute)
       and every sensor: Sensor {
@@ -161,19 +173,39 @@ pub fn Pour.apply(edit self, command: Command) {
       }
   }
 
-  // No command touches the concrete, the clock or the record.
+  // No command touches the concrete, the clock or the record, which new limits only judge again.
   claim identical(@model, Model { ..old @model, conditions: @model.conditions })
-  claim identical(@logbook, old @logbook) and @history == old @history
+  claim @history == old @history and @logbook.maturity == old @logbook.maturity
+  claim @logbook.minutes == old @logbook.minutes and @logbook.in_force == old @logbook.in_force
+  claim if command is :set_limits(_) {
+    identical(@model, old @model) and @failed == old @failed
+  } else {
+    identical(@logbook, old @logbook)
+  }
 
-  if @is_over() { return }
-  before = (@model.conditions, @failed)
+  // Each change of limits gets a row of its own, which no later command takes away.
+  claim if command is :set_limits(limits) {
+    @diary
+      == old @diary
+        + if limits == old @limits() { [] } else { [DiaryEntry { minute: @model.minute, command }] }
+  }
+
+  claim every i, entry in old @diary {
+    if entry.command is :set_limits(_) { @diary.get(i) == entry }
+  }
+
+  if command.is_too_late(@model.minute) { return }
+  before = (@model.conditions, @failed, @limits())
   @carry_out(command)
-  if (@model.conditions, @failed) == before { return }
+  if (@model.conditions, @failed, @limits()) == before { return }
 
   entry = DiaryEntry { minute: @model.minute, command }
 
   // Leaving out the entry that this one replaces doesn't change what the diary plays back.
-  proof if old @follows_its_diary() { only_the_last_counts(@model.job, @diary, entry) }
+  proof if old @follows_its_diary() {
+    only_the_last_counts(@model.job, @first_limits, @diary, entry)
+  }
+
   if @diary.last() is some(last) and entry.replaces(last) { _ = @diary.pop() }
   @diary.push(entry)
 }
@@ -181,19 +213,24 @@ pub fn Pour.apply(edit self, command: Command) {
 // This is how a saved diary is played again. `apply` would drop the row for a slider that was
 // dragged back to where it began, since that changes nothing.
 pub fn Pour.redo(edit self, command: Command) {
-  claim identical(@course(), (old @course()).after(command)) and @limits() == old @limits()
-  claim if not old @is_over() {
+  claim identical(@course(), (old @course()).after(command))
+  claim if not command.is_too_late(@model.minute) {
     @diary == old @diary + [DiaryEntry { minute: @model.minute, command }]
   }
 
-  if @is_over() { return }
+  if command.is_too_late(@model.minute) { return }
   @carry_out(command)
   @diary.push(DiaryEntry { minute: @model.minute, command })
 }
 
 fn Pour.carry_out(edit self, command: Command) {
-  claim if not old @is_over() { identical(@course(), (old @course()).after(command)) }
-  claim identical(@logbook, old @logbook) and @history == old @history and @diary == old @diary
+  claim if not command.is_too_late(@model.minute) {
+    identical(@course(), (old @course()).after(command))
+  }
+
+  claim @history == old @history and @diary == old @diary
+  claim @logbook.maturity == old @logbook.maturity
+  claim if command is not :set_limits(_) { identical(@logbook, old @logbook) }
 
   has_night_begun = @coming_cold_night() is some(night) and night.from <= @model.minute
   edit conditions = @model.conditions
@@ -209,6 +246,7 @@ fn Pour.carry_out(edit self, command: Command) {
     :fail_sensor(sensor) => @failed = for_each_sensor(other => other == sensor or @failed.at(other))
     :repair_sensor(sensor) =>
       @failed = for_each_sensor(other => other != sensor and @failed.at(other))
+    :set_limits(limits) => @logbook = @logbook.with_limits(limits)
   }
 }
 

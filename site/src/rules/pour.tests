@@ -68,7 +68,7 @@ test "trouble or a tighter limit takes the advice back at once" {
     "night" => pour.apply(:bring_cold_night)
     "pump" => pour.apply(:fail_pump)
     "sensor" => pour.apply(:fail_sensor(:pipe))
-    else => pour.set_limits(Limits { spread: 19 })
+    else => pour.apply(:set_limits(Limits { spread: 19 }))
   }
 
   expect pour.advice() != :uncover
@@ -110,11 +110,20 @@ test "the diary leaves out a repeat, and all but the end of a slider's drag" {
   expect pour.diary.map(entry => entry.command) == [:fail_pump, :set_flow(30), :set_water(20)]
 }
 
-test "nothing changes once the watch is over" {
+test "nothing but the limits changes once the watch is over" {
   var pour = spring()
   pour.run_until(20 * day)
   pour.apply(:set_blankets(3))
   expect pour.minute() == 14 * day and pour.model.conditions.blankets == 1 and pour.diary.is_empty()
+  pour.apply(:set_limits(Limits { spread: 27 }))
+  expect pour.limits().spread == 27 and pour.diary.map(entry => entry.minute) == [14 * day]
+}
+
+test "each change of limits has its own row, even in one minute, and the same limits have none" {
+  var pour = spring()
+  changes = [Command.set_limits(Limits { spread: 27 }), :set_limits(Limits {})]
+  for command in [changes[1], changes[0], changes[0], changes[1]] { pour.apply(command) }
+  expect pour.diary.map(entry => entry.command) == changes
 }
 
 // The coldest water that the forecast allows, or the warmest if it allows none.
@@ -160,7 +169,7 @@ test "a second sensor's failure or repair leaves the first one failed" {
 test "the search goes by her limits, and by the maturity that a gap has held back" {
   set_time_limit(120s)
   var pour = spring()
-  pour.set_limits(Limits { spread: 40, strength: 30 })
+  pour.apply(:set_limits(Limits { spread: 40, strength: 30 }))
   without_gap = earliest(pour)
   pour.apply(:fail_sensor(:side))
   pour.run_until(handover + day)

@@ -1,30 +1,43 @@
 // What a diary says about a pour. This is for proofs: a pour always agrees with its diary, which is
 // why the diary is all that has to be saved.
 import ./clock { end_of_watch, handover }
-import ./commands { Command, DiaryEntry, conditions_after, is_failed_after }
+import ./commands { Command, DiaryEntry, conditions_after, is_failed_after, limits_after }
 import ./jobs { Job }
+import ./limits { Limits }
 import ./model { Model }
 import ./sensors { PerSensor, Sample, for_all_sensors, for_each_sensor, read_sensors }
 
-// The foundation, its sensors and all that they've read. Maturity and gaps follow from the
-// readings.
-pub spec data Course { model: Model, failed: PerSensor<Bool>, minutes: List<Sample> }
+// The foundation, its sensors, all that they've read and the limits that they read it under.
+// Maturity and the counts of minutes follow from those.
+pub spec data Course {
+  model: Model,
+  failed: PerSensor<Bool>,
+  limits: Limits,
+  minutes: List<Sample>,
+  in_force: List<Limits>,
+}
 
-// Each entry was made at a step of the clock during her watch, and they're in order of time.
+// Each entry was made at a step of the clock when it could be, and they're in order of time.
 pub spec fn is_in_order(diary: [DiaryEntry]) -> Bool {
   every i, entry in diary {
-    handover <= entry.minute < end_of_watch
+    handover <= entry.minute <= end_of_watch
+      and not entry.command.is_too_late(entry.minute)
       and entry.minute % clock.step == 0
       and (i == 0 or diary[i - 1].minute <= entry.minute)
   }
 }
 
-// The course of a job up to the diary's last entry.
-pub spec fn played(job: Job, diary: [DiaryEntry]) -> Course {
-  last = diary.last()
-    else return Course { model: Model(job), failed: for_all_sensors(false), minutes: [] }
+// The course of a job, from the limits that it began with, up to the diary's last entry.
+pub spec fn played(job: Job, limits: Limits, diary: [DiaryEntry]) -> Course {
+  last = diary.last() else return Course {
+    model: Model(job),
+    failed: for_all_sensors(false),
+    limits,
+    minutes: [],
+    in_force: [],
+  }
 
-  played(job, diary[..diary.size - 1]).until(last.minute).after(last.command)
+  played(job, limits, diary[..diary.size - 1]).until(last.minute).after(last.command)
 }
 
 pub spec fn Course.until(self, minute: Int) -> Course {
@@ -39,18 +52,24 @@ pub spec fn Course.stepped(self) -> Course {
 
   model = @model.next()
   sample = read_sensors(model.temperatures(), @failed)
-  Course { model, failed: @failed, minutes: @minutes + List.filled(clock.step, sample) }
+  Course {
+    ..self,
+    model,
+    minutes: @minutes + List.filled(clock.step, sample),
+    in_force: @in_force + List.filled(clock.step, @limits),
+  }
 }
 
 pub spec fn Course.after(self, command: Command) -> Course {
-  if not (0 <= @model.minute < end_of_watch) { return self }
+  if @model.minute < 0 or command.is_too_late(@model.minute) { return self }
   Course {
+    ..self,
     model: Model {
       ..@model,
       conditions: conditions_after(command, @model.conditions, @model.minute),
     },
     failed: for_each_sensor(sensor => is_failed_after(command, sensor, @failed.at(sensor))),
-    minutes: @minutes,
+    limits: limits_after(command, @limits),
   }
 }
 
@@ -66,12 +85,20 @@ pub proof fn pauses_change_nothing(course: Course, pause: Int, minute: Int) {
 }
 
 // An entry that's replaced by the next one can be left out.
-pub proof fn only_the_last_counts(job: Job, diary: [DiaryEntry], entry: DiaryEntry) {
+pub proof fn only_the_last_counts(
+  job: Job,
+  limits: Limits,
+  diary: [DiaryEntry],
+  entry: DiaryEntry,
+) {
   claim identical(
-    played(job, diary + [entry]),
-    played(job, diary).until(entry.minute).after(entry.command),
+    played(job, limits, diary + [entry]),
+    played(job, limits, diary).until(entry.minute).after(entry.command),
   )
   claim if diary.last() is some(last) and entry.replaces(last) {
-    identical(played(job, diary[..diary.size - 1] + [entry]), played(job, diary + [entry]))
+    identical(
+      played(job, limits, diary[..diary.size - 1] + [entry]),
+      played(job, limits, diary + [entry]),
+    )
   }
 }

@@ -10,6 +10,8 @@ import ./replay { is_in_order, pauses_change_nothing, played }
 
 pub data SavedPour {
   job: Job = :spring,
+
+  // The limits that the pour began with. The diary has each change to them.
   limits: Limits = Limits {},
   minute: Int = 0,
   diary: List<DiaryEntry> = [],
@@ -18,14 +20,19 @@ pub data SavedPour {
 pub SavedPour is Json
 
 pub fn save(pour: Pour) -> SavedPour {
-  SavedPour { job: pour.model.job, limits: pour.limits(), minute: pour.minute(), diary: pour.diary }
+  SavedPour {
+    job: pour.model.job,
+    limits: pour.first_limits,
+    minute: pour.minute(),
+    diary: pour.diary,
+  }
 }
 
 pub fn restore(saved: SavedPour) -> Pour {
   spec is_after_handover = saved.minute >= handover and saved.diary.all(it => it.minute >= handover)
-  claim result.limits() == saved.limits
+  claim result.first_limits == saved.limits
   claim if is_after_handover {
-    identical(result.course(), played(saved.job, saved.diary).until(saved.minute))
+    identical(result.course(), played(saved.job, saved.limits, saved.diary).until(saved.minute))
   }
 
   claim if is_in_order(saved.diary) { result.diary == saved.diary }
@@ -33,9 +40,13 @@ pub fn restore(saved: SavedPour) -> Pour {
   var pour = Pour(saved.job, saved.limits)
   spec handed_over = pour.course()
   for done, entry in saved.diary {
-    spec so_far = if done == 0 { handed_over } else { played(saved.job, saved.diary[..done]) }
+    spec so_far = if done == 0 {
+      handed_over
+    } else {
+      played(saved.job, saved.limits, saved.diary[..done])
+    }
 
-    invariant pour.minute() >= handover and pour.limits() == saved.limits
+    invariant pour.minute() >= handover and pour.first_limits == saved.limits
     invariant if is_after_handover { identical(pour.course(), so_far) }
     invariant if is_in_order(saved.diary) {
       pour.diary == saved.diary[..done]
@@ -43,7 +54,7 @@ pub fn restore(saved: SavedPour) -> Pour {
     }
 
     proof if entry.minute >= handover {
-      pauses_change_nothing(played(saved.job, []), handover, entry.minute)
+      pauses_change_nothing(played(saved.job, saved.limits, []), handover, entry.minute)
     }
 
     pour.run_until(entry.minute)
@@ -51,14 +62,15 @@ pub fn restore(saved: SavedPour) -> Pour {
   }
 
   proof if saved.minute >= handover {
-    pauses_change_nothing(played(saved.job, []), handover, saved.minute)
+    pauses_change_nothing(played(saved.job, saved.limits, []), handover, saved.minute)
   }
 
   pour.run_until(saved.minute)
   pour
 }
 
-// A reload takes no maturity away, and loses no gap and no row of the diary, however long that is.
+// A reload takes no maturity away, and loses no gap, no cleared breach and no row of the diary,
+// however long that is.
 pub proof fn a_reload_loses_nothing(pour: Pour) {
   require pour.follows_its_diary()
 
@@ -67,7 +79,9 @@ pub proof fn a_reload_loses_nothing(pour: Pour) {
   claim restored.limits() == pour.limits() and restored.logbook.minutes == pour.logbook.minutes
   claim restored.logbook.maturity == pour.logbook.maturity
   claim restored.logbook.tally == pour.logbook.tally
-  claim restored.diary == pour.diary
+  claim restored.diary == pour.diary and restored.first_limits == pour.first_limits
+  claim restored.logbook.in_force == pour.logbook.in_force
+  claim restored.logbook.cleared == pour.logbook.cleared
 }
 
 // The page keeps it as JSON.

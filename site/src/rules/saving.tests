@@ -1,5 +1,6 @@
 import ./clock
 import ./commands { Command }
+import ./sensors { Sample }
 
 // Quick moves share a minute or a night, and long ones reach the last days and the end of the
 // watch.
@@ -33,7 +34,7 @@ test "a pour that's saved and restored has the same readings, settings and logbo
     pour.run_until(pour.minute() + wait.minutes)
   }
 
-  pour.set_limits(limits)
+  pour.apply(:set_limits(limits))
   expect_same(reloaded(pour), pour)
 }
 
@@ -74,4 +75,38 @@ test "a slider that's dragged back to where it began keeps its row in the diary 
 
   expect reloaded(pour).diary.map(entry => entry.command)
     == [:set_water(24), :set_flow(20), :set_water(22)]
+}
+
+// This doesn't use the logbook's own judge, so that a slip there can't hide.
+fn is_broken(sample: Sample, limits: Limits) -> Bool {
+  readings = [sample.core, sample.top, sample.side, sample.pipe].filter_map(it => it)
+  readings.any(one => {
+    one > limits.hottest * 10
+      or one < limits.coolest * 10
+      or readings.any(other => one - other > limits.spread * 10)
+  })
+}
+
+test "every breach of the limits in force shows, however they're changed, and after a reload" (
+  job: Job,
+  first: Limits,
+  moves: List<(Limits, Command, Wait)>,
+  today: Limits,
+) {
+  set_time_limit(120s)
+  var pour = Pour(job, first), in_force = List.filled(clock.handover, first)
+  for (limits, command, wait) in moves {
+    pour.apply(command)
+    pour.apply(:set_limits(limits))
+    pour.run_until(pour.minute() + wait.minutes)
+    in_force.grow_by(pour.minute() - in_force.size, limits)
+  }
+
+  pour.apply(:set_limits(today))
+  var cleared = 0
+  for minute, sample in pour.logbook.minutes {
+    if is_broken(sample, in_force[minute]) and not is_broken(sample, today) { cleared += 1 }
+  }
+
+  expect pour.logbook.cleared == cleared and reloaded(pour).logbook.cleared == cleared
 }
