@@ -23,10 +23,8 @@ pub type Logbook {
   pub readonly cleared: Int = 0,
 }
   claim @in_force.size == @minutes.size
-  claim @cleared == range_list(0, @minutes.size).count(minute => {
-    breaks_limits(@minutes[minute], @in_force[minute])
-      and not breaks_limits(@minutes[minute], @limits)
-  })
+  claim @cleared == range_list(0, @minutes.size)
+    .count(minute => is_cleared(@minutes[minute], @in_force[minute], @limits))
 
   // A minute with a failed sensor counts as a gap, and never as within the limits.
   claim @tally.gap == @minutes.count(sample => has_failed_sensor(sample))
@@ -41,6 +39,10 @@ pub type Logbook {
   claim every sensor in Sensor.all {
     @maturity.units.at(sensor) == @minutes.sum(sample => earned(sample.at(sensor)))
   }
+
+spec fn is_cleared(sample: Sample, in_force: Limits, today: Limits) -> Bool {
+  breaks_limits(sample, in_force) and not breaks_limits(sample, today)
+}
 
 spec fn describes(episode: Episode, minutes: [Sample], limits: Limits) -> Bool {
   0 <= episode.from < episode.to <= minutes.size and every minute in episode.from..episode.to {
@@ -98,6 +100,9 @@ pub fn Logbook.with_limits(take self, limits: Limits) -> Logbook {
 
   var rejudged = Logbook(limits), cleared = 0
   for minute, sample in @minutes {
+    invariant cleared
+      == range_list(0, minute).count(done => is_cleared(@minutes[done], @in_force[done], limits))
+
     rejudged.add_minute(sample)
     was_breach = judge(sample, @in_force[minute]).is_breach()
     if was_breach and not judge(sample, limits).is_breach() { cleared += 1 }
@@ -119,6 +124,11 @@ pub fn Logbook.outcome(self) -> Outcome {
 
   claim (result == :all_within) == every minute, sample in @minutes {
     keeps_limits(sample, @limits) and keeps_limits(sample, @in_force[minute])
+  }
+
+  // Each minute's finding is in the episode that holds it.
+  prove every minute, sample in @minutes {
+    @episodes[position_of(minute, @episodes, 0)].finding == judge(sample, @limits)
   }
 
   // A breach that the working sensors saw during a gap isn't in the tally, but it did happen.
