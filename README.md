@@ -8,25 +8,13 @@ A console over a skyscraper's concrete foundation, 12 m wide and 4 m thick, as i
 
 It's written in Stet, whose pages are experimental, and it has only been tried in Chromium. The model is simplified, so don't design a real pour with it.
 
-## Open questions for the owner
-
-The spec doesn't settle these. In each, the page keeps its rules, and a harm is still possible. Settle the first three before a release.
-
-1. **Should the limits hold for all of the concrete, or only at the sensors?** They're judged at the four sensors. Uncovered at the advised time, under a 20 °C limit on the spread, a well cooled slab reaches 23.5 to 23.8 °C between its core and its coolest place, in all three seasons. The forecast could judge every node, or a sensor could go in the corner. Either would make uncovering later.
-2. **Should the advice allow for a cold night, or for a pump being repaired?** It supposes that nothing more changes. A cold night just after uncovering at the earliest time gives 13 to 16 hours outside limits. Uncovering can be advised while the pump is out, and repairing it with the water set to an extreme gave up to 54 hours. The advice could have to pass a cold night too, and wait for the pump as it does for a sensor.
-3. **Should looser limits clear a past breach?** New limits judge the whole record again, and the diary doesn't list the change. Raising the spread from 20 to 27 °C turns a week outside limits into "Every minute was within limits". Each minute could keep the limits that it was logged under.
-4. **Is day 17 far enough to look?** A winter pour with a coolest limit of 4 °C can be advised on day 10, and would break that limit early on day 18. A longer forecast would slow the search.
-5. **Should "If uncovered on …" look at strength?** It's about temperature only, so under loose limits it's green for concrete that the advice calls too weak. It could name the strength too.
-6. **Should a failed sensor earn some maturity?** It earns none, which errs on the safe side, but for good. A Top sensor that's out from day 2 ends at 13.5 MPa in place of about 48. The gap could be filled from the coolest sensor that works.
-7. **Should every closed tab's pour be kept?** Only the one that was changed last outlives its tab, so of two plans in two tabs, one can be lost. The page could keep a list of pours.
-
 ## Using it
 
 - **Run** the clock. It stops by itself at a new breach, and when it's time to uncover, even if a change of yours brought that about.
 - **Lay or lift blankets, and set the water's flow and temperature.** The thin lines on the charts are the forecast, and follow each change. Water that's too cold chills the concrete around the pipes, so bring it down over days.
 - **Bring on trouble:** a cold night, a pump failure or a failed sensor.
 - **Test ahead.** The page searches for the earliest time to uncover. Click any later time on the charts, or reach it with the arrow keys and press Enter, to see what uncovering then would do.
-- **Set your limits** below the charts, beside the estimated strength and the logbook, which downloads as CSV.
+- **Set your limits** below the charts, beside the estimated strength and the logbook, which downloads as CSV. The diary lists each change to them.
 - **New pour** offers spring, winter and summer. Each tab has its own pour, which survives a reload. A new tab takes up the one that was changed last, with its limits.
 
 ## The rules that it keeps
@@ -45,7 +33,11 @@ These hold for any readings, settings and limits.
    - A working sensor logs the model's temperature at the end of the step, and a failed one logs nothing. The history that the charts draw has the same readings. Nothing alters a reading once it's logged.
    - Each command changes just the thing that it names. A sensor stays failed until that sensor is repaired.
    - The report's largest spread is the furthest apart that two working sensors have read in any minute, even during a gap.
-4. **A reload loses nothing.** Saving a pour as JSON and restoring it gives the same concrete, settings, failed sensors, limits, readings, maturity, counts of minutes and diary, however long that is.
+4. **A minute that broke the limits in force when it was logged always shows,** however the limits are changed. If it breaks one of today's, it's listed with a breach. If not, it's in the count of those that "broke the limits in force at the time", which has no other minutes in it.
+   - Each minute is logged with the limits that are set then, and nothing alters those afterwards.
+   - The headline is "The limits were broken" exactly when some minute breaks today's limits. It's "Every minute was within limits" exactly when all four sensors kept both today's limits and those in force, and "The record has gaps" only if no minute broke either.
+   - Each change of limits adds one row to the diary, and no later command takes that away.
+5. **A reload loses nothing.** Saving a pour as JSON and restoring it gives the same concrete, settings, failed sensors, limits, readings, limits in force for each minute, maturity, counts of minutes and diary, however long that is.
 
 ### Where the proofs stop
 
@@ -60,7 +52,23 @@ These hold for any readings, settings and limits.
 - **That forecasts run through day 17.**
 - **All that the page draws and says:** the figures, the charts and their forecast lines, the heat map, the logbook's tables, the report and the CSV. Page tests read those back. That includes which breach the advice names, and the hints.
 - **That the clock stops** at a new breach and when it's time to uncover, that its notice goes when the pour changes, and that lifting the last blanket against the advice asks first.
-- **That the browser keeps the pour** after each change, and that a new tab takes up the latest.
+- **That the browser keeps the pour** after each change, that a new tab takes up the latest, and that an older save still opens. A reload judges the record again for each change of limits, which takes about a second for every hundred made late in the watch.
+
+## The owner's decisions, and their known limits
+
+1. **Limits are judged at the four sensors,** as a site would measure them. Other places can be several degrees cooler, and the form says so. Uncovered at the advised time, under a 20 °C limit on the spread, a well cooled slab reaches 23.5 to 23.8 °C between its core and its coolest place.
+2. **The advice supposes that nothing more changes.** It says "if the water stays as it is", or while the pump is out, "if the pump stays out". A cold night just after uncovering at the earliest time gives 13 to 16 hours outside limits. Repairing the pump after uncovering, with the water set to an extreme, gave up to 54.
+3. **New limits judge the whole record again, and looser ones leave a trace.**
+   - Each change of limits has its own row in the diary, which names just what changed, also after the watch is over.
+   - The limits in force for a minute are those that were set when it was logged. Before the handover, they're those that the pour began with.
+   - The logbook and the report count the minutes that broke a limit in force, and break none of today's. A minute in a gap counts if its working sensors showed the breach, and stays a gap.
+   - The report's headline is the first that applies of "The limits were broken", "Earlier limits were broken", "The record has gaps" and "Every minute was within limits". It also gives today's three temperature limits.
+   - A new pour starts with today's limits and an empty diary. One that was saved before the diary listed changes of limits counts as having had its saved limits from the start.
+   - The three counts, the list of gaps and breaches, the charts and the CSV go by today's limits alone, so the CSV has no trace of earlier ones.
+4. **Forecasts end with day 17.** A winter pour with a coolest limit of 4 °C can be advised on day 10, and would break that limit early on day 18.
+5. **"If uncovered on …" looks at strength too,** as it's forecast for that time with the blankets on until then. If a temperature limit would be broken as well, it names only that.
+6. **A failed sensor earns no maturity.** That errs on the safe side, but for good: a Top sensor that's out from day 2 ends at 13.5 MPa in place of about 48.
+7. **Only the pour that was changed last outlives its tab.** Of two plans in two tabs, one can be lost.
 
 ## Where the brief was silent
 
@@ -68,7 +76,7 @@ These hold for any readings, settings and limits.
 - The model moves 15 minutes at a time, and each of those minutes is logged with the reading at the end of them.
 - While any sensor has failed, uncovering isn't advised, and nothing is said to stay within limits. You can always uncover against the advice, after a question.
 - If the working sensors show a breach during a gap, the minute counts as a gap, and its row names the breach too.
-- The last time to uncover is Day 14, 23:45, since nothing can be changed once the watch is over.
+- The last time to uncover is Day 14, 23:45, since only the limits can be changed once the watch is over.
 - There's no hint for a breach if the control that would help can go no further.
 
 ## The code
