@@ -10,6 +10,7 @@ import ./new_pour { NewPourButton }
 
 pub view Report() {
   live tally = session.pour.logbook.tally
+  live limits = session.pour.limits()
   live history = session.pour.history
   live hottest = Sensor.all.map(sensor => traces.peak(@history, :sensor(sensor))).max() else 0
 
@@ -17,9 +18,12 @@ pub view Report() {
     <h2>"The watch is over"</h2>
     <Headline logbook={session.pour.logbook}/>
     <ClearedMinutes/>
+    <p class="muted">
+      "Today's limits: spread {@limits.spread} °C, hottest {@limits.hottest} °C, coolest {@limits.coolest} °C."
+    </p>
     if session.coming_breach is some(breach) {
       <p class="warning">
-        "Forecast for the next three days: {sentences.breaches(breach.finding, session.pour.limits())}."
+        "Forecast for the next three days: {sentences.breaches(breach.finding, @limits)}."
       </p>
     }
     <dl>

@@ -191,3 +191,13 @@ test "a pour that was saved with no changes of limits has had its limits from th
     "Day 14, 23:45", "Set the flow to 25 L/min",
   ]
 }
+
+test "the report gives today's three temperature limits" {
+  set_time_limit(120s)
+  tab = finish([])
+  expect tab.is_visible("Today's limits: spread 20 °C, hottest 70 °C, coolest 2 °C.")
+  tab.type("Hottest, °C", "75")
+  tab.type("Coolest, °C", "0")
+  set_limit(tab, spread_field, "27")
+  expect tab.is_visible("Today's limits: spread 27 °C, hottest 75 °C, coolest 0 °C.")
+}
