@@ -31,7 +31,8 @@ pub view LimitsForm(limits: Limits) {
       </label>
     </div>
     <small class="muted">
-      "The whole record is judged again by new limits. The strength is what's needed to uncover."
+      "The whole record is judged again by new limits. The strength is what's needed to uncover. "
+      "Limits are judged at the four sensors. Other places can be several degrees cooler."
     </small>
     <div class="row">
       <button disabled={entered() == limits}>"Apply limits"</button>

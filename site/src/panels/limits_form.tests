@@ -40,3 +40,10 @@ test "the earliest time is searched for again under new limits" {
   wait_for_search(tab)
   expect tab.texts(css(".earliest b")) == ["None by the end of day 14"]
 }
+
+test "the form says where the limits are judged" {
+  expect open_tab("/").has_text(
+    css("form .muted"),
+    "to uncover. Limits are judged at the four sensors. Other places can be several degrees cooler.",
+  )
+}
