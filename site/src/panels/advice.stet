@@ -15,7 +15,7 @@ pub view Advice() {
       :uncover => {
         <h3>"Ready to uncover"</h3>
         <p>
-          "Without blankets, the forecast stays within your limits through day {last_forecast_day}, if the water stays as it is."
+          "Without blankets, the forecast stays within your limits through day {last_forecast_day}, {proviso()}."
         </p>
         <button class="primary" on.click={session.apply(:set_blankets(0))}>
           "Lift all the blankets"
@@ -34,6 +34,15 @@ pub view Advice() {
       :too_late => <h3>"The watch is over"</h3>
     }
   </section>
+}
+
+// A forecast supposes that nothing more changes, and so that a failed pump isn't repaired.
+fn proviso() -> Str {
+  if session.pour.model.conditions.has_pump_failed {
+    "if the pump stays out"
+  } else {
+    "if the water stays as it is"
+  }
 }
 
 view Earliest() {
@@ -63,7 +72,7 @@ view Uncovered() {
     if session.pour.finding().verdict() == :gap {
       "While a sensor is out, nobody can say that the bare concrete keeps your limits."
     } else if session.coming_breach is none {
-      "The bare concrete is forecast to stay within your limits through day {last_forecast_day}, if the water stays as it is."
+      "The bare concrete is forecast to stay within your limits through day {last_forecast_day}, {proviso()}."
     } else {
       "The bare concrete won't stay within your limits on these settings. Blankets can be laid again."
     }

@@ -2,6 +2,7 @@ import test_tabs { becomes_true, css, open_tab, role }
 import ../helpers {
   at_time, on_day, open_saved, open_wrapped, pass_hours, wait_for_search, wrapped_pour,
 }
+import ../rules/commands { DiaryEntry }
 import ../rules/limits { Limits }
 import ../rules/saving { SavedPour }
 
@@ -169,4 +170,26 @@ test "bare concrete isn't said to stay within limits while a sensor is out" {
   tab.click("Top sensor failure")
   expect tab.texts(css(".advice p"))
     == ["While a sensor is out, nobody can say that the bare concrete keeps your limits."]
+}
+
+test "while the pump is out, the advice says that it counts on that, covered or bare" {
+  set_time_limit(120s)
+  tab = open_saved(SavedPour {
+    minute: 6 * 1440,
+    diary: [DiaryEntry { minute: 1920, command: :set_limits(Limits { spread: 40 }) }],
+  })
+
+  is_bare = each(false, true)
+  if is_bare { tab.click("Lift all the blankets") }
+  promise = if is_bare {
+    "The bare concrete is forecast to stay within your limits through day 17"
+  } else {
+    "Without blankets, the forecast stays within your limits through day 17"
+  }
+
+  tab.click("Pump failure")
+  expect tab.texts(css(".advice h3")) == [if is_bare { "Uncovered" } else { "Ready to uncover" }]
+  expect tab.texts(css(".advice p")) == ["{promise}, if the pump stays out."]
+  tab.click("Pump failure")
+  expect tab.texts(css(".advice p")) == ["{promise}, if the water stays as it is."]
 }
