@@ -117,7 +117,7 @@ view SpreadChart() {
     <g class="spread"><Lines series={:spread}/></g>
     <path
       class="trial"
-      class.fails={trial.breach is not none}
+      class.fails={trial.shortfall is not none}
       d={traces.path(trial.points, :spread)}
     />
   </Plot>
@@ -142,15 +142,23 @@ view Lines(series: Series) {
   <path class="recorded" d={traces.path(session.pour.history, series)}/>
 }
 
+const no_breach = "within the temperature limits through day {clock.last_forecast_day}"
+
 view TrialCaption() {
+  live limits = session.pour.limits()
+
   <p class="caption">
     if trial.start is some(minute) {
-      <span class="key trial" class.fails={trial.breach is not none}>
+      <span class="key trial" class.fails={trial.shortfall is not none}>
         "If uncovered on {words.moment(minute)}: "
-        if trial.breach is some(breach) {
-          "{sentences.breaches(breach.finding, session.pour.limits())} by {words.moment(breach.minute)}."
-        } else {
-          "within the temperature limits through day {clock.last_forecast_day}."
+        match trial.shortfall {
+          some(
+            :would_breach(breach)
+          ) => "{sentences.breaches(breach.finding, @limits)} by {words.moment(breach.minute)}."
+          some(
+            :too_weak(strength)
+          ) => "{no_breach}, but the weakest concrete would have {words.tenths(strength)} MPa, and needs {@limits.strength}."
+          none => "{no_breach}."
         }
       </span>
     }

@@ -1,7 +1,10 @@
 import test_tabs { BrowserTab, css, open_tab }
 import ../helpers {
-  at_time, in_degrees, open_wrapped, opening_pour, pass_hours, wait_for_search, wrapped_pour,
+  at_time, in_degrees, on_day, open_saved, open_wrapped, opening_pour, pass_hours, set_limit,
+  wait_for_search, wrapped_pour,
 }
+import ../rules/limits { Limits }
+import ../rules/saving { SavedPour }
 
 with test_tabs
 
@@ -166,4 +169,69 @@ test "the keyboard reaches each hour on either side of now, and reads what a poi
 
     expect tab.texts(readout) == by_pointer
   }
+}
+
+fn try_hour(tab: BrowserTab, hours: Int) {
+  point_at_hour(tab, hours)
+  tab.pointer_down()
+  tab.pointer_up()
+}
+
+// `is_failing` is of both the line and its caption.
+fn expect_trial(tab: BrowserTab, caption: Str, is_failing: Bool) {
+  expect tab.texts(css(".caption .trial")) == ["If uncovered on {caption}"]
+  expect tab.count(css(".trial.fails")) == if is_failing { 2 } else { 0 }
+}
+
+test "a trial fails if the concrete would be too weak by its time, wherever the clock is" {
+  set_time_limit(120s)
+  tab = open_tab("/")
+  tab.click("New pour")
+  tab.click("Summer pour")
+  tab.click("Lay a blanket")
+  tab.click("Lay a blanket")
+  tab.type("Water flow", "40")
+  set_limit(tab, "Strength needed, MPa", "45")
+  pass_hours(tab, each(0, 5))
+  cool = "within the temperature limits through day 17"
+  weak = "{cool}, but the weakest concrete would have"
+  try_hour(tab, 7 * 24 + 12)
+  expect_trial(tab, "Day 8, 12:00: {weak} 44.5 MPa, and needs 45.", true)
+  try_hour(tab, 7 * 24 + 20)
+  expect_trial(tab, "Day 8, 20:00: {weak} 44.9 MPa, and needs 45.", true)
+  try_hour(tab, 7 * 24 + 21)
+  expect_trial(tab, "Day 8, 21:00: {cool}.", false)
+}
+
+test "a trial that's both too weak and too uneven names only the temperature" {
+  set_time_limit(120s)
+  tab = open_tab("/")
+  try_hour(tab, 33)
+  var pour = opening_pour()
+  pour.run_until(33 * 60)
+  expect pour.advice() == :keep_covered(:too_weak)
+  pour.apply(:set_blankets(0))
+  while not pour.finding().is_breach() { pour.step() }
+  expect_trial(tab, "Day 2, 09:00: spread over 20 °C by {at_time(pour.minute())}.", true)
+}
+
+test "a trial goes by the maturity that a gap has held back, and passes when the advice comes" {
+  set_time_limit(120s)
+  saved = SavedPour {
+    limits: Limits { spread: 40 },
+    minute: 4 * 1440,
+    diary: [on_day(3, :fail_sensor(:side)), on_day(5, :repair_sensor(:side))],
+  }
+
+  var pour = saving.restore(saved)
+  while pour.advice() != :uncover { pour.run_until(pour.minute() + 60) }
+  tab = open_saved(saved)
+  try_hour(tab, pour.minute() / 60 - 1)
+  expect tab.has_text(css(".caption .fails"), "but the weakest concrete would have 24.")
+  try_hour(tab, pour.minute() / 60)
+  expect_trial(
+    tab,
+    "{at_time(pour.minute())}: within the temperature limits through day 17.",
+    false,
+  )
 }

@@ -1,7 +1,8 @@
 // The forecast without blankets that's drawn on the charts. It starts at a time that she has
 // picked, or else at the earliest time to uncover.
 import ../rules/clock
-import ../rules/forecast { Breach, Point }
+import ../rules/forecast { Point }
+import ../rules/uncovering { Shortfall }
 import ../session
 
 var picked_minute: Int? = none
@@ -20,7 +21,13 @@ pub live start: Int? = @picked else earliest()
 pub live points: List<Point> =
   @start.map(minute => forecast.uncovered_at(session.last_changed, minute)) else []
 
-pub live breach: Breach? = forecast.breach_in(@points, session.pour.limits())
+live strength: Int? = @start.map(minute => uncovering.strength_at(minute, session.outlook, session.pour.logbook.maturity))
+
+pub live shortfall: Shortfall? = if @strength is some(strength) {
+  uncovering.shortfall(@points, strength, session.pour.limits())
+} else {
+  none
+}
 
 fn is_open(minute: Int) -> Bool {
   @can_try and session.pour.minute() <= minute < clock.end_of_watch

@@ -37,6 +37,13 @@ pub fn Maturity.add_minute(edit self, sample: Sample) {
   @units = for_each_sensor(sensor => @units.at(sensor) + earned(sample.at(sensor)))
 }
 
+// Adds the same readings for several minutes.
+pub fn Maturity.add_minutes(edit self, count: Size, sample: Sample) {
+  claim @totals() == (old @totals()).after(count, sample)
+
+  @units = for_each_sensor(sensor => @units.at(sensor) + count * earned(sample.at(sensor)))
+}
+
 // No sensor's maturity has gone down.
 pub spec fn has_kept_up(later: Maturity, earlier: Maturity) -> Bool {
   every sensor: Sensor { later.units.at(sensor) >= earlier.units.at(sensor) }

@@ -1,7 +1,7 @@
 // Whether the concrete is ready to be uncovered, and the search for the earliest time that it will
 // be.
 import ./clock { end_of_watch }
-import ./forecast { Breach, expected_sample, first_breach, stays_within }
+import ./forecast { Breach, Point, breach_in, expected_sample, first_breach, stays_within }
 import ./limits { Limits }
 import ./maturity { Maturity, Totals }
 import ./model { Model }
@@ -38,6 +38,27 @@ pub fn obstacle(model: Model, maturity: Maturity, limits: Limits) -> Obstacle? {
 
   if maturity.weakest_strength() < limits.strength * 10 { return :too_weak }
   :would_breach(try first_breach(model.without_blankets(), limits))
+}
+
+// The strength of the weakest concrete at a later minute of a forecast. The forecast's first point
+// is the present, which `maturity` already has in it.
+pub fn strength_at(minute: Int, outlook: [Point], maturity: Maturity) -> Int {
+  var later = copy maturity
+  for i in 1..outlook.size {
+    if outlook[i - 1].minute >= minute { break }
+    later.add_minutes(clock.step, outlook[i].sample)
+  }
+
+  later.weakest_strength()
+}
+
+// Why a trial of uncovering fails.
+pub type Shortfall = would_breach(Breach) | too_weak(strength: Int)
+
+// `bare` is the forecast without blankets from the trial's time, and `strength` is for that time.
+pub fn shortfall(bare: [Point], strength: Int, limits: Limits) -> Shortfall? {
+  if breach_in(bare, limits) is some(breach) { return :would_breach(breach) }
+  if strength < limits.strength * 10 { :too_weak(strength) } else { none }
 }
 
 pub type Progress = testing | found | out_of_time
