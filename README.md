@@ -26,7 +26,8 @@ These hold for any readings, settings and limits.
 1. **Uncovering is advised only if the forecast without blankets stays within your temperature limits,** at all four sensors and at every quarter of an hour to the forecast's end. It's advised exactly when that holds, every sensor works, each has the strength that you ask for, and there's a blanket to lift before the watch is over.
    - **Following the advice keeps the sensors within limits.** You can lift the blankets whenever it's advised. If you do, and change nothing else, you get the very forecast that was judged, and every later minute is logged as within limits.
    - **The search finds the earliest time.** While every sensor works and a blanket is on, running the clock brings the advice at the time that was found, and not before. If it finds none, the advice never comes.
-   - **A forecast's warning, and "If uncovered on …", pass the same test of temperature as the advice.** The trial keeps the blankets on until its time, and has none after that. It doesn't look at strength.
+   - **A forecast's warning passes the same test of temperature as the advice.**
+   - **"If uncovered on …" passes exactly when uncovering would be advised at its time,** if nothing were changed until then. It keeps the blankets on until its time, and has none after that. The strength that it names is the one that running the clock would give.
    - **Nothing goes stale.** A new pour, a command, new limits, the clock and the search's own work each leave the forecast and the search in step with the pour. While a forecast is clean and nothing is changed, no minute is counted as outside limits.
 2. **Estimated maturity never decreases.** At each sensor it's the sum of that sensor's readings above 0 °C, minute by minute. Time can only add to it, and neither a command nor new limits can change it. More maturity never gives a lower strength.
 3. **Minutes with a failed sensor are listed as gaps, and never counted as within limits.** Every minute is logged. One is listed in a gap exactly when a sensor had failed, and counted as within limits exactly when all four had readings that kept them. That still holds after the limits are changed.

@@ -21,7 +21,9 @@ pub live start: Int? = @picked else earliest()
 pub live points: List<Point> =
   @start.map(minute => forecast.uncovered_at(session.last_changed, minute)) else []
 
-live strength: Int? = @start.map(minute => uncovering.strength_at(minute, session.outlook, session.pour.logbook.maturity))
+live strength: Int? = @start.map(
+  minute => uncovering.strength_at(minute, session.outlook, session.pour.logbook.maturity)
+)
 
 pub live shortfall: Shortfall? = if @strength is some(strength) {
   uncovering.shortfall(@points, strength, session.pour.limits())

@@ -127,7 +127,7 @@ pub spec fn stays_within(model: Model, limits: Limits) -> Bool {
 }
 
 // A forecast's points pass just the test that the advice goes by.
-proof fn points_show_every_breach(model: Model, limits: Limits) {
+pub proof fn points_show_every_breach(model: Model, limits: Limits) {
   decreases max(end_of_forecast - model.minute, 0)
   claim stays_within(model, limits)
     == every point in points_from(model) { not breaks_limits(point.sample, limits) }

@@ -1,15 +1,19 @@
 // One pour as the consultant knows it: the foundation, its logbook and all that she has done to it.
 import ./clock { end_of_watch, handover }
 import ./commands { Command, DiaryEntry, conditions_after, is_failed_after, limits_after }
-import ./forecast { Point, expected_sample, point_of, stays_within }
+import ./forecast {
+  Point, expected_sample, point_of, points_from, points_show_every_breach, stays_within,
+}
 import ./jobs { Job }
 import ./limits { Finding, Limits, judge, keeps_limits }
 import ./logbook { Logbook }
-import ./maturity { has_kept_up }
-import ./model { Model }
+import ./maturity { Totals, has_kept_up }
+import ./model { Model, stops_change_nothing }
 import ./replay { Course, is_in_order, only_the_last_counts, pauses_change_nothing, played }
 import ./sensors { PerSensor, Sample, Sensor, for_all_sensors, for_each_sensor, read_sensors }
-import ./uncovering { Obstacle, Search, earliest_ready, is_ready, obstacle }
+import ./uncovering {
+  Obstacle, Search, earliest_ready, is_ready, obstacle, shortfall, strength_at, totals_at,
+}
 import ./weather { ColdNight }
 
 pub type Pour {
@@ -127,6 +131,7 @@ pub fn Pour.step(edit self) {
   }
 
   claim if @do_sensors_work() { @logbook.tally.gap == old @logbook.tally.gap }
+  claim @logbook.maturity.totals() == (old @logbook.maturity).totals().after(clock.step, @sample())
 
   // Time passing doesn't move the earliest time to uncover, until that has gone by.
   claim if @do_sensors_work() and old @earliest() != old @model.minute {
@@ -158,7 +163,22 @@ pub fn Pour.run_until(edit self, minute: Int) {
     @earliest() == old @earliest()
   }
 
-  while @model.minute < minute and not @is_over() { @step() }
+  // While every sensor works, the maturity grows just as it was forecast to.
+  claim if @do_sensors_work() and minute <= end_of_watch {
+    @logbook.maturity.totals() == old @totals_forecast_for(minute)
+  }
+
+  while @model.minute < minute and not @is_over() {
+    invariant if @do_sensors_work() {
+      @totals_forecast_for(minute) == old @totals_forecast_for(minute)
+    }
+
+    @step()
+  }
+}
+
+spec fn Pour.totals_forecast_for(self, minute: Int) -> Totals {
+  totals_at(minute, points_from(@model), @logbook.maturity.totals())
 }
 
 // A command that would change nothing, or that comes too late, is ignored.
@@ -323,6 +343,30 @@ pub proof fn advice_comes_at_the_earliest_time(pour: Pour, minute: Int) {
 
   claim if pour.earliest() == minute { later.minute() == minute and later.advice() == :uncover }
   claim if pour.earliest() is none { later.advice() != :uncover }
+}
+
+// A trial passes exactly when uncovering would be advised at its time, if nothing were changed
+// until then. `bare` is what `uncovered_at` gives, from any earlier model that the pour has
+// followed since.
+pub proof fn a_trial_agrees_with_the_advice(
+  pour: Pour,
+  minute: Int,
+  outlook: [Point],
+  earlier: Model,
+  bare: [Point],
+) {
+  require pour.advice() is :uncover | :keep_covered(_)
+  require pour.minute() <= minute <= end_of_watch - clock.step
+  require outlook == points_from(pour.model) and identical(earlier.as_of(pour.minute()), pour.model)
+  require bare == points_from(earlier.as_of(minute).without_blankets())
+
+  spec later = left_until(pour, minute)
+  spec strength = strength_at(minute, outlook, pour.logbook.maturity)
+  claim strength == later.logbook.maturity.weakest_strength()
+  claim (shortfall(bare, strength, pour.limits()) is none) == (later.advice() == :uncover)
+
+  stops_change_nothing(earlier, pour.minute(), minute)
+  points_show_every_breach(earlier.as_of(minute).without_blankets(), pour.limits())
 }
 
 fn left_until(take pour: Pour, minute: Int) -> Pour {

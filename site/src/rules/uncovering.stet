@@ -43,8 +43,13 @@ pub fn obstacle(model: Model, maturity: Maturity, limits: Limits) -> Obstacle? {
 // The strength of the weakest concrete at a later minute of a forecast. The forecast's first point
 // is the present, which `maturity` already has in it.
 pub fn strength_at(minute: Int, outlook: [Point], maturity: Maturity) -> Int {
+  claim result == totals_at(minute, outlook, maturity.totals()).weakest_strength()
+
   var later = copy maturity
   for i in 1..outlook.size {
+    invariant totals_at(minute, outlook[i - 1..], later.totals())
+      == totals_at(minute, outlook, maturity.totals())
+
     if outlook[i - 1].minute >= minute { break }
     later.add_minutes(clock.step, outlook[i].sample)
   }
@@ -52,11 +57,20 @@ pub fn strength_at(minute: Int, outlook: [Point], maturity: Maturity) -> Int {
   later.weakest_strength()
 }
 
+pub spec fn totals_at(minute: Int, outlook: [Point], totals: Totals) -> Totals {
+  if outlook.size < 2 or outlook[0].minute >= minute { return totals }
+  totals_at(minute, outlook[1..], totals.after(clock.step, outlook[1].sample))
+}
+
 // Why a trial of uncovering fails.
 pub type Shortfall = would_breach(Breach) | too_weak(strength: Int)
 
 // `bare` is the forecast without blankets from the trial's time, and `strength` is for that time.
 pub fn shortfall(bare: [Point], strength: Int, limits: Limits) -> Shortfall? {
+  // A breach of temperature is named first.
+  claim if breach_in(bare, limits) is some(breach) { result == :would_breach(breach) }
+  claim if result is some(:too_weak(named)) { named == strength < limits.strength * 10 }
+
   if breach_in(bare, limits) is some(breach) { return :would_breach(breach) }
   if strength < limits.strength * 10 { :too_weak(strength) } else { none }
 }
