@@ -1,9 +1,10 @@
 // How the page puts findings and advice into words.
+import ./rules/clock { last_forecast_day }
 import ./rules/commands { Command }
 import ./rules/limits { Finding, Limits }
 import ./rules/pour { Pour }
 import ./rules/sensors { Sensor }
-import ./rules/uncovering { Obstacle }
+import ./rules/uncovering { Obstacle, Shortfall }
 import ./words
 
 // As in "spread over 20 °C and coolest under 2 °C".
@@ -32,6 +33,19 @@ pub fn why_keep_covered(obstacle: Obstacle, pour: Pour) -> Text {
     }
     :would_breach(breach) =>
       "Uncovered now: {breaches(breach.finding, pour.limits())} by {words.moment(breach.minute)}."
+  }
+}
+
+// What follows "If uncovered on …:".
+pub fn trial_result(shortfall: Shortfall?, limits: Limits) -> Text {
+  no_breach = "within the temperature limits through day {last_forecast_day}"
+  reason = shortfall else return "{no_breach}."
+  match reason {
+    :would_breach(breach) => "{breaches(breach.finding, limits)} by {words.moment(breach.minute)}."
+    :too_weak(strength) => {
+      weakest = "the weakest concrete would have {words.tenths(strength)} MPa"
+      "{no_breach}, but {weakest}, and needs {limits.strength}."
+    }
   }
 }
 

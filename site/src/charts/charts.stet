@@ -142,24 +142,12 @@ view Lines(series: Series) {
   <path class="recorded" d={traces.path(session.pour.history, series)}/>
 }
 
-const no_breach = "within the temperature limits through day {clock.last_forecast_day}"
-
 view TrialCaption() {
-  live limits = session.pour.limits()
-
   <p class="caption">
     if trial.start is some(minute) {
       <span class="key trial" class.fails={trial.shortfall is not none}>
         "If uncovered on {words.moment(minute)}: "
-        match trial.shortfall {
-          some(
-            :would_breach(breach)
-          ) => "{sentences.breaches(breach.finding, @limits)} by {words.moment(breach.minute)}."
-          some(
-            :too_weak(strength)
-          ) => "{no_breach}, but the weakest concrete would have {words.tenths(strength)} MPa, and needs {@limits.strength}."
-          none => "{no_breach}."
-        }
+        {sentences.trial_result(trial.shortfall, session.pour.limits())}
       </span>
     }
     if trial.picked is not none {
