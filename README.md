@@ -17,6 +17,25 @@ It's written in Stet, whose pages are experimental, and it has only been tried i
 - **Set your limits** below the charts, beside the estimated strength and the logbook, which downloads as CSV. The diary lists each change to them.
 - **New pour** offers spring, winter and summer. Each tab has its own pour, which survives a reload. A new tab takes up the one that was changed last, with its limits.
 
+## The water plan
+
+- **A step** has a day, a whole hour, and any flow and temperature that the sliders allow. It must be later than now, and no later than Day 14, 23:00. Anything else is refused with a reason. A new step replaces any at its time.
+- **When the clock reaches a step,** both sliders take its values, the step leaves the plan, and the diary gets one "As planned" row. The clock doesn't stop for it. Editing the plan adds no row.
+- **A slider moved by hand** holds until the next step. Blankets, limits and trouble leave the plan alone. While the pump is out, steps move the sliders and no water flows.
+- **Every forecast follows the plan,** covered or bare: the lines, the warning, the advice, the earliest time and the trial. A hint goes by the water as it would be at the breach. If that breach comes before the earliest time, the advice says so.
+- **The temperature chart** has a line for the water, which is left out while none flows.
+- The plan survives a reload, and goes to a new tab. New pours and older saves have no steps.
+
+**Suggest a plan** is offered while the advice is "Keep it covered", every sensor works and water is flowing. It pauses the clock, keeps your blankets and flow, and ignores your steps.
+
+1. For now, and then for each later 08:00 of the watch, it takes the coldest whole degree that keeps the temperature limits through day 17, if it's held from then on under the blankets. It leaves out steps that change nothing.
+2. It stops as soon as the choices so far give an earliest time at or before the next such 08:00.
+3. If it stopped so, it turns the water off at the first 08:00, from that one through day 14, at which that brings no breach into the forecast and doesn't delay the earliest time. There may be none.
+
+The first temperature goes on the slider at once, and the steps replace your plan, after a question if you have one. If no temperature will do for now, nothing changes.
+
+**A suggestion can cost time where strength holds you up.** Colder concrete matures more slowly, so warmer water may let you uncover sooner.
+
 ## The rules that it keeps
 
 ### Proved
@@ -58,7 +77,7 @@ These hold for any readings, settings and limits.
 ## The owner's decisions, and their known limits
 
 1. **Limits are judged at the four sensors,** as a site would measure them. Other places can be several degrees cooler, and the form says so. Uncovered at the advised time, under a 20 °C limit on the spread, a well cooled slab reaches 23.5 to 23.8 °C between its core and its coolest place.
-2. **The advice supposes that nothing more changes.** It says "if the water stays as it is", or while the pump is out, "if the pump stays out". A cold night just after uncovering at the earliest time gives 13 to 16 hours outside limits. Repairing the pump after uncovering, with the water set to an extreme, gave up to 54.
+2. **The advice supposes that nothing more changes.** It says "if the water stays as it is", or while steps remain, "if the water follows your plan", or while the pump is out, "if the pump stays out". A cold night just after uncovering at the earliest time gives 13 to 16 hours outside limits. Repairing the pump after uncovering, with the water set to an extreme, gave up to 54.
 3. **New limits judge the whole record again, and looser ones leave a trace.**
    - Each change of limits has its own row in the diary, which names just what changed, also after the watch is over.
    - The limits in force for a minute are those that were set when it was logged. Before the handover, they're those that the pour began with.
