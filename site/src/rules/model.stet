@@ -2,6 +2,7 @@
 // move by `advance`, so a forecast is exactly what will happen if nothing is changed.
 import ./clock
 import ./jobs { Job, climate_of, mix_of }
+import ./plan { Plan, WaterStep }
 import ./sensors { Temperatures, Tenths, for_each_sensor }
 import ./slab { Slab, Surroundings, node_of }
 import ./weather { ColdNight, air_temperature }
@@ -24,7 +25,16 @@ pub fn Conditions.actual_flow(self) -> LitersAMinute {
   if @has_pump_failed { 0 } else { @flow }
 }
 
-pub data Model { job: Job, minute: Int, conditions: Conditions, slab: Slab }
+pub fn Conditions.after(self, step: WaterStep) -> Conditions {
+  Conditions { ..self, flow: step.flow, water: step.water }
+}
+
+pub data Model { job: Job, minute: Int, conditions: Conditions, slab: Slab, plan: Plan = Plan() }
+
+// The clock has yet to reach each step of the plan, and won't jump over one.
+pub spec fn Model.is_on_schedule(self) -> Bool {
+  @plan.is_empty() or (@plan.steps[0].minute > @minute and @minute % clock.step == 0)
+}
 
 pub fn Model.new(job: Job) -> Model {
   Model { job, minute: 0, conditions: Conditions {}, slab: Slab(mix_of(job), climate_of(job).rock) }
@@ -32,7 +42,16 @@ pub fn Model.new(job: Job) -> Model {
 
 pub fn Model.advance(edit self) {
   require @minute < clock.end_of_forecast
-  claim @minute == old @minute + clock.step and @conditions == old @conditions
+  claim @minute == old @minute + clock.step
+  claim @conditions
+    == Conditions { ..old @conditions, flow: @conditions.flow, water: @conditions.water }
+
+  // A step is taken when the clock reaches it, and just then leaves the plan.
+  claim if old @is_on_schedule() {
+    @is_on_schedule()
+      and @conditions == (old self).conditions_at(@minute)
+      and @plan.steps == (old @plan).steps.filter(step => step.minute > @minute)
+  }
 
   surroundings = Surroundings {
     air: @air(),
@@ -43,6 +62,16 @@ pub fn Model.advance(edit self) {
 
   @slab.advance(surroundings)
   @minute += clock.step
+  if @plan.due_at(@minute) is some(step) {
+    @conditions = @conditions.after(step)
+    @plan = @plan.rest()
+  }
+}
+
+// The settings as they'll be at a later minute, once the steps up to and at it have been taken.
+pub fn Model.conditions_at(self, minute: Int) -> Conditions {
+  latest = @plan.steps.last_where(step => step.minute <= minute) else return @conditions
+  @conditions.after(latest)
 }
 
 // This is `advance` in a form that a claim can call.
@@ -57,7 +86,11 @@ pub fn Model.next(self) -> Model {
 // The model at the first step from this minute on, if nothing is changed until then.
 pub spec fn Model.as_of(self, minute: Int) -> Model {
   decreases max(clock.end_of_forecast - @minute, 0)
-  claim result.conditions == @conditions and result.job == @job
+  claim result.conditions.blankets == @conditions.blankets and result.job == @job
+  claim if @is_on_schedule() {
+    result.is_on_schedule() and result.conditions == @conditions_at(result.minute)
+  }
+
   claim result.minute >= @minute and (result.minute - @minute) % clock.step == 0
   claim if minute <= clock.end_of_forecast { minute <= result.minute }
   claim result.minute == @minute or result.minute < minute + clock.step
@@ -82,6 +115,8 @@ pub fn Model.without_blankets(self) -> Model {
 
   Model { ..self, conditions: Conditions { ..@conditions, blankets: 0 } }
 }
+
+pub fn Model.without_plan(self) -> Model { Model { ..self, plan: Plan() } }
 
 pub fn Model.air(self) -> F64 {
   air_temperature(climate_of(@job), @conditions.cold_night, @minute)

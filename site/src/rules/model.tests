@@ -1,5 +1,6 @@
 import ./clock { day, hour }
 import ./limits { Limits, judge }
+import ./plan { plan_of, step_on }
 import ./sensors { Sample, Sensor, for_all_sensors }
 
 fn on_day_four(conditions: Conditions) -> Temperatures {
@@ -51,4 +52,19 @@ test "the model stays sane at the ends of every setting" {
 test "a temperature that makes no sense is never within limits" (limits: Limits) {
   sample: Sample = for_all_sensors(some(to_tenths(each(1e30, -1e30, (-1.0).sqrt()))))
   expect judge(sample, limits).verdict() == :outside
+}
+
+test "a step sets the water as the clock reaches it, and then leaves the plan" {
+  steps = [step_on(1, 1, 40, 10), step_on(1, 2, 0, 12)]
+  start = Model { ..Model(:spring), plan: plan_of(steps) }
+  var planned = copy start, by_hand = Model(:spring)
+  while planned.minute < 3 * hour {
+    planned.advance()
+    by_hand.advance()
+    if by_hand.minute == 60 { by_hand.conditions = Conditions { flow: 40, water: 10 } }
+    if by_hand.minute == 120 { by_hand.conditions = Conditions { flow: 0, water: 12 } }
+    expect planned.without_plan() == by_hand
+    expect planned.plan.steps == steps.filter(step => step.minute > planned.minute)
+    expect start.conditions_at(planned.minute) == by_hand.conditions
+  }
 }
