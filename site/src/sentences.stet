@@ -58,6 +58,7 @@ pub fn deed(command: Command, limits: Limits) -> Text {
     :set_blankets(count) => "Changed to {count.with_noun("blanket", "blankets")}"
     :set_flow(flow) => "Set the flow to {flow} L/min"
     :set_water(degrees) => "Set the water to {degrees} °C"
+    :take_step(flow, degrees) => "As planned: {flow} L/min at {degrees} °C"
     :fail_pump => "The pump failed"
     :repair_pump => "Repaired the pump"
     :bring_cold_night => "Brought on a cold night"

@@ -17,6 +17,8 @@ pub type Command =
   | fail_sensor(Sensor)
   | repair_sensor(Sensor)
   | set_limits(Limits)
+  // The diary's row for a step of the plan that the clock has reached.
+  | take_step(flow: LitersAMinute, water: WaterDegrees)
 
 pub Command is Json
 
@@ -25,7 +27,7 @@ pub fn Command.is_too_late(self, minute: Int) -> Bool {
   minute >= end_of_watch and self is not :set_limits(_)
 }
 
-// Each command changes the one thing that it names. A cold night that's under way has to run its
+// Each command changes just what it names. A cold night that's under way has to run its
 // course.
 pub spec fn conditions_after(command: Command, before: Conditions, minute: Int) -> Conditions {
   is_night_under_way = before.cold_night is some(night) and night.from <= minute < night.to()
@@ -33,6 +35,7 @@ pub spec fn conditions_after(command: Command, before: Conditions, minute: Int) 
     :set_blankets(blankets) => Conditions { ..before, blankets }
     :set_flow(flow) => Conditions { ..before, flow }
     :set_water(water) => Conditions { ..before, water }
+    :take_step(flow, water) => Conditions { ..before, flow, water }
     :fail_pump => Conditions { ..before, has_pump_failed: true }
     :repair_pump => Conditions { ..before, has_pump_failed: false }
     :bring_cold_night | :call_off_cold_night if is_night_under_way => before

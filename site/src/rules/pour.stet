@@ -9,6 +9,7 @@ import ./limits { Finding, Limits, judge, keeps_limits }
 import ./logbook { Logbook }
 import ./maturity { Totals, has_kept_up }
 import ./model { Model, stops_change_nothing }
+import ./plan { Plan }
 import ./replay { Course, is_in_order, only_the_last_counts, pauses_change_nothing, played }
 import ./sensors { PerSensor, Sample, Sensor, for_all_sensors, for_each_sensor, read_sensors }
 import ./uncovering {
@@ -28,6 +29,9 @@ pub type Pour {
 }
   // No minute is left out of the logbook.
   claim @logbook.minutes.size == @model.minute and @model.minute <= end_of_watch
+
+  // No step of the plan is missed.
+  claim @model.is_on_schedule()
 
   // The charts and the report show the logbook's readings: each minute has the one that ends its
   // step.
@@ -58,12 +62,15 @@ pub spec fn Pour.course(self) -> Course {
   }
 }
 
-// It has been handed over, and is just what playing its diary would give.
+// It has been handed over, and apart from its plan is just what playing its diary would give.
 pub spec fn Pour.follows_its_diary(self) -> Bool {
   @model.minute >= handover
     and @diary.all(entry => handover <= entry.minute <= @model.minute)
     and is_in_order(@diary)
-    and identical(@course(), played(@model.job, @first_limits, @diary).until(@model.minute))
+    and identical(
+      @course().without_plan(),
+      played(@model.job, @first_limits, @diary).until(@model.minute),
+    )
 }
 
 // The pour as the night shift hands it over.
@@ -71,7 +78,7 @@ pub fn Pour.new(job: Job, limits: Limits) -> Pour {
   claim result.model.job == job and result.limits() == limits and result.minute() == handover
   claim result.failed == for_all_sensors(false) and result.diary.is_empty()
   claim result.first_limits == limits and result.logbook.in_force.all(it => it == limits)
-  claim result.follows_its_diary()
+  claim result.follows_its_diary() and result.model.plan.is_empty()
 
   model = Model(job)
   var pour = Pour {
@@ -112,7 +119,10 @@ pub fn Pour.step(edit self) {
   claim @model.minute == old @model.minute + clock.step
   claim identical(@model, (old @model).next())
   claim identical(@course(), (old @course()).stepped())
-  claim @failed == old @failed and @limits() == old @limits() and @diary == old @diary
+  claim @failed == old @failed and @limits() == old @limits()
+
+  // A step of the plan gets one row, even if it changes nothing.
+  claim @diary == old @diary + rows_until(@model.minute, old @model.plan)
 
   // A failed sensor logs no reading, and a working one logs its temperature at the end of the step.
   claim every sample in @logbook.minutes[old @model.minute..] {
@@ -143,16 +153,29 @@ pub fn Pour.step(edit self) {
     @model.minute,
     @model.minute + clock.step,
   )
+  due = @model.plan.due_at(@model.minute + clock.step)
   @model.advance()
+  if due is some(taken) {
+    @diary.push(DiaryEntry { minute: @model.minute, command: :take_step(taken.flow, taken.water) })
+  }
+
   point = point_of(@model, @failed)
   @history.push(point)
   @logbook.add_minutes(clock.step, point.sample)
 }
 
+// The diary's rows for the steps up to and at a minute.
+spec fn rows_until(minute: Int, planned: Plan) -> [DiaryEntry] {
+  planned.steps
+    .filter(it => it.minute <= minute)
+    .map(it => DiaryEntry { minute: it.minute, command: :take_step(it.flow, it.water) })
+}
+
 pub fn Pour.run_until(edit self, minute: Int) {
   claim identical(@model, (old @model).as_of(min(minute, end_of_watch)))
   claim identical(@course(), (old @course()).until(minute))
-  claim @failed == old @failed and @limits() == old @limits() and @diary == old @diary
+  claim @failed == old @failed and @limits() == old @limits()
+  claim @diary == old @diary + rows_until(@model.minute, old @model.plan)
   claim if stays_within(old @model, old @limits()) {
     @logbook.tally.outside == old @logbook.tally.outside
   }
@@ -258,6 +281,7 @@ fn Pour.carry_out(edit self, command: Command) {
     :set_blankets(count) => conditions.blankets = count
     :set_flow(flow) => conditions.flow = flow
     :set_water(degrees) => conditions.water = degrees
+    :take_step(flow, degrees) => (conditions.flow, conditions.water) = (flow, degrees)
     :fail_pump => conditions.has_pump_failed = true
     :repair_pump => conditions.has_pump_failed = false
     :bring_cold_night | :call_off_cold_night if has_night_begun => {}
@@ -268,6 +292,21 @@ fn Pour.carry_out(edit self, command: Command) {
       @failed = for_each_sensor(other => other != sensor and @failed.at(other))
     :set_limits(limits) => @logbook = @logbook.with_limits(limits)
   }
+}
+
+// Returns false, and changes nothing, if a step isn't later than now.
+pub fn Pour.set_plan(edit self, planned: Plan) -> Bool {
+  claim result == planned.steps.all(it => it.minute > @model.minute)
+  claim if not result { identical(self, old self) }
+
+  // Only the plan changes, so the diary gets no row.
+  claim if result { identical(@model, Model { ..old @model, plan: planned }) }
+  claim @diary == old @diary and @history == old @history and @failed == old @failed
+  claim identical(@logbook, old @logbook)
+
+  if not planned.is_later_than(@model.minute) { return false }
+  @model.plan = planned
+  true
 }
 
 // The cold night that's on its way or has begun, if it isn't over yet.

@@ -2,6 +2,7 @@ import ./clock { day, hour }
 import ./forecast
 import ./logbook { Tally }
 import ./model { WaterDegrees }
+import ./plan { plan_of, step_on }
 
 fn spring() -> Pour { Pour(:spring, Limits {}) }
 
@@ -180,4 +181,32 @@ test "the search goes by her limits, and by the maturity that a gap has held bac
   expect pour.advice() == :keep_covered(:too_weak)
   pour.step()
   expect pour.advice() == :uncover
+}
+
+test "each step gets one row at its time, even if it changes nothing, and editing the plan gets none" {
+  var pour = spring()
+  expect pour.set_plan(plan_of([step_on(2, 9, 20, 28), step_on(14, 23, 0, 5)]))
+  expect pour.diary.is_empty()
+  pour.run_until(handover + hour)
+  pour.apply(:set_water(30))
+  pour.run_until(end_of_watch)
+  expect pour.diary.map(entry => (entry.minute / hour, entry.command))
+    == [(33, :take_step(20, 28)), (33, :set_water(30)), (335, :take_step(0, 5))]
+  expect pour.model.plan.is_empty()
+}
+
+test "a plan with a step that isn't later than now is refused" {
+  var pour = spring()
+  expect pour.set_plan(plan_of([step_on(3, 8, 40, 24)]))
+  before = copy pour
+  expect not pour.set_plan(plan_of([step_on(2, each(7, 8), 40, 24), step_on(5, 8, 40, 20)]))
+  expect pour == before
+}
+
+test "no command touches the plan" (commands: List<Command>) {
+  var pour = spring()
+  planned = plan_of([step_on(3, 8, 40, 24)])
+  expect pour.set_plan(planned)
+  for command in commands { pour.apply(command) }
+  expect pour.model.plan == planned
 }

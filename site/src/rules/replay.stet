@@ -1,5 +1,5 @@
 // What a diary says about a pour. This is for proofs: a pour always agrees with its diary, which is
-// why the diary is all that has to be saved.
+// why the diary and the steps still to come are all that has to be saved.
 import ./clock { end_of_watch, handover }
 import ./commands { Command, DiaryEntry, conditions_after, is_failed_after, limits_after }
 import ./jobs { Job }
@@ -72,6 +72,9 @@ pub spec fn Course.after(self, command: Command) -> Course {
     limits: limits_after(command, @limits),
   }
 }
+
+// The diary has the steps that have been taken, and says nothing of those still to come.
+pub spec fn Course.without_plan(self) -> Course { Course { ..self, model: @model.without_plan() } }
 
 // Pausing on the way makes no difference.
 pub proof fn pauses_change_nothing(course: Course, pause: Int, minute: Int) {

@@ -5,6 +5,7 @@ import ./clock { handover }
 import ./commands { DiaryEntry }
 import ./jobs { Job }
 import ./limits { Limits }
+import ./plan { Plan }
 import ./pour { Pour }
 import ./replay { is_in_order, pauses_change_nothing, played }
 
@@ -15,6 +16,9 @@ pub data SavedPour {
   limits: Limits = Limits {},
   minute: Int = 0,
   diary: List<DiaryEntry> = [],
+
+  // The steps still to come. The diary has those that have been taken.
+  plan: Plan = Plan(),
 }
 
 pub SavedPour is Json
@@ -25,6 +29,7 @@ pub fn save(pour: Pour) -> SavedPour {
     limits: pour.first_limits,
     minute: pour.minute(),
     diary: pour.diary,
+    plan: pour.model.plan,
   }
 }
 
@@ -32,10 +37,14 @@ pub fn restore(saved: SavedPour) -> Pour {
   spec is_after_handover = saved.minute >= handover and saved.diary.all(it => it.minute >= handover)
   claim result.first_limits == saved.limits
   claim if is_after_handover {
-    identical(result.course(), played(saved.job, saved.limits, saved.diary).until(saved.minute))
+    identical(
+      result.course().without_plan(),
+      played(saved.job, saved.limits, saved.diary).until(saved.minute),
+    )
   }
 
   claim if is_in_order(saved.diary) { result.diary == saved.diary }
+  claim if saved.plan.is_later_than(result.minute()) { result.model.plan == saved.plan }
 
   var pour = Pour(saved.job, saved.limits)
   spec handed_over = pour.course()
@@ -47,6 +56,7 @@ pub fn restore(saved: SavedPour) -> Pour {
     }
 
     invariant pour.minute() >= handover and pour.first_limits == saved.limits
+    invariant pour.model.plan.is_empty()
     invariant if is_after_handover { identical(pour.course(), so_far) }
     invariant if is_in_order(saved.diary) {
       pour.diary == saved.diary[..done]
@@ -66,11 +76,14 @@ pub fn restore(saved: SavedPour) -> Pour {
   }
 
   pour.run_until(saved.minute)
+
+  // Only a save that was changed by hand can have a step that's past. It opens with no plan.
+  _ = pour.set_plan(saved.plan)
   pour
 }
 
-// A reload takes no maturity away, and loses no gap, no cleared breach and no row of the diary,
-// however long that is.
+// A reload takes no maturity away, and loses no gap, no cleared breach, no step of the plan and no
+// row of the diary, however long that is.
 pub proof fn a_reload_loses_nothing(pour: Pour) {
   require pour.follows_its_diary()
 

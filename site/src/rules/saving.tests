@@ -1,5 +1,8 @@
 import ./clock
 import ./commands { Command }
+import ./forecast
+import ./model { LitersAMinute, WaterDegrees }
+import ./plan { StepTime, WaterStep, plan_of, step_on }
 import ./sensors { Sample }
 
 // Quick moves share a minute or a night, and long ones reach the last days and the end of the
@@ -109,4 +112,49 @@ test "every breach of the limits in force shows, however they're changed, and af
   }
 
   expect pour.logbook.cleared == cleared and reloaded(pour).logbook.cleared == cleared
+}
+
+test "a pour that was saved before there were plans opens with no steps" {
+  text =
+    `{"job":"winter","limits":{},"minute":2040,"diary":[{"minute":1980,"command":{"set_flow":30}}]}`
+  pour = restore(json.decode<SavedPour>(text))
+  expect pour.minute() == 2040 and pour.model.conditions.flow == 30 and pour.model.plan.is_empty()
+}
+
+test "a save whose plan has a step that's past opens with no plan" {
+  saved = SavedPour { minute: 3 * clock.day, plan: plan_of([step_on(3, 8, 40, 24)]) }
+  expect restore(saved).model.plan.is_empty()
+}
+
+test "a plan gives the readings that were forecast, and that the sliders would, across reloads" (
+  job: Job,
+  trouble: List<Command>,
+  settings: List<(Wait, LitersAMinute, WaterDegrees)>,
+  pauses: [Wait; 3],
+) {
+  set_time_limit(240s)
+  var by_hand = Pour(job, Limits {}), steps = List<WaterStep>()
+  for command in trouble { by_hand.apply(command) }
+  var planned = copy by_hand
+  for (wait, flow, water) in settings {
+    minute = StepTime.of(by_hand.minute() + wait.minutes / 60 * 60 + 60) else break
+    steps.push(WaterStep { minute, flow, water })
+    by_hand.run_until(minute)
+    by_hand.apply(:set_flow(flow))
+    by_hand.apply(:set_water(water))
+  }
+
+  expect planned.set_plan(plan_of(steps))
+  expected = forecast.forecast(planned.model).filter(point => point.minute <= clock.end_of_watch)
+  for pause in pauses {
+    planned.run_until(planned.minute() + pause.minutes)
+    restored = reloaded(planned)
+    expect_same(restored, planned)
+    planned = restored
+  }
+
+  planned.run_until(clock.end_of_watch)
+  by_hand.run_until(clock.end_of_watch)
+  expect planned.model == by_hand.model and planned.history == by_hand.history
+  if planned.logbook.tally.gap == 0 { expect planned.history.ends_with(expected) }
 }
