@@ -80,6 +80,10 @@
   --toasts-inset: 4.6rem auto auto max(10rem, 50% - 23rem);
 }
 
+.water-plan {
+  grid-column: 1 / -1;
+}
+
 .records {
   display: grid;
   grid-column: 1 / -1;
@@ -119,6 +123,7 @@
   }
 
   .instruments > :last-child,
+  .water-plan,
   .records > * {
     order: 1;
   }

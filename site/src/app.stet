@@ -15,6 +15,7 @@ import ./panels/status { Status }
 import ./panels/strength { Strength }
 import ./panels/top_bar { TopBar }
 import ./panels/trouble { Trouble }
+import ./panels/water_plan { WaterPlan }
 import ./rules/pour { Pour }
 import ./rules/saving
 import ./rules/uncovering { Search }
@@ -26,6 +27,7 @@ import ./session
 // opens with.
 claim never uses Pour.new except [session.start, saving.restore]
 claim never uses Pour.apply except [session.apply]
+claim never uses Pour.set_plan except [session.set_plan, saving.restore]
 claim never uses Pour.redo except [saving.restore]
 claim never uses Pour.step except [session.step_until, session.start, saving.restore]
 claim never uses Search.test_next except [session.search_a_while]
@@ -38,6 +40,7 @@ view Page() {
       <div class="desk">
         if session.pour.is_over() { <Report/> } else { <Status/><Advice/><Controls/><Trouble/> }
       </div>
+      <WaterPlan/>
       <div class="records">
         <LogbookPanel/><Strength/><LimitsForm limits={session.pour.limits()}/>
       </div>

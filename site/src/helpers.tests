@@ -2,6 +2,7 @@
 import json
 import test_tabs { BrowserTab, becomes_true, css, open_tab }
 import ./rules/commands { Command, DiaryEntry }
+import ./rules/jobs { Job }
 import ./rules/limits { Limits }
 import ./rules/pour { Pour }
 import ./rules/saving { SavedPour }
@@ -67,4 +68,39 @@ pub fn wrapped_pour() -> Pour {
 
 pub fn at_time(minute: Int) -> Text {
   "Day {minute / 1440 + 1}, {(minute / 60 % 24).zero_pad(2)}:{(minute % 60).zero_pad(2)}"
+}
+
+// A new pour with three blankets and 40 L/min.
+pub fn cooled(job: Job) -> SavedPour {
+  commands = [Command.set_blankets(3), :set_flow(40)]
+  SavedPour {
+    job,
+    minute: 1920,
+    diary: commands.map(command => DiaryEntry { minute: 1920, command }),
+  }
+}
+
+pub fn open_cooled() -> BrowserTab { open_saved(cooled(:spring)) }
+
+pub fn add_step(tab: BrowserTab, day: Str, hour: Str, flow: Str, water: Str) {
+  tab.type("Day", day)
+  tab.type("Hour", hour)
+  tab.type("Flow, L/min", flow)
+  tab.type("Water, °C", water)
+  tab.click("Add step")
+}
+
+// Each is as in "Day 4, 08:00: 40 L/min, 24 °C".
+pub fn steps_of(tab: BrowserTab) -> List<Text> {
+  cells = tab.texts(css(".water-plan td:not(:last-child)"))
+  cells.chunks(3).map(row => "{row[0]}: {row[1]}, {row[2]}")
+}
+
+// As in "40 at 24".
+pub fn sliders_of(tab: BrowserTab) -> Text {
+  "{tab.value("Water flow")} at {tab.value("Water temperature")}"
+}
+
+pub fn expect_readings(tab: BrowserTab, degrees: [Str]) {
+  expect tab.texts(css(".sensor b")) == degrees.map(number => "{number} °C")
 }

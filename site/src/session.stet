@@ -9,6 +9,7 @@ import ./rules/jobs { Job }
 import ./rules/limits { Finding }
 import ./rules/maturity { has_kept_up }
 import ./rules/model { Blankets, Model, stops_change_nothing }
+import ./rules/plan { Plan }
 import ./rules/pour { Pour }
 import ./rules/saving { SavedPour }
 import ./rules/uncovering { Search }
@@ -91,6 +92,7 @@ task keep_saved {
 pub fn start(job: Job) {
   claim @pour.model.job == job and @pour.limits() == old @pour.limits()
   claim @pour.first_limits == @pour.limits() and @pour.diary.is_empty()
+  claim @pour.model.plan.is_empty()
   claim is_up_to_date(@pour, @last_changed, @search)
 
   @pour = Pour(job, @pour.limits())
@@ -105,6 +107,22 @@ pub fn apply(command: Command) {
 
   @pour.apply(command)
   look_ahead()
+}
+
+// Returns false, and changes nothing, if a step isn't later than now.
+pub fn set_plan(planned: Plan) -> Bool {
+  claim result == planned.is_later_than(@pour.minute())
+  claim identical(@pour.logbook, (old @pour).logbook) and @pour.diary == (old @pour).diary
+  claim if result {
+    identical(@pour.model, Model { ..(old @pour).model, plan: planned })
+      and is_up_to_date(@pour, @last_changed, @search)
+  } else {
+    identical((@pour, @last_changed, @search), (old @pour, old @last_changed, old @search))
+  }
+
+  if not @pour.set_plan(planned) { return false }
+  look_ahead()
+  true
 }
 
 pub fn lay_blanket() { set_blankets(@pour.model.conditions.blankets + 1) }
