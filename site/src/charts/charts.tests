@@ -171,14 +171,14 @@ test "the keyboard reaches each hour on either side of now, and reads what a poi
   }
 }
 
-fn try_hour(tab: BrowserTab, hours: Int) {
+pub fn try_hour(tab: BrowserTab, hours: Int) {
   point_at_hour(tab, hours)
   tab.pointer_down()
   tab.pointer_up()
 }
 
 // `is_failing` is of both the line and its caption.
-fn expect_trial(tab: BrowserTab, caption: Str, is_failing: Bool) {
+pub fn expect_trial(tab: BrowserTab, caption: Str, is_failing: Bool) {
   expect tab.texts(css(".caption .trial")) == ["If uncovered on {caption}"]
   expect tab.count(css(".trial.fails")) == if is_failing { 2 } else { 0 }
 }

@@ -31,6 +31,7 @@ h3 {
 
 .earliest {
   display: flex;
+  flex-wrap: wrap;
   align-items: end;
   justify-content: space-between;
 }
@@ -40,4 +41,8 @@ h3 {
   font-size: 1.4rem;
   font-variant-numeric: tabular-nums;
   font-weight: 600;
+}
+
+.caveat {
+  flex-basis: 100%;
 }

@@ -40,8 +40,10 @@ pub view Advice() {
 fn proviso() -> Str {
   if session.pour.model.conditions.has_pump_failed {
     "if the pump stays out"
-  } else {
+  } else if session.pour.model.plan.is_empty() {
     "if the water stays as it is"
+  } else {
+    "if the water follows your plan"
   }
 }
 
@@ -62,6 +64,9 @@ view Earliest() {
     </p>
     if session.search.progress == :found {
       <button on.click={session.run_until(@minute)}>"Skip ahead"</button>
+      if @is_breach_first {
+        <p class="warning caveat">"The limits break before then."</p>
+      }
     }
   </div>
 }
