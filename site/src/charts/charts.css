@@ -52,6 +52,7 @@ header {
 }
 
 .outdoors { --sensor: #78839a }
+.cooling { --sensor: #f08fe0 }
 .spread { --sensor: #f1f4fa }
 .trial { --sensor: var(--within) }
 .trial.fails { --sensor: var(--outside) }

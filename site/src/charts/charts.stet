@@ -79,6 +79,7 @@ view TemperatureChart() {
       <Key class="sensor-{sensor.name}" label={sensor.label} series={:sensor(sensor)}/>
     }
     <Key class="outdoors" label="Air" series={:air}/>
+    <Key class="cooling" label="Water" series={:water}/>
   </header>
   <Plot
     class="tall"
@@ -88,6 +89,7 @@ view TemperatureChart() {
     cursor={@cursor}
   >
     <g class="outdoors"><Lines series={:air}/></g>
+    <g class="cooling"><Lines series={:water}/></g>
     for sensor in Sensor.all {
       <g class="sensor-{sensor.name}"><Lines series={:sensor(sensor)}/></g>
     }

@@ -1,7 +1,7 @@
 import test_tabs { BrowserTab, css, open_tab }
 import ../helpers {
-  at_time, in_degrees, on_day, open_saved, open_wrapped, opening_pour, pass_hours, set_limit,
-  wait_for_search, wrapped_pour,
+  add_step, at_time, in_degrees, on_day, open_saved, open_wrapped, opening_pour, pass_hours,
+  set_limit, wait_for_search, wrapped_pour,
 }
 import ../rules/limits { Limits }
 import ../rules/saving { SavedPour }
@@ -57,7 +57,7 @@ fn point_at_hour(tab: BrowserTab, hours: Int) {
 test "pointing at an hour gives its readings, from the record or the forecast" {
   tab = open_tab("/")
   point_at_hour(tab, 32)
-  expect tab.texts(css(".plots .key b")) == ["54.5", "41.8", "39.6", "41.9", "11.7", "14.9"]
+  expect tab.texts(css(".plots .key b")) == ["54.5", "41.8", "39.6", "41.9", "11.7", "28.0", "14.9"]
   expect tab.texts(css(".when")) == ["Day 2, 08:00"]
 
   var pour = opening_pour()
@@ -234,4 +234,39 @@ test "a trial goes by the maturity that a gap has held back, and passes when the
     "{at_time(pour.minute())}: within the temperature limits through day 17.",
     false,
   )
+}
+
+// The points of a line at which it starts or changes, and its last.
+fn corners(tab: BrowserTab, selector: Str) -> List<Text> {
+  points = line(tab, selector)
+  var found = List<Text>()
+  for i, point in points {
+    is_new = point.starts_with("M") or point.cut(',').1 != points[i - 1].cut(',').1
+    if is_new or i == points.size - 1 { found.push(point) }
+  }
+
+  found
+}
+
+test "the water's line follows the sliders and the plan, and is left out while none flows" {
+  set_time_limit(120s)
+  tab = open_tab("/")
+  tab.type("Water temperature", "26")
+  add_step(tab, "2", "9", "0", "26")
+  add_step(tab, "2", "10", "30", "24")
+  add_step(tab, "3", "0", "30", "22")
+  expect corners(tab, ".cooling .recorded") == ["M0,-280", "L1920,-260"]
+  expect corners(tab, ".cooling .forecast")
+    == ["M1920,-260", "M2040,-240", "L2880,-220", "L24480,-220"]
+
+  pass_hours(tab, 3)
+  tab.click("Pump failure")
+  expect line(tab, ".cooling .forecast").is_empty()
+  pass_hours(tab, 1)
+  tab.click("Pump failure")
+  recorded = line(tab, ".cooling .recorded")
+  expect recorded[131..]
+    == ["L1965,-260", "M2040,-240", "L2055,-240", "L2070,-240", "L2085,-240", "M2160,-240"]
+  tab.reload()
+  expect line(tab, ".cooling .recorded") == recorded
 }

@@ -3,13 +3,14 @@
 import ../rules/forecast { Point }
 import ../rules/sensors { Sensor, extremes }
 
-pub type Series = sensor(Sensor) | air | spread
+pub type Series = sensor(Sensor) | air | water | spread
 
 // The spread isn't known unless every sensor works.
 pub fn value_at(point: Point, series: Series) -> Int? {
   match series {
     :sensor(sensor) => point.sample.at(sensor).map(reading => Int(reading))
     :air => Int(point.air)
+    :water => point.water.map(degrees => 10 * degrees)
     :spread if Sensor.all.any(sensor => point.sample.at(sensor) is none) => none
     :spread => extremes(point.sample)?.spread()
   }

@@ -1,17 +1,19 @@
 // Looking ahead from a model, with nothing changed.
 import ./clock { end_of_forecast }
 import ./limits { Finding, Limits, breaks_limits, judge, keeps_limits }
-import ./model { Model, to_tenths }
+import ./model { Model, WaterDegrees, to_tenths }
 import ./sensors { PerSensor, Sample, Sensor, Tenths, for_all_sensors, read_sensors }
 
-// What a chart shows for one moment, in the past or in a forecast.
-pub data Point { minute: Int, air: Tenths, sample: Sample }
+// What a chart shows for one moment, in the past or in a forecast. `water` is what flows from that
+// moment on, if any does.
+pub data Point { minute: Int, air: Tenths, sample: Sample, water: WaterDegrees? = none }
 
 pub fn point_of(model: Model, failed: PerSensor<Bool>) -> Point {
   Point {
     minute: model.minute,
     air: to_tenths(model.air()),
     sample: read_sensors(model.temperatures(), failed),
+    water: model.conditions.flowing_water(),
   }
 }
 
@@ -31,6 +33,7 @@ pub spec fn points_from(model: Model) -> [Point] {
     minute: model.minute,
     air: to_tenths(model.air()),
     sample: expected_sample(model),
+    water: model.conditions.flowing_water(),
   }
 
   [point] + if model.minute >= end_of_forecast { [] } else { points_from(model.next()) }

@@ -25,6 +25,11 @@ pub fn Conditions.actual_flow(self) -> LitersAMinute {
   if @has_pump_failed { 0 } else { @flow }
 }
 
+// The water's temperature, unless none flows.
+pub fn Conditions.flowing_water(self) -> WaterDegrees? {
+  if @actual_flow() > 0 { @water } else { none }
+}
+
 pub fn Conditions.after(self, step: WaterStep) -> Conditions {
   Conditions { ..self, flow: step.flow, water: step.water }
 }

@@ -41,6 +41,9 @@ pub type Pour {
     sample == @history[minute / clock.step + 1].sample
   }
 
+  // The water's line ends at what's flowing now.
+  claim @history[@history.size - 1].water == @model.conditions.flowing_water()
+
   // Nothing that's done to a pour takes its maturity down, or changes what has been logged.
   claim every method { has_kept_up(@logbook.maturity, old @logbook.maturity) }
   claim every method { @logbook.minutes.starts_with(old @logbook.minutes) }
@@ -218,7 +221,8 @@ pub fn Pour.apply(edit self, command: Command) {
 
   // No command touches the concrete, the clock or the record, which new limits only judge again.
   claim identical(@model, Model { ..old @model, conditions: @model.conditions })
-  claim @history == old @history and @logbook.maturity == old @logbook.maturity
+  claim @history == with_present_water(old @history, @model)
+  claim @logbook.maturity == old @logbook.maturity
   claim @logbook.minutes == old @logbook.minutes and @logbook.in_force == old @logbook.in_force
   claim if command is :set_limits(_) {
     identical(@model, old @model) and @failed == old @failed
@@ -271,7 +275,7 @@ fn Pour.carry_out(edit self, command: Command) {
     identical(@course(), (old @course()).after(command))
   }
 
-  claim @history == old @history and @diary == old @diary
+  claim @history == with_present_water(old @history, @model) and @diary == old @diary
   claim @logbook.maturity == old @logbook.maturity
   claim if command is not :set_limits(_) { identical(@logbook, old @logbook) }
 
@@ -292,6 +296,15 @@ fn Pour.carry_out(edit self, command: Command) {
       @failed = for_each_sensor(other => other != sensor and @failed.at(other))
     :set_limits(limits) => @logbook = @logbook.with_limits(limits)
   }
+
+  // This way a change by hand is drawn from the same moment as a step of the plan.
+  @history[@history.size - 1].water = @model.conditions.flowing_water()
+}
+
+// All that a command can change in the history is the water at its last point.
+spec fn with_present_water(history: [Point], now: Model) -> [Point] {
+  present = history.last() else return []
+  history[..history.size - 1] + [Point { ..present, water: now.conditions.flowing_water() }]
 }
 
 // Returns false, and changes nothing, if a step isn't later than now.
