@@ -18,19 +18,24 @@ import ./panels/trouble { Trouble }
 import ./panels/water_plan { WaterPlan }
 import ./rules/pour { Pour }
 import ./rules/saving
+import ./rules/suggestion { Suggestion }
 import ./rules/uncovering { Search }
 import ./scene/scene { Scene }
 import ./session
+import ./suggesting
 
 // The pour is changed, and the search moved on, only through the session's functions that are
 // proved to leave the forecast and the search up to date. `restore` makes the pour that the page
-// opens with.
+// opens with, and a suggestion has a search of its own.
 claim never uses Pour.new except [session.start, saving.restore]
 claim never uses Pour.apply except [session.apply]
 claim never uses Pour.set_plan except [session.set_plan, saving.restore]
 claim never uses Pour.redo except [saving.restore]
 claim never uses Pour.step except [session.step_until, session.start, saving.restore]
-claim never uses Search.test_next except [session.search_a_while]
+claim never uses Search.test_next except [session.search_a_while, Suggestion.go_on]
+
+// A suggestion is only taken up after a check that the pour is still the one that it was made for.
+claim before session.take_up(_) { last suggesting.has_moved_on returned false }
 
 view Page() {
   <div class="console dark" on.keydown={keys.press(event)}>

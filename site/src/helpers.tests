@@ -104,3 +104,8 @@ pub fn sliders_of(tab: BrowserTab) -> Text {
 pub fn expect_readings(tab: BrowserTab, degrees: [Str]) {
   expect tab.texts(css(".sensor b")) == degrees.map(number => "{number} °C")
 }
+
+pub fn earliest_of(tab: BrowserTab) -> Text {
+  wait_for_search(tab)
+  tab.texts(css(".earliest b"))[0]
+}

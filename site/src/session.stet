@@ -12,11 +12,12 @@ import ./rules/model { Blankets, Model, stops_change_nothing }
 import ./rules/plan { Plan }
 import ./rules/pour { Pour }
 import ./rules/saving { SavedPour }
+import ./rules/suggestion { Suggestion }
 import ./rules/uncovering { Search }
 import ./sentences
 
 // This many steps of the model fit comfortably between two frames.
-const search_steps_a_frame = 800
+pub const search_steps_a_frame = 800
 
 pub table Speed | label: Str | hours_a_second: F64 {
   slow          | "1 h/s"    | 1.0
@@ -123,6 +124,18 @@ pub fn set_plan(planned: Plan) -> Bool {
   if not @pour.set_plan(planned) { return false }
   look_ahead()
   true
+}
+
+// The first temperature goes on the slider, and the steps replace her plan.
+pub fn take_up(suggested: Suggestion) {
+  claim if suggested.is_for(old @pour) and not @pour.is_over() {
+    identical(@pour.model, suggested.model) and @pour.limits() == suggested.limits
+  }
+
+  claim is_up_to_date(@pour, @last_changed, @search)
+
+  apply(:set_water(suggested.model.conditions.water))
+  _ = set_plan(suggested.model.plan)
 }
 
 pub fn lay_blanket() { set_blankets(@pour.model.conditions.blankets + 1) }

@@ -1,8 +1,8 @@
 import test_tabs { BrowserTab, becomes_true, css, open_tab, role }
 import ../charts/charts { expect_trial, try_hour }
 import ../helpers {
-  add_step, diary_of, expect_readings, open_cooled, sliders_of, steps_of, at_time, on_day,
-  open_saved, open_wrapped, pass_hours, wait_for_search, wrapped_pour,
+  add_step, diary_of, earliest_of, expect_readings, open_cooled, sliders_of, steps_of, at_time,
+  on_day, open_saved, open_wrapped, pass_hours, wait_for_search, wrapped_pour,
 }
 import ../rules/commands { DiaryEntry }
 import ../rules/limits { Limits }
@@ -194,11 +194,6 @@ test "while the pump is out, the advice says that it counts on that, covered or 
   expect tab.texts(css(".advice p")) == ["{promise}, if the pump stays out."]
   tab.click("Pump failure")
   expect tab.texts(css(".advice p")) == ["{promise}, if the water stays as it is."]
-}
-
-fn earliest_of(tab: BrowserTab) -> Text {
-  wait_for_search(tab)
-  tab.texts(earliest)[0]
 }
 
 const no_breach = "Forecast: no breach on these settings."

@@ -43,6 +43,10 @@ view Explanation() {
       "so lower it a few degrees each day."
     </li>
     <li>
+      <b>"The water plan"</b>
+      " moves the sliders at times that you choose, and every forecast follows it."
+    </li>
+    <li>
       <b>"The thin lines"</b> " on the charts are the forecast, if nothing is changed. "
       "The clock stops by itself at a new breach, and when it's time to uncover."
     </li>

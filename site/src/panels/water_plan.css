@@ -26,3 +26,11 @@ header button {
   gap: 12px;
   min-width: 0;
 }
+
+.suggest {
+  display: grid;
+  justify-items: start;
+  gap: 8px;
+  padding-top: 12px;
+  border-top: 1px solid var(--border);
+}

@@ -3,7 +3,9 @@ import fields
 import icons { Icon }
 import extra/data_table
 import ../rules/plan { Plan, WaterStep }
+import ../rules/suggestion { Hindrance }
 import ../session
+import ../suggesting
 import ../words
 import ./step_form { StepForm }
 
@@ -23,9 +25,41 @@ pub view WaterPlan() {
     </header>
     <div class="halves">
       <Steps planned={@planned}/>
-      <div class="editing"><StepForm/></div>
+      <div class="editing"><StepForm/><Suggest/></div>
     </div>
   </section>
+}
+
+table why_not(hindrance: Hindrance) -> Str {
+  :watch_over    => "now that the watch is over"
+  :uncovered     => "while the concrete is uncovered"
+  :ready         => "while it's ready to uncover"
+  :failed_sensor => "until every sensor works"
+  :failed_pump   => "while the pump is out"
+  :no_flow       => "while no water flows"
+}
+
+view Suggest() {
+  <div class="suggest">
+    if suggesting.hindrance is some(hindrance) {
+      <p class="muted">"No plan can be suggested {why_not(hindrance)}."</p>
+    } else {
+      <button on.click={suggesting.suggest_plan()}>"Suggest a plan"</button>
+      <p aria-live="polite">
+        if suggesting.suggest_plan.running {
+          "Working out a plan…"
+        } else if suggesting.will_no_water_do {
+          <span class="warning">
+            "No water temperature keeps your limits with these blankets and this flow."
+          </span>
+        } else {
+          <small class="muted">
+            "It takes the coldest water that keeps your limits each morning, with your blankets and flow."
+          </small>
+        }
+      </p>
+    }
+  </div>
 }
 
 data StepRow { minute: Int, time: Text, flow: Text, water: Text }

@@ -75,6 +75,7 @@ test "steps move the sliders while the pump is out, and a slider moved by hand h
   add_step(tab, "2", "10", "30", "24")
   add_step(tab, "2", "14", "40", "26")
   tab.click("Pump failure")
+  expect not tab.is_visible("Suggest a plan")
   pass_hours(tab, 3)
   expect sliders_of(tab) == "30 at 24" and steps_of(tab) == ["Day 2, 14:00: 40 L/min, 26 °C"]
   expect diary_of(tab)[..4]
