@@ -34,8 +34,8 @@ claim never uses Pour.redo except [saving.restore]
 claim never uses Pour.step except [session.step_until, session.start, saving.restore]
 claim never uses Search.test_next except [session.search_a_while, Suggestion.go_on]
 
-// A suggestion is only taken up after a check that the pour is still the one that it was made for.
-claim before session.take_up(_) { last suggesting.has_moved_on returned false }
+// A suggestion is only taken up by the action that checks that it's still for this pour.
+claim never uses session.take_up except [suggesting.suggest_plan]
 
 view Page() {
   <div class="console dark" on.keydown={keys.press(event)}>

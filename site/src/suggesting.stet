@@ -43,7 +43,7 @@ pub action suggest_plan() {
 }
 
 // A plan is only known to be safe for the pour that it was worked out for.
-pub fn has_moved_on(asked_of: SavedPour) -> Bool {
+fn has_moved_on(asked_of: SavedPour) -> Bool {
   session.is_running or saving.save(session.pour) != asked_of
 }
 

@@ -3,6 +3,7 @@ import json { Json }
 import ./clock { end_of_watch }
 import ./limits { Limits }
 import ./model { Blankets, Conditions, LitersAMinute, WaterDegrees }
+import ./plan { WaterStep }
 import ./sensors { Sensor }
 import ./weather { ColdNight }
 
@@ -57,6 +58,10 @@ pub spec fn limits_after(command: Command, before: Limits) -> Limits {
 pub data DiaryEntry { minute: Int, command: Command }
 
 pub DiaryEntry is Json
+
+pub fn row_for(step: WaterStep) -> DiaryEntry {
+  DiaryEntry { minute: step.minute, command: :take_step(step.flow, step.water) }
+}
 
 // Dragging a slider gives a stream of commands in one minute, and only the last one matters.
 pub fn DiaryEntry.replaces(self, earlier: DiaryEntry) -> Bool {

@@ -71,7 +71,7 @@ pub fn still_ahead(points: [Point], minute: Int) -> List<Point> {
   points.filter(point => point.minute >= minute)
 }
 
-proof fn rest_is_a_forecast(start: Model, minute: Int) {
+pub proof fn rest_is_a_forecast(start: Model, minute: Int) {
   require minute <= end_of_forecast
   decreases max(end_of_forecast - start.minute, 0)
   claim points_from(start).filter(point => point.minute >= minute)

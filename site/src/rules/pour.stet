@@ -1,8 +1,9 @@
 // One pour as the consultant knows it: the foundation, its logbook and all that she has done to it.
 import ./clock { end_of_watch, handover }
-import ./commands { Command, DiaryEntry, conditions_after, is_failed_after, limits_after }
+import ./commands { Command, DiaryEntry, conditions_after, is_failed_after, limits_after, row_for }
 import ./forecast {
-  Point, expected_sample, point_of, points_from, points_show_every_breach, stays_within,
+  Point, expected_sample, point_of, points_from, points_show_every_breach, rest_is_a_forecast,
+  stays_within,
 }
 import ./jobs { Job }
 import ./limits { Finding, Limits, judge, keeps_limits }
@@ -10,7 +11,7 @@ import ./logbook { Logbook }
 import ./maturity { Totals, has_kept_up }
 import ./model { Model, stops_change_nothing }
 import ./plan { Plan }
-import ./replay { Course, is_in_order, only_the_last_counts, pauses_change_nothing, played }
+import ./replay { Course, is_in_order, only_the_last_counts, played, rows_at, the_diary_keeps_up }
 import ./sensors { PerSensor, Sample, Sensor, for_all_sensors, for_each_sensor, read_sensors }
 import ./uncovering {
   Obstacle, Search, earliest_ready, is_ready, obstacle, shortfall, strength_at, totals_at,
@@ -125,7 +126,8 @@ pub fn Pour.step(edit self) {
   claim @failed == old @failed and @limits() == old @limits()
 
   // A step of the plan gets one row, even if it changes nothing.
-  claim @diary == old @diary + rows_until(@model.minute, old @model.plan)
+  claim @diary == old @diary + rows_at(@model.minute, old @model.plan)
+  claim @diary_and_plan() == old @diary_and_plan()
 
   // A failed sensor logs no reading, and a working one logs its temperature at the end of the step.
   claim every sample in @logbook.minutes[old @model.minute..] {
@@ -151,36 +153,32 @@ pub fn Pour.step(edit self) {
     @earliest() == old @earliest()
   }
 
-  proof pauses_change_nothing(
-    played(@model.job, @first_limits, @diary),
-    @model.minute,
-    @model.minute + clock.step,
-  )
-  due = @model.plan.due_at(@model.minute + clock.step)
-  @model.advance()
-  if due is some(taken) {
-    @diary.push(DiaryEntry { minute: @model.minute, command: :take_step(taken.flow, taken.water) })
+  proof if old @follows_its_diary() {
+    the_diary_keeps_up(@model.job, @first_limits, @diary, @course())
   }
 
+  due = @model.plan.due_at(@model.minute + clock.step)
+  @model.advance()
+  if due is some(taken) { @diary.push(row_for(taken)) }
   point = point_of(@model, @failed)
   @history.push(point)
   @logbook.add_minutes(clock.step, point.sample)
 }
 
-// The diary's rows for the steps up to and at a minute.
-spec fn rows_until(minute: Int, planned: Plan) -> [DiaryEntry] {
-  planned.steps
-    .filter(it => it.minute <= minute)
-    .map(it => DiaryEntry { minute: it.minute, command: :take_step(it.flow, it.water) })
+// The diary as it would be once every step had been taken.
+spec fn Pour.diary_and_plan(self) -> [DiaryEntry] {
+  @diary + @model.plan.steps.map(it => row_for(it))
 }
 
 pub fn Pour.run_until(edit self, minute: Int) {
   claim identical(@model, (old @model).as_of(min(minute, end_of_watch)))
   claim identical(@course(), (old @course()).until(minute))
   claim @failed == old @failed and @limits() == old @limits()
-  claim @diary == old @diary + rows_until(@model.minute, old @model.plan)
+
+  // The diary gains the rows of the steps that leave the plan, and no others.
+  claim @diary_and_plan() == old @diary_and_plan()
   claim if stays_within(old @model, old @limits()) {
-    @logbook.tally.outside == old @logbook.tally.outside
+    stays_within(@model, @limits()) and @logbook.tally.outside == old @logbook.tally.outside
   }
 
   claim if @do_sensors_work() { @logbook.tally.gap == old @logbook.tally.gap }
@@ -419,6 +417,18 @@ pub proof fn a_trial_agrees_with_the_advice(
 
   stops_change_nothing(earlier, pour.minute(), minute)
   points_show_every_breach(earlier.as_of(minute).without_blankets(), pour.limits())
+}
+
+// If nothing more is changed, each reading is the one that was forecast, with every step of the
+// plan.
+pub proof fn the_forecast_comes_true(pour: Pour, minute: Int) {
+  require pour.do_sensors_work() and minute <= end_of_watch
+
+  spec later = left_until(pour, minute)
+  claim points_from(pour.model).has(point_of(later.model, later.failed))
+
+  rest_is_a_forecast(pour.model, minute)
+  prove points_from(later.model)[0] == point_of(later.model, later.failed)
 }
 
 fn left_until(take pour: Pour, minute: Int) -> Pour {

@@ -1,10 +1,11 @@
 // What a diary says about a pour. This is for proofs: a pour always agrees with its diary, which is
 // why the diary and the steps still to come are all that has to be saved.
 import ./clock { end_of_watch, handover }
-import ./commands { Command, DiaryEntry, conditions_after, is_failed_after, limits_after }
+import ./commands { Command, DiaryEntry, conditions_after, is_failed_after, limits_after, row_for }
 import ./jobs { Job }
 import ./limits { Limits }
 import ./model { Model }
+import ./plan { Plan, WaterStep }
 import ./sensors { PerSensor, Sample, for_all_sensors, for_each_sensor, read_sensors }
 
 // The foundation, its sensors, all that they've read and the limits that they read it under.
@@ -43,6 +44,7 @@ pub spec fn played(job: Job, limits: Limits, diary: [DiaryEntry]) -> Course {
 pub spec fn Course.until(self, minute: Int) -> Course {
   decreases max(end_of_watch - @model.minute, 0)
   claim result.model.minute >= min(minute, end_of_watch)
+  claim if @model.plan.is_empty() { result.model.plan.is_empty() }
 
   if @model.minute >= min(minute, end_of_watch) { self } else { @stepped().until(minute) }
 }
@@ -103,5 +105,67 @@ pub proof fn only_the_last_counts(
       played(job, limits, diary[..diary.size - 1] + [entry]),
       played(job, limits, diary + [entry]),
     )
+  }
+}
+
+// What the diary gains as the clock reaches a minute.
+pub spec fn rows_at(minute: Int, planned: Plan) -> [DiaryEntry] {
+  if planned.due_at(minute) is some(step) { [row_for(step)] } else { [] }
+}
+
+// A plan makes no difference until a step is due, and then does what that step's row says.
+proof fn a_step_is_a_command(course: Course) {
+  require 0 <= course.model.minute < end_of_watch
+
+  spec unplanned = course.without_plan().stepped()
+  claim identical(
+    course.stepped().without_plan(),
+    if course.model.plan.due_at(course.model.minute + clock.step) is some(step) {
+      unplanned.after(:take_step(step.flow, step.water))
+    } else {
+      unplanned
+    },
+  )
+}
+
+// A diary that plays back to the present still does after a step of the clock.
+pub proof fn the_diary_keeps_up(job: Job, limits: Limits, diary: [DiaryEntry], course: Course) {
+  require 0 <= course.model.minute < end_of_watch
+  require identical(course.without_plan(), played(job, limits, diary).until(course.model.minute))
+
+  spec minute = course.model.minute + clock.step
+  claim identical(
+    course.stepped().without_plan(),
+    played(job, limits, diary + rows_at(minute, course.model.plan)).until(minute),
+  )
+
+  a_step_is_a_command(course)
+  pauses_change_nothing(played(job, limits, diary), course.model.minute, minute)
+  if course.model.plan.due_at(minute) is some(step) {
+    only_the_last_counts(job, limits, diary, row_for(step))
+  }
+}
+
+// She runs the clock to a minute, and stops at the time of each step to move both sliders.
+pub spec fn Course.by_hand(self, steps: [WaterStep], minute: Int) -> Course {
+  if steps.is_empty() or steps[0].minute > minute { return @until(minute) }
+  @until(steps[0].minute)
+    .after(:set_flow(steps[0].flow))
+    .after(:set_water(steps[0].water))
+    .by_hand(steps[1..], minute)
+}
+
+// A plan gives the same concrete, settings and readings as moving the sliders by hand at its times.
+pub proof fn a_plan_is_as_if_by_hand(course: Course, minute: Int) {
+  require course.model.is_on_schedule() and course.model.minute >= 0 and minute % clock.step == 0
+  decreases max(end_of_watch - course.model.minute, 0)
+  claim identical(
+    course.until(minute).without_plan(),
+    course.without_plan().by_hand(course.model.plan.steps, minute),
+  )
+
+  if course.model.minute < min(minute, end_of_watch) {
+    a_step_is_a_command(course)
+    a_plan_is_as_if_by_hand(course.stepped(), minute)
   }
 }

@@ -214,3 +214,29 @@ fn with_step(model: Model, step: WaterStep) -> Model {
 fn turned_off(model: Model, minute: StepTime) -> Model {
   with_step(model, WaterStep { minute, flow: 0, water: model.conditions_at(minute).water })
 }
+
+// The harm that a suggestion must never do. Once it's taken up, every minute is within her limits,
+// whether she uncovers at any time that it's advised, or never.
+pub proof fn a_suggested_plan_is_safe(
+  pour: Pour,
+  suggested: Suggestion,
+  uncover_at: Int?,
+  minute: Int,
+) {
+  require suggested.stage == :found and pour.do_sensors_work()
+  require identical(pour.model, suggested.model) and pour.limits() == suggested.limits
+
+  spec later = followed_until(pour, uncover_at, minute)
+  claim later.logbook.tally.outside == pour.logbook.tally.outside
+  claim later.logbook.tally.within - pour.logbook.tally.within == later.minute() - pour.minute()
+}
+
+fn followed_until(take pour: Pour, uncover_at: Int?, minute: Int) -> Pour {
+  if uncover_at is some(time) {
+    pour.run_until(time)
+    if pour.advice() == :uncover { pour.apply(:set_blankets(0)) }
+  }
+
+  pour.run_until(minute)
+  pour
+}
