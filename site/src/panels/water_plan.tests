@@ -1,9 +1,11 @@
 import test_tabs { css, open_tab, role, wait }
 import ../helpers {
-  add_step, diary_of, expect_readings, open_cooled, pass_hours, sliders_of, steps_of, at_time,
-  expect_same_readings, wrapped_pour,
+  add_step, cooled, earliest_of, open_saved, diary_of, expect_readings, open_cooled, pass_hours,
+  sliders_of, steps_of, at_time, expect_same_readings, wrapped_pour,
 }
 import ../rules/model { LitersAMinute, WaterDegrees }
+import ../rules/plan { plan_of, step_on }
+import ../rules/saving { SavedPour }
 
 with test_tabs
 
@@ -112,4 +114,24 @@ test "a running clock takes each step at its time, at any speed, and doesn't sto
   shown = tab.texts(role(:timer))
   while shown != [at_time(by_hand.minute())] { by_hand.step() }
   expect_same_readings(tab, by_hand)
+}
+
+test "a plan can have a step for every hour of the watch" {
+  set_time_limit(240s)
+  steps = List.filled_by(303, i => step_on(2, 9 + i, 40, WaterDegrees(28 - i / 14)))
+  tab = open_saved(SavedPour { ..cooled(:spring), plan: plan_of(steps) })
+  expect steps_of(tab).size == 25
+  tab.click(css(".water-plan button", text: "13"))
+  expect steps_of(tab).last() == "Day 14, 23:00: 40 L/min, 7 °C"
+
+  // The page that she's on no longer exists once the clock has taken most of the steps.
+  earliest = earliest_of(tab)
+  tab.click("Skip ahead")
+  expect tab.texts(role(:timer)) == [earliest]
+  expect steps_of(tab).last() == "Day 14, 23:00: 40 L/min, 7 °C"
+  tab.click("Lift all the blankets")
+  tab.click("Skip to the end")
+  tab.reload()
+  expect steps_of(tab).is_empty() and tab.is_visible("Every minute was within limits")
+  expect diary_of(tab)[..2] == ["Day 14, 23:00", "As planned: 40 L/min at 7 °C"]
 }
