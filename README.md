@@ -12,9 +12,10 @@ It's written in Stet, whose pages are experimental, and it has only been tried i
 
 - **Run** the clock. It stops by itself at a new breach, and when it's time to uncover, even if a change of yours brought that about.
 - **Lay or lift blankets, and set the water's flow and temperature.** The thin lines on the charts are the forecast, and follow each change. Water that's too cold chills the concrete around the pipes, so bring it down over days.
+- **Plan the water** below the charts, a step at a time, or have the page suggest a plan.
 - **Bring on trouble:** a cold night, a pump failure or a failed sensor.
 - **Test ahead.** The page searches for the earliest time to uncover. Click any later time on the charts, or reach it with the arrow keys and press Enter, to see what uncovering then would do.
-- **Set your limits** below the charts, beside the estimated strength and the logbook, which downloads as CSV. The diary lists each change to them.
+- **Set your limits** at the bottom, beside the estimated strength and the logbook, which downloads as CSV. The diary lists each change to them.
 - **New pour** offers spring, winter and summer. Each tab has its own pour, which survives a reload. A new tab takes up the one that was changed last, with its limits.
 
 ## The water plan
@@ -42,22 +43,26 @@ The first temperature goes on the slider at once, and the steps replace your pla
 
 These hold for any readings, settings and limits.
 
-1. **Uncovering is advised only if the forecast without blankets stays within your temperature limits,** at all four sensors and at every quarter of an hour to the forecast's end. It's advised exactly when that holds, every sensor works, each has the strength that you ask for, and there's a blanket to lift before the watch is over.
+1. **Uncovering is advised only if the forecast without blankets stays within your temperature limits,** with every remaining step of the plan, at all four sensors and at every quarter of an hour to the forecast's end. It's advised exactly when that holds, every sensor works, each has the strength that you ask for, and there's a blanket to lift before the watch is over.
    - **Following the advice keeps the sensors within limits.** You can lift the blankets whenever it's advised. If you do, and change nothing else, you get the very forecast that was judged, and every later minute is logged as within limits.
    - **The search finds the earliest time.** While every sensor works and a blanket is on, running the clock brings the advice at the time that was found, and not before. If it finds none, the advice never comes.
    - **A forecast's warning passes the same test of temperature as the advice.**
    - **"If uncovered on …" passes exactly when uncovering would be advised at its time,** if nothing were changed until then. It keeps the blankets on until its time, and has none after that. The strength that it names is the one that running the clock would give.
-   - **Nothing goes stale.** A new pour, a command, new limits, the clock and the search's own work each leave the forecast and the search in step with the pour. While a forecast is clean and nothing is changed, no minute is counted as outside limits.
+   - **Nothing goes stale.** A new pour, a command, new limits, a change of plan, the clock and the search's own work each leave the forecast and the search in step with the pour. While a forecast is clean and nothing is changed, no minute is counted as outside limits.
 2. **Estimated maturity never decreases.** At each sensor it's the sum of that sensor's readings above 0 °C, minute by minute. Time can only add to it, and neither a command nor new limits can change it. More maturity never gives a lower strength.
 3. **Minutes with a failed sensor are listed as gaps, and never counted as within limits.** Every minute is logged. One is listed in a gap exactly when a sensor had failed, and counted as within limits exactly when all four had readings that kept them. That still holds after the limits are changed.
    - A working sensor logs the model's temperature at the end of the step, and a failed one logs nothing. The history that the charts draw has the same readings. Nothing alters a reading once it's logged.
-   - Each command changes just the thing that it names. A sensor stays failed until that sensor is repaired.
+   - Each command changes just what it names. A sensor stays failed until that sensor is repaired.
    - The report's largest spread is the furthest apart that two working sensors have read in any minute, even during a gap.
 4. **A minute that broke the limits in force when it was logged always shows,** however the limits are changed. If it breaks one of today's, it's listed with a breach. If not, it's in the count of those that "broke the limits in force at the time", which has no other minutes in it.
    - Each minute is logged with the limits that are set then, and nothing alters those afterwards.
    - The headline is "The limits were broken" exactly when some minute breaks today's limits. It's "Every minute was within limits" exactly when all four sensors kept both today's limits and those in force, and "The record has gaps" only if no minute broke either.
    - Each change of limits adds one row to the diary, and no later command takes that away.
-5. **A reload loses nothing.** Saving a pour as JSON and restoring it gives the same concrete, settings, failed sensors, limits, readings, limits in force for each minute, maturity, counts of minutes and diary, however long that is.
+5. **A reload loses nothing.** Saving a pour as JSON and restoring it gives the same concrete, settings, plan, failed sensors, limits, readings, limits in force for each minute, maturity, counts of minutes and diary, however long that is.
+6. **A plan gives the readings that moving the sliders by hand at its times would,** wherever the clock pauses on the way. If nothing more is changed and every sensor works, each reading is the one that was forecast.
+   - Steps are in order of time, and a new one replaces just the one at its time. A plan is refused exactly when a step isn't later than now, and then nothing changes.
+   - Each step is taken when the clock reaches it, leaves the plan, and adds one row to the diary. Editing the plan changes nothing else, and no command changes the plan.
+7. **A suggested plan logs every minute as within limits,** if it's taken up for the pour that it was made for and nothing else is changed. That holds whether you uncover at any time that it's advised, or never. It changes only the water's temperature and the plan, and each step is at a later 08:00, with your flow or none. Finding the plan is only tested.
 
 ### Where the proofs stop
 
@@ -70,7 +75,9 @@ These hold for any readings, settings and limits.
 
 - **The physics.** Tests compare it with the exact solution for a cooling face, and check that it conserves heat. Its constants and its strength curve are plausible, but aren't fitted to a real mix.
 - **That forecasts run through day 17.**
-- **All that the page draws and says:** the figures, the charts and their forecast lines, the heat map, the logbook's tables, the report and the CSV. Page tests read those back. That includes which breach the advice names, and the hints.
+- **That a suggestion follows its three rules,** and finds a plan whenever there is one. Tests compare it with a plain version of those rules. Page tests check that it asks first, and that it's dropped if the pour changes meanwhile.
+- **Reading a step from its form,** and the reason that's given for a bad one.
+- **All that the page draws and says:** the figures, the charts with their forecast lines and the water's, the heat map, the logbook's tables, the report and the CSV. Page tests read those back. That includes which breach the advice names, and the hints.
 - **That the clock stops** at a new breach and when it's time to uncover, that its notice goes when the pour changes, and that lifting the last blanket against the advice asks first.
 - **That the browser keeps the pour** after each change, that a new tab takes up the latest, and that an older save still opens. A reload judges the record again for each change of limits, which takes about a second for every hundred made late in the watch.
 
@@ -88,7 +95,7 @@ These hold for any readings, settings and limits.
 4. **Forecasts end with day 17.** A winter pour with a coolest limit of 4 °C can be advised on day 10, and would break that limit early on day 18.
 5. **"If uncovered on …" looks at strength too,** as it's forecast for that time with the blankets on until then. If a temperature limit would be broken as well, it names only that.
 6. **A failed sensor earns no maturity.** That errs on the safe side, but for good: a Top sensor that's out from day 2 ends at 13.5 MPa in place of about 48.
-7. **Only the pour that was changed last outlives its tab.** Of two plans in two tabs, one can be lost.
+7. **Only the pour that was changed last outlives its tab.** Of two pours in two tabs, one can be lost.
 
 ## Where the brief was silent
 
@@ -98,6 +105,10 @@ These hold for any readings, settings and limits.
 - If the working sensors show a breach during a gap, the minute counts as a gap, and its row names the breach too.
 - The last time to uncover is Day 14, 23:45, since only the limits can be changed once the watch is over.
 - There's no hint for a breach if the control that would help can go no further.
+- A step that changes nothing still gets its row in the diary.
+- At a step's own minute, the water is the step's, both on the chart and for the hint about a breach in that minute.
+- A suggestion usually takes a second or two, and about ten with an awkward coolest limit. If you change anything or run the clock meanwhile, it's dropped, with a notice. Its question comes once a plan has been found, and its first temperature gets the slider's usual row in the diary.
+- While the sensors are outside limits, no water temperature counts as keeping them.
 
 ## The code
 
@@ -105,6 +116,7 @@ These hold for any readings, settings and limits.
 |-|-|
 | rules/ | The model, the logbook, the forecast and the advice, with their claims. Start at pour.stet. replay.stet is only for proofs |
 | session.stet | The page's state, its clock, and the search that runs between frames |
+| suggesting.stet | Runs a suggestion between frames, and asks before it replaces a plan |
 | scene/, charts/, panels/ | The views |
 
 It uses Stet's look, data table, dialogs, tabs, toasts, tooltips, shortcuts and icons. The charts are drawn by hand, since there's no part for them. It leaves out extra/undo, since going back in time would take maturity down, and widgets/range_slider, since each slider has one value.
