@@ -37,13 +37,13 @@ test "a new pour has its own forecast, and forgets the time that was being tried
   tab = open_tab("/")
   tab.press_in(css(".plots"), "right")
   tab.press("enter")
-  expect tab.is_visible("Clear")
+  expect tab.is_visible(role(:button, "Clear"))
   tab.click("New pour")
   tab.click("Summer pour")
   var pour = Pour(:summer, Limits {})
   while not pour.finding().is_breach() { pour.step() }
   expect tab.is_visible("Forecast: spread over 20 °C by {at_time(pour.minute())}.")
-  expect not tab.is_visible("Clear")
+  expect not tab.is_visible(role(:button, "Clear"))
 }
 
 test "a new pour has had today's limits from the start, and has an empty diary" {
