@@ -37,6 +37,14 @@ The first temperature goes on the slider at once, and the steps replace your pla
 
 **A suggestion can cost time where strength holds you up.** Colder concrete matures more slowly, so warmer water may let you uncover sooner.
 
+## The days
+
+The logbook's **Days** tab has a row for each day that has a logged minute, newest first. Day 1 is the CSV's minutes 0 to 1439, so the reading at midnight belongs to the day that it ends.
+
+- **Hottest, Coolest and Largest spread** come from that day's logged readings alone, and nothing changes them once the day is over. During a gap they go by the sensors that work. A day with no reading has "—" for all three, and one that never had two at once has it for the spread.
+- **Within limits** counts the minutes in which all four sensors kept today's limits, so new limits judge every day again. **A minute in a gap isn't counted, even if it shows no breach.** The ticket's "clear of any breach" would count it, but the brief says that it never is.
+- **The count is green** if it's all of the day's logged minutes, and red if any broke a limit, even during a gap. If only gaps keep it short, it's purple, as gaps are elsewhere.
+
 ## The rules that it keeps
 
 ### Proved
