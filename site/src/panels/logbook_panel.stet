@@ -106,6 +106,7 @@ view Incidents() {
   >
     view cell(row, field) {
       match field {
+        "minutes" => "{row.minutes.with_commas()}"
         "cause" => <span class={if row.is_gap { "gap" } else { "outside" }}>
           {row.cause}
         </span>

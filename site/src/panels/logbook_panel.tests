@@ -1,5 +1,7 @@
 import test_tabs { css, open_tab }
-import ../helpers { at_time, opening_pour, pass_hours }
+import ../helpers { at_time, on_day, open_saved, opening_pour, pass_hours }
+import ../rules/commands { DiaryEntry }
+import ../rules/saving { SavedPour }
 
 with test_tabs
 
@@ -67,4 +69,26 @@ test "a breach during a gap is listed as a gap that names the breach" {
   tab.click("Apply limits")
   expect tab.texts(cells)[..4]
     == ["Day 2, 08:00", "Day 2, 09:00", "60", "Gap: no signal from Top; hottest over 50 °C"]
+}
+
+test "the minutes of gaps and breaches have commas, and sort as numbers" {
+  set_time_limit(120s)
+  tab = open_saved(SavedPour {
+    minute: 8 * 1440,
+    diary: [
+      DiaryEntry { minute: 1920, command: :set_blankets(3) },
+      on_day(3, :fail_sensor(:top)),
+      on_day(5, :repair_sensor(:top)),
+      on_day(6, :fail_sensor(:top)),
+      DiaryEntry { minute: 5 * 1440 + 900, command: :repair_sensor(:top) },
+      on_day(8, :fail_sensor(:top)),
+    ],
+  })
+
+  minutes = css(".logbook td:nth-child(3)")
+  expect tab.texts(minutes) == ["1,440", "900", "2,880"]
+  tab.click("Minutes")
+  expect tab.texts(minutes) == ["900", "1,440", "2,880"]
+  tab.click("Minutes")
+  expect tab.texts(minutes) == ["2,880", "1,440", "900"]
 }
