@@ -1,4 +1,5 @@
-// The count of minutes, the list of gaps and breaches, and the diary of what has been done.
+// The count of minutes, the list of gaps and breaches, the diary of what has been done, and a
+// summary of each day.
 import browser
 import fields
 import icons { Icon }
@@ -11,10 +12,12 @@ import ../sentences
 import ../session
 import ../spreadsheet
 import ../words
+import ./days_table { DaysTable }
 
 table Sheet | label: Str {
   incidents | "Gaps and breaches"
   diary     | "Diary"
+  days      | "Days"
 }
 
 pub view LogbookPanel() {
@@ -42,6 +45,7 @@ pub view LogbookPanel() {
       match @sheet {
         :incidents => <Incidents/>
         :diary => <Diary/>
+        :days => <DaysTable/>
       }
     </tabs.Panel>
   </section>
