@@ -1,5 +1,7 @@
 import test_tabs { BrowserTab, becomes_true, css, open_tab, role, wait }
-import ../helpers { on_day, open_cooled, open_saved, pass_hours, set_limit, wait_for_search }
+import ../helpers {
+  in_degrees, on_day, open_cooled, open_saved, pass_hours, set_limit, wait_for_search,
+}
 import ../rules/commands { DiaryEntry }
 import ../rules/saving { SavedPour }
 
@@ -148,6 +150,40 @@ test "a day with one sensor has no spread, and a day with none has no temperatur
   ]
   expect rows_of(open_days(SavedPour { minute: 3 * 1440 + 60, diary }))
     == ["Day 4; —; —; —; 0 of 60 min", "Day 3; 60.1 °C; 59.4 °C; —; 0 of 1,440 min", day_2, day_1]
+}
+
+// A day's row as she used to work it out, from its lines of the CSV.
+fn worked_by_hand(number: Int, lines: [Str]) -> Text {
+  var readings = List<Int>(), spreads = List<Int>()
+  for line in lines {
+    cells = line.split(',').list()[1..5]
+    in_minute = cells.filter_map(cell => cell.replace(".", "").to_int()).sorted()
+    readings += in_minute
+    spreads.push(in_minute[in_minute.size - 1] - in_minute[0])
+  }
+
+  figures = [readings.max(), readings.min(), spreads.max()].map(
+    tenths => in_degrees(tenths else panic("a sensor always works"))
+  )
+  within = lines.count(line => line.ends_with(",within"))
+  "Day {number}; {figures.join("; ")}; {within.with_commas()} of {lines.size.with_commas()} min"
+}
+
+test "the days of a whole watch, with gaps and breaches, agree with its CSV" {
+  set_time_limit(120s)
+  diary: List<DiaryEntry> = [
+    DiaryEntry { minute: 3 * 1440 - 15, command: :fail_sensor(:core) },
+    DiaryEntry { minute: 4 * 1440 + 15, command: :repair_sensor(:core) },
+    on_day(7, :set_blankets(0)),
+    on_day(8, :bring_cold_night),
+    on_day(13, :fail_sensor(:side)),
+  ]
+  tab = open_days(SavedPour { job: :winter, minute: 14 * 1440, diary })
+  tab.click("Download CSV")
+  csv = tab.downloads()[0].text()
+  lines = csv.lines()[1..]
+  by_hand = List.filled_by(14, i => worked_by_hand(i + 1, lines[i * 1440..(i + 1) * 1440]))
+  expect lines.size == 20_160 and rows_of(tab) == by_hand.reversed()
 }
 
 test "every column can be read without scrolling sideways, on a phone and wherever it's narrow" {
