@@ -1,7 +1,7 @@
 // The logbook summed up a day at a time.
 import ./clock { day }
-import ./limits { Limits, Verdict, breaks_limits, has_failed_sensor, judge, keeps_limits }
 import ./commands { Command }
+import ./limits { Limits, Verdict, breaks_limits, has_failed_sensor, judge, keeps_limits }
 import ./logbook { Logbook }
 import ./pour { Pour }
 import ./saving { a_reload_loses_nothing, restore, save }
