@@ -44,6 +44,7 @@ The logbook's **Days** tab has a row for each day that has a logged minute, newe
 - **Hottest, Coolest and Largest spread** come from that day's logged readings alone, and nothing changes them once the day is over. During a gap they go by the sensors that work. A day with no reading has "—" for all three, and one that never had two at once has it for the spread.
 - **Within limits** counts the minutes in which all four sensors kept today's limits, so new limits judge every day again. **A minute in a gap isn't counted, even if it shows no breach.** The ticket's "clear of any breach" would count it, but the brief says that it never is.
 - **The count is green** if it's all of the day's logged minutes, and red if any broke a limit, even during a gap. If only gaps keep it short, it's purple, as gaps are elsewhere.
+- On a phone, each day is a card that has all five columns.
 
 ## The rules that it keeps
 
@@ -71,6 +72,10 @@ These hold for any readings, settings and limits.
    - Steps are in order of time, and a new one replaces just the one at its time. A plan is refused exactly when a step isn't later than now, and then nothing changes.
    - Each step is taken when the clock reaches it, leaves the plan, and adds one row to the diary. Editing the plan changes nothing else, and no command changes the plan.
 7. **A suggested plan logs every minute as within limits,** if it's taken up for the pour that it was made for and nothing else is changed. That holds whether you uncover at any time that it's advised, or never. It changes only the water's temperature and the plan, and each step is at a later 08:00, with your flow or none. Finding the plan is only tested.
+8. **Every logged minute belongs to exactly one day's row,** and no row is empty or reaches past what has been logged.
+   - **A day's three temperatures come from its logged readings alone.** They're its highest reading, its lowest, and the furthest apart that two sensors read in one minute. Each is missing only if there's no such reading.
+   - **Once the day is over, nothing changes them:** no command, new limits, running of the clock or reload.
+   - Its count is of the minutes in which all four sensors kept today's limits, so it never includes a gap. The day is marked as within limits exactly when that's all of its minutes, and as outside exactly when one broke a limit. The words and the colors that show this are only tested.
 
 ### Where the proofs stop
 
@@ -85,7 +90,7 @@ These hold for any readings, settings and limits.
 - **That forecasts run through day 17.**
 - **That a suggestion follows its three rules,** and finds a plan whenever there is one. Tests compare it with a plain version of those rules. Page tests check that it asks first, and that it's dropped if the pour changes meanwhile.
 - **Reading a step from its form,** and the reason that's given for a bad one.
-- **All that the page draws and says:** the figures, the charts with their forecast lines and the water's, the heat map, the logbook's tables, the report and the CSV. Page tests read those back. That includes which breach the advice names, and the hints.
+- **All that the page draws and says:** the figures, the charts with their forecast lines and the water's, the heat map, the logbook's tables, the report and the CSV. Page tests read those back, and work out a whole watch's days again from its CSV. They also check which breach the advice names, and the hints.
 - **That the clock stops** at a new breach and when it's time to uncover, that its notice goes when the pour changes, and that lifting the last blanket against the advice asks first.
 - **That the browser keeps the pour** after each change, that a new tab takes up the latest, and that an older save still opens. A reload judges the record again for each change of limits, which takes about a second for every hundred made late in the watch.
 
@@ -99,7 +104,7 @@ These hold for any readings, settings and limits.
    - The logbook and the report count the minutes that broke a limit in force, and break none of today's. A minute in a gap counts if its working sensors showed the breach, and stays a gap.
    - The report's headline is the first that applies of "The limits were broken", "Earlier limits were broken", "The record has gaps" and "Every minute was within limits". It also gives today's three temperature limits.
    - A new pour starts with today's limits and an empty diary. One that was saved before the diary listed changes of limits counts as having had its saved limits from the start.
-   - The three counts, the list of gaps and breaches, the charts and the CSV go by today's limits alone, so the CSV has no trace of earlier ones.
+   - The three counts, the list of gaps and breaches, the days, the charts and the CSV go by today's limits alone, so the CSV has no trace of earlier ones.
 4. **Forecasts end with day 17.** A winter pour with a coolest limit of 4 °C can be advised on day 10, and would break that limit early on day 18.
 5. **"If uncovered on …" looks at strength too,** as it's forecast for that time with the blankets on until then. If a temperature limit would be broken as well, it names only that.
 6. **A failed sensor earns no maturity.** That errs on the safe side, but for good: a Top sensor that's out from day 2 ends at 13.5 MPa in place of about 48.
@@ -122,7 +127,7 @@ These hold for any readings, settings and limits.
 
 | In site/src/ | |
 |-|-|
-| rules/ | The model, the logbook, the forecast and the advice, with their claims. Start at pour.stet. replay.stet is only for proofs |
+| rules/ | The model, the logbook and its days, the forecast and the advice, with their claims. Start at pour.stet. replay.stet is only for proofs |
 | session.stet | The page's state, its clock, and the search that runs between frames |
 | suggesting.stet | Runs a suggestion between frames, and asks before it replaces a plan |
 | scene/, charts/, panels/ | The views |
