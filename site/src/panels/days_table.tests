@@ -163,7 +163,7 @@ fn worked_by_hand(number: Int, lines: [Str]) -> Text {
   }
 
   figures = [readings.max(), readings.min(), spreads.max()].map(
-    tenths => in_degrees(tenths else panic("a sensor always works"))
+    tenths => in_degrees(tenths else panic("a sensor always works")).replace("-", "−")
   )
   within = lines.count(line => line.ends_with(",within"))
   "Day {number}; {figures.join("; ")}; {within.with_commas()} of {lines.size.with_commas()} min"
