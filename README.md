@@ -35,7 +35,7 @@ It's written in Stet, whose pages are experimental, and it has only been tried i
 
 The first temperature goes on the slider at once, and the steps replace your plan, after a question if you have one. If no temperature will do for now, nothing changes.
 
-**A suggestion can cost time where strength holds you up.** Colder concrete matures more slowly, so warmer water may let you uncover sooner.
+**A suggestion can cost time where strength holds you up.** Colder concrete matures more slowly, so warmer water may let you uncover sooner. **With a high coolest limit, it can leave no time to uncover at all,** where there was one before.
 
 ## The days
 
@@ -50,39 +50,42 @@ The logbook's **Days** tab has a row for each day that has a logged minute, newe
 
 ### Proved
 
-These hold for any readings, settings and limits.
+These hold for any readings, settings and limits. "Within limits" means that all four sensors work and keep your three temperature limits.
 
-1. **Uncovering is advised only if the forecast without blankets stays within your temperature limits,** with every remaining step of the plan, at all four sensors and at every quarter of an hour to the forecast's end. It's advised exactly when that holds, every sensor works, each has the strength that you ask for, and there's a blanket to lift before the watch is over.
-   - **Following the advice keeps the sensors within limits.** You can lift the blankets whenever it's advised. If you do, and change nothing else, you get the very forecast that was judged, and every later minute is logged as within limits.
-   - **The search finds the earliest time.** While every sensor works and a blanket is on, running the clock brings the advice at the time that was found, and not before. If it finds none, the advice never comes.
-   - **A forecast's warning passes the same test of temperature as the advice.**
-   - **"If uncovered on …" passes exactly when uncovering would be advised at its time,** if nothing were changed until then. It keeps the blankets on until its time, and has none after that. The strength that it names is the one that running the clock would give.
-   - **Nothing goes stale.** A new pour, a command, new limits, a change of plan, the clock and the search's own work each leave the forecast and the search in step with the pour. While a forecast is clean and nothing is changed, no minute is counted as outside limits.
-2. **Estimated maturity never decreases.** At each sensor it's the sum of that sensor's readings above 0 °C, minute by minute. Time can only add to it, and neither a command nor new limits can change it. More maturity never gives a lower strength.
-3. **Minutes with a failed sensor are listed as gaps, and never counted as within limits.** Every minute is logged. One is listed in a gap exactly when a sensor had failed, and counted as within limits exactly when all four had readings that kept them. That still holds after the limits are changed.
-   - A working sensor logs the model's temperature at the end of the step, and a failed one logs nothing. The history that the charts draw has the same readings. Nothing alters a reading once it's logged.
-   - Each command changes just what it names. A sensor stays failed until that sensor is repaired.
+1. **Uncovering is advised only if the forecast without blankets stays within your temperature limits,** with every remaining step of the plan. It's advised exactly when that holds, every sensor works and has the strength that you ask for, a blanket is on, and the watch isn't over.
+   - **Following the advice is safe.** You can lift the blankets whenever it's advised. If you do, and change nothing else, every later minute is logged as within limits.
+   - **The earliest time is when the advice first comes,** if you change nothing, every sensor works and a blanket is on. If there's no earliest time, the advice never comes.
+   - **"If uncovered on …" passes exactly when uncovering would be advised at its time,** if you changed nothing until then. The strength that it names is the one that you'd have then.
+   - **Neither of those says that the limits hold until then.** That's the job of the forecast's warning, which names the first breach on your present settings and plan. If there's none and you change nothing, no minute is counted as outside limits.
+   - **The forecast keeps up** with the clock and with every change that you make. So does the earliest time, while every sensor works.
+2. **Estimated maturity never decreases.** At each sensor it's the sum of that sensor's readings above 0 °C, minute by minute. Only running the clock changes it. More maturity never gives a lower strength.
+3. **Minutes with a failed sensor are listed as gaps, and never counted as within limits,** even after the limits are changed. Every minute is logged. It's listed in a gap exactly when a sensor had failed, and counted as within limits exactly when all four kept them.
+   - A working sensor logs the model's temperature, and a failed one logs nothing. The charts are given the same readings, and nothing alters one once it's logged.
+   - Each control changes just what it names. A sensor stays failed until that sensor is repaired.
    - The report's largest spread is the furthest apart that two working sensors have read in any minute, even during a gap.
-4. **A minute that broke the limits in force when it was logged always shows,** however the limits are changed. If it breaks one of today's, it's listed with a breach. If not, it's in the count of those that "broke the limits in force at the time", which has no other minutes in it.
+4. **Looser limits can't clean the logbook.** A minute that broke the limits in force when it was logged is listed with a breach if it breaks one of today's. If not, it's counted among those that "broke the limits in force at the time", and no other minute is. The CSV, the charts and the Days tab have no such trace.
    - Each minute is logged with the limits that are set then, and nothing alters those afterwards.
-   - The headline is "The limits were broken" exactly when some minute breaks today's limits. It's "Every minute was within limits" exactly when all four sensors kept both today's limits and those in force, and "The record has gaps" only if no minute broke either.
-   - Each change of limits adds one row to the diary, and no later command takes that away.
-5. **A reload loses nothing.** Saving a pour as JSON and restoring it gives the same concrete, settings, plan, failed sensors, limits, readings, limits in force for each minute, maturity, counts of minutes and diary, however long that is.
+   - The report says "The limits were broken" exactly when some minute breaks today's limits. It says "Every minute was within limits" exactly when every minute kept both today's limits and those in force, and "The record has gaps" only if no minute broke either.
+   - Each change of limits adds one row to the diary, and nothing that you do to the pour removes it.
+5. **A pour that was saved comes back whole:** its concrete, settings, plan, failed sensors, readings, maturity, counts of minutes, diary, and limits past and present. That the browser saves it is only tested. If its storage is full, the page warns you, and a reload loses what wasn't saved.
 6. **A plan gives the readings that moving the sliders by hand at its times would,** wherever the clock pauses on the way. If nothing more is changed and every sensor works, each reading is the one that was forecast.
-   - Steps are in order of time, and a new one replaces just the one at its time. A plan is refused exactly when a step isn't later than now, and then nothing changes.
-   - Each step is taken when the clock reaches it, leaves the plan, and adds one row to the diary. Editing the plan changes nothing else, and no command changes the plan.
-7. **A suggested plan logs every minute as within limits,** if it's taken up for the pour that it was made for and nothing else is changed. That holds whether you uncover at any time that it's advised, or never. It changes only the water's temperature and the plan, and each step is at a later 08:00, with your flow or none. Finding the plan is only tested.
+   - Steps are in order of time, and a new one replaces just the one at its time. A step that isn't later than now is refused, and nothing changes.
+   - Each step is taken when the clock reaches it, leaves the plan, and adds one row to the diary. Editing the plan changes nothing else, and no other control changes the plan.
+7. **A suggested plan keeps every later minute within limits,** if you change nothing else after asking for it. That holds whether you uncover at any time that it's advised, or never.
+   - It changes only the water's temperature and the plan. Each step is at a later 08:00, with your flow or none.
+   - It doesn't promise that you can uncover sooner, or at all. That it finds a plan is only tested.
 8. **Every logged minute belongs to exactly one day's row,** and no row is empty or reaches past what has been logged.
    - **A day's three temperatures come from its logged readings alone.** They're its highest reading, its lowest, and the furthest apart that two sensors read in one minute. Each is missing only if there's no such reading.
-   - **Once the day is over, nothing changes them:** no command, new limits, running of the clock or reload.
-   - Its count is of the minutes in which all four sensors kept today's limits, so it never includes a gap. The day is marked as within limits exactly when that's all of its minutes, and as outside exactly when one broke a limit. The words and the colors that show this are only tested.
+   - **Once the day is over, nothing changes them:** no control, new limits, running of the clock or reload.
+   - Its count is of the minutes that were within today's limits, so it never includes a gap. The day is marked as within limits exactly when that's all of its minutes, and as outside exactly when one broke a limit.
 
 ### Where the proofs stop
 
-- **They take the model's temperatures as given,** and the forecast's end as the code sets it.
-- **They stop short of the screen.** They cover site/src/rules/, and the functions in session.stet that change the pour or the search. That the views and live values pass those the right things, and show their answers, is only tested. So is the forecast and the search that the page opens with.
-- **Claims in app.stet keep other code from calling the methods that change a pour or a search.** They name today's methods, so add a line for a new one. They don't stop session.stet from assigning to its vars. Claims about a page's vars are experimental in Stet.
-- **They're about calls that return.** Indexes, overflow and each `require` are checked at run time wherever the compiler hasn't ruled a failure out. One that failed would stop that piece of work, and give no answer.
+- **They're about four sensors, read every quarter of an hour.** Other places in the concrete can be further apart. During a gap, the hottest, the coolest and the spread leave out the failed sensor, so they can look much better than they were.
+- **They take the model as given.** What blankets, water and weather do to the temperatures is only tested, and so is where the forecast ends.
+- **They stop short of the screen.** They're about site/src/rules/, and the functions in session.stet that change the pour or search for the earliest time. That the controls call those rightly, and that the page shows their answers in the right words and colors, is only tested. So are the forecast and the earliest time that the page opens with.
+- **They don't rule out a crash.** Some indexes, sums and conditions are checked as the page runs. One that failed would stop that piece of work, and give no answer.
+- **New code could get around them.** Claims in app.stet keep other files from calling today's methods that change a pour or a search, so add a line there for a new one. They don't stop session.stet from assigning to its own vars, and claims about a page's vars are experimental in Stet.
 
 ### Only tested
 
@@ -97,7 +100,7 @@ These hold for any readings, settings and limits.
 ## The owner's decisions, and their known limits
 
 1. **Limits are judged at the four sensors,** as a site would measure them. Other places can be several degrees cooler, and the form says so. Uncovered at the advised time, under a 20 °C limit on the spread, a well cooled slab reaches 23.5 to 23.8 °C between its core and its coolest place.
-2. **The advice supposes that nothing more changes.** It says "if the water stays as it is", or while steps remain, "if the water follows your plan", or while the pump is out, "if the pump stays out". A cold night just after uncovering at the earliest time gives 13 to 16 hours outside limits. Repairing the pump after uncovering, with the water set to an extreme, gave up to 54.
+2. **The advice supposes that nothing more changes.** It says "if the water stays as it is", or while steps remain, "if the water follows your plan", or while the pump is out, "if the pump stays out". A cold night just after uncovering at the earliest time gives 13 to 17 hours outside limits. Repairing the pump after uncovering, with the water set to an extreme, gave up to 54.
 3. **New limits judge the whole record again, and looser ones leave a trace.**
    - Each change of limits has its own row in the diary, which names just what changed, also after the watch is over.
    - The limits in force for a minute are those that were set when it was logged. Before the handover, they're those that the pour began with.
