@@ -36,3 +36,40 @@ Each of these follows a ticket or README.md, or isn't ruled out by them, but cou
 7. **The forecast ends before the coldest night.** In winter, with 3 blankets, 20 L/min at 5 °C and a coolest limit of 4 °C, uncovering is advised on Day 9, 07:45. Carrying the model on, Side reaches 3.9 °C on day 18.
 8. **After a long gap, the report's figures mislead.** Fail Top at the handover, and run to the end. It says "Weakest concrete 13.5 MPa", with no word that this leaves out 12 days of curing. It also has "Outside limits 0 min" under "The limits were broken".
 9. **A refused limit gives no reason.** A spread of 41 or 20.5 gets only "This isn't valid.", and neither the page nor README.md gives the ranges.
+
+## 2027-01-09, a second review, at 09d1596
+
+I looked where the first review didn't, and found no wrong figure, no unsafe advice to uncover, and no panic. There are two small bugs, both on phones. The code hasn't changed, so the first review's findings still stand.
+
+### What I tried
+
+I drove the built page in Chromium. Its phones were emulated, and I had no real one.
+
+- **Touch, keys and screens:** taps and swipes, widths from 320 to 1,400, a phone on its side, held keys, shortcuts behind dialogs, Shift+Tab, high contrast and printing. The pointer on the charts always gave the time that's drawn under it.
+- **Keeping the pour:** closing the whole browser while the clock ran, Back, older and damaged saves, and blocked storage, which gets a warning. No good save was lost.
+- **Changes under her hands:** typing while the clock ran, a table shrinking while on a later page, and double clicks on "Remove" and "Try another pour". With a diary of 900 rows and a processor slowed fourfold, the page never stalled for over a quarter of a second.
+- **Following the hints,** through the rules' code, over 576 settings with no plan. Each hint put off the breach or shortened it, except "Repair the pump."
+- **The concrete between the sensors,** in 24 whole watches without trouble. No place peaked more than 0.1 °C above Core, and none froze.
+
+### Bugs
+
+1. **On a short screen, "New pour" opens with its warning out of sight** (minor, but one tap then loses the record).
+   - Input: finish a watch, and tap "New pour" on a phone on its side, at 844 by 390. It's the same at 932 by 430, and upright at 320 by 568 or 360 by 560.
+   - Right answer: she sees "It replaces this pour and its logbook" before she chooses, as she does at 390 by 664. It's the only warning, and there's no undo.
+   - What it did: the dialog opened scrolled down, past its title and the warning, to the pours and "Keep this one". A tap on "Summer pour" replaced the finished record.
+2. **On a phone, the first tap on a small button below the charts is lost after a trial** (minor: a second tap works).
+   - Input: at 390 by 844, tap the charts at Day 8, 12:00, wait a second, and tap the middle of "Clear".
+   - Right answer: the trial is cleared, as it is with a mouse, or by touch at 768 wide.
+   - What it did: the button moved up by a line, and the trial stayed. With a plan, the same happens to "Clear all steps" and to a step's "Remove", so a step that she meant to remove is still in the plan. It's the same at 360 and 430 wide.
+
+### For the owner to decide
+
+These start from a new spring pour under the default limits, unless they say otherwise.
+
+1. **"Repair the pump." can be the worse choice while a plan runs.** With 3 blankets and 40 L/min, suggest a plan, and fail the pump on Day 4, 08:00. A day later the status says "spread over 20 °C by Day 13, 03:30. Repair the pump." But the plan has gone on lowering the water, so repairing it brings the breach forward to 18:15 that same day.
+   - The watch then ends with 4,860 minutes outside limits, against 1,545 with the pump left out.
+   - The status does warn once the pump is repaired. Suggesting a plan again then gives no minute outside, but nothing tells her to. README.md warns of a repair only after uncovering.
+2. **Uncovering weak concrete leaves no trace.** In summer, set the spread to 40 °C, and uncover at the handover against the advice, at 17.4 MPa where 25 are needed. The report says "Every minute was within limits" and "Weakest concrete 47.8 MPa", and the diary says only "Uncovered the concrete". Strength is one of "Your limits", and she signs this record.
+3. **Scrolling on a phone can change the water.** With 3 blankets and 40 L/min, run the clock, and swipe up from the left part of the temperature's slider. The page scrolled, the water went from 28 to 11 °C, and a breach was logged for good. A plain slider does the same in Chromium, but these two span the screen, on the way to the charts.
+4. **The charts can't be read on paper, or in light high contrast.** The spread's line is almost white on white, and the keys lose their colors, so nothing says which line is which sensor. The report and the Days tab print well.
+5. **The top bar can hide the keyboard's focus.** At 1,400 by 700, going back by Shift+Tab from the limits leaves the step's four fields, and later "Skip ahead", focused but wholly behind the bar. Enter on that button moves time on for good.
