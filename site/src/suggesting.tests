@@ -12,7 +12,7 @@ const no_water = "No water temperature keeps your limits with these blankets and
 const dropped = "No plan was suggested, since the pour changed meanwhile."
 
 // Waits until it's done, or has a question.
-fn suggest(tab: BrowserTab) {
+pub fn suggest(tab: BrowserTab) {
   tab.click(button)
   expect becomes_true(60s, () => tab.count(role(:dialog)) > 0 or not tab.is_visible(working))
 }

@@ -1,5 +1,9 @@
 import test_tabs { css, open_tab, role, wait }
-import ../helpers { at_time, in_degrees, open_wrapped, opening_pour, wait_for_search, wrapped_pour }
+import ../helpers {
+  at_time, in_degrees, open_cooled, open_wrapped, opening_pour, pass_hours, wait_for_search,
+  wrapped_pour,
+}
+import ../suggesting { suggest }
 
 with test_tabs
 
@@ -85,4 +89,39 @@ test "more cooling isn't hinted when the water is at its fastest and coldest" {
   expect tab.is_visible("Try more or colder water.")
   tab.type("Water temperature", "5")
   expect tab.texts(css(".heads-up")) == ["Hottest over 50 °C."]
+}
+
+const heads_up = css(".heads-up")
+const check_first = "Check the water before you repair the pump: a repair now brings a breach by"
+
+test "a repair that would bring the breach sooner is warned of, until the water is put right" {
+  set_time_limit(240s)
+  tab = open_cooled()
+  suggest(tab)
+  pass_hours(tab, 48)
+  tab.click("Pump failure")
+  warning = "Forecast: spread over 20 °C by Day 13, 03:30."
+  expect tab.texts(role(:timer)) == ["Day 4, 08:00"]
+  expect tab.texts(heads_up) == ["{warning} Repair the pump."]
+
+  // The plan goes on lowering the water while none flows.
+  pass_hours(tab, 24)
+  expect tab.texts(heads_up) == ["{warning} {check_first} Day 5, 18:15."]
+  tab.click("Clear all steps")
+  expect tab.texts(heads_up) == ["{warning} {check_first} Day 5, 18:15."]
+  tab.type("Water temperature", "20")
+  expect tab.texts(heads_up) == ["{warning} Repair the pump."]
+  tab.click("Pump failure")
+  expect tab.texts(heads_up) == ["Forecast: no breach on these settings."]
+}
+
+test "once the limits are broken, the hint is just to repair the pump" {
+  set_time_limit(120s)
+  tab = open_tab("/")
+  tab.click("Pump failure")
+  expect tab.texts(heads_up)
+    == ["Forecast: spread over 20 °C by Day 3, 03:00. {check_first} Day 3, 01:00."]
+  pass_hours(tab, 40)
+  expect tab.texts(role(:timer)) == ["Day 4, 00:00"]
+  expect tab.texts(heads_up) == ["Spread over 20 °C. Repair the pump."]
 }
