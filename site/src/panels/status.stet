@@ -59,7 +59,7 @@ view HeadsUp(finding: Finding, limits: Limits) {
       "Forecast: no breach on these settings."
     }
     if finding.verdict() != :gap and session.coming_breach is some(breach) {
-      if remedies.remedy(breach, session.pour.model.conditions_at(breach.minute)) is some(remedy) {
+      if remedies.hint_for(breach, session.pour) is some(remedy) {
         " " <b>{remedy.hint}</b>
       }
     }

@@ -1,6 +1,8 @@
 // A rule of thumb for what to try about a breach. The forecast then shows whether it worked.
-import ./forecast { Breach }
+import ./forecast { Breach, points_from }
+import ./limits { breaks_limits }
 import ./model { Conditions, LitersAMinute, WaterDegrees, most_blankets }
+import ./pour { Pour }
 import ./sensors { extremes }
 
 pub table Remedy  | hint: Str {
@@ -10,8 +12,27 @@ pub table Remedy  | hint: Str {
   more_cooling    | "Try more or colder water."
 }
 
+// The hint for the first breach that's forecast. It goes by the water as it would be then.
+pub fn hint_for(breach: Breach, pour: Pour) -> Remedy? {
+  remedy(breach, pour.model.conditions_at(breach.minute))
+}
+
+// The harm of a hint that leads her into a breach. If she's told just to repair the pump, and does
+// only that, no limit is broken before the breach that she was warned of.
+pub proof fn a_hinted_repair_brings_no_breach_sooner(breach: Breach, pour: Pour) {
+  require not pour.is_over() and hint_for(breach, pour) == :repair_pump
+  claim every point in points_from(repaired(pour).model) {
+    if breaks_limits(point.sample, pour.limits()) { point.minute >= breach.minute }
+  }
+}
+
+fn repaired(take pour: Pour) -> Pour {
+  pour.apply(:repair_pump)
+  pour
+}
+
 // It's none if the control that would help can go no further.
-pub fn remedy(breach: Breach, conditions: Conditions) -> Remedy? {
+fn remedy(breach: Breach, conditions: Conditions) -> Remedy? {
   best = best_remedy(breach, conditions)
   can_try = match best {
     :repair_pump | :another_blanket => true
