@@ -13,7 +13,7 @@ It's written in Stet, whose pages are experimental, and it has only been tried i
 - **Run** the clock. It stops by itself at a new breach, and when it's time to uncover, even if a change of yours brought that about.
 - **Lay or lift blankets, and set the water's flow and temperature.** The thin lines on the charts are the forecast, and follow each change. Water that's too cold chills the concrete around the pipes, so bring it down over days.
 - **Plan the water** below the charts, a step at a time, or have the page suggest a plan.
-- **Bring on trouble:** a cold night, a pump failure or a failed sensor.
+- **Bring on trouble:** a cold night, a pump failure or a failed sensor. If repairing the pump now would bring the first breach sooner than is forecast, the hint says to check the water first, and gives the time of that breach. **It compares only the first breach.** So while the limits are already broken it's plain "Repair the pump.", even if a repair would make things worse. With no breach forecast, there's no hint at all.
 - **Test ahead.** The page searches for the earliest time to uncover. Click any later time on the charts, or reach it with the arrow keys and press Enter, to see what uncovering then would do.
 - **Set your limits** at the bottom, beside the estimated strength and the logbook, which downloads as CSV. The diary lists each change to them.
 - **New pour** offers spring, winter and summer. Each tab has its own pour, which survives a reload. A new tab takes up the one that was changed last, with its limits.
@@ -78,6 +78,7 @@ These hold for any readings, settings and limits. "Within limits" means that all
    - **A day's three temperatures come from its logged readings alone.** They're its highest reading, its lowest, and the furthest apart that two sensors read in one minute. Each is missing only if there's no such reading.
    - **Once the day is over, nothing changes them:** no control, new limits, running of the clock or reload.
    - Its count is of the minutes that were within today's limits, so it never includes a gap. The day is marked as within limits exactly when that's all of its minutes, and as outside exactly when one broke a limit.
+9. **The hint is never plain "Repair the pump." when a repair now would bring the first breach sooner,** with nothing else changed. When it says to check the water first, the time that it gives is that of the first breach after a repair, and is sooner than the one that's forecast. Which remedy is hinted at, and that there's a hint at all, is only tested.
 
 ### Where the proofs stop
 

@@ -3,6 +3,7 @@ import ./rules/clock { last_forecast_day }
 import ./rules/commands { Command }
 import ./rules/limits { Finding, Limits }
 import ./rules/pour { Pour }
+import ./rules/remedies { Hint }
 import ./rules/sensors { Sensor }
 import ./rules/uncovering { Obstacle, Shortfall }
 import ./words
@@ -23,6 +24,16 @@ pub fn trouble(finding: Finding, limits: Limits) -> Text {
   if not failed.is_empty() { parts.push("no signal from {listed(failed)}") }
   if finding.is_breach() { parts.push(breaches(finding, limits)) }
   parts.join("; ")
+}
+
+pub fn what_to_try(hint: Hint) -> Text {
+  match hint {
+    :try_remedy(:repair_pump) => "Repair the pump."
+    :try_remedy(:warmer_water) => "Try warmer water."
+    :try_remedy(:another_blanket) => "Try another blanket."
+    :try_remedy(:more_cooling) => "Try more or colder water."
+    :check_water_first(minute) => "Check the water before you repair the pump: a repair now brings a breach by {words.moment(minute)}."
+  }
 }
 
 pub fn why_keep_covered(obstacle: Obstacle, pour: Pour) -> Text {

@@ -37,13 +37,19 @@ dd {
   line-height: 1.25;
 }
 
-/* There's always room for two lines, so that the sliders below don't move while one is dragged. */
+/* There's always room for the longest hint, so that the sliders below don't move while one is dragged. */
 .heads-up {
-  min-height: 2lh;
+  min-height: 3lh;
   line-height: 1.35;
 }
 
+@media (max-width: 339px) {
+  .heads-up {
+    min-height: 5lh;
+  }
+}
+
 .heads-up b {
+  display: inline-block;
   font-weight: 500;
-  white-space: nowrap;
 }

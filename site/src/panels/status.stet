@@ -59,8 +59,8 @@ view HeadsUp(finding: Finding, limits: Limits) {
       "Forecast: no breach on these settings."
     }
     if finding.verdict() != :gap and session.coming_breach is some(breach) {
-      if remedies.hint_for(breach, session.pour) is some(remedy) {
-        " " <b>{remedy.hint}</b>
+      if remedies.hint_for(breach, session.pour) is some(hint) {
+        " " <b>{sentences.what_to_try(hint)}</b>
       }
     }
   </p>

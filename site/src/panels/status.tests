@@ -1,7 +1,7 @@
 import test_tabs { css, open_tab, role, wait }
 import ../helpers {
-  at_time, in_degrees, open_cooled, open_wrapped, opening_pour, pass_hours, wait_for_search,
-  wrapped_pour,
+  at_time, in_degrees, cooled, on_day, open_cooled, open_saved, open_wrapped, opening_pour,
+  pass_hours, wait_for_search, wrapped_pour,
 }
 import ../suggesting { suggest }
 
@@ -124,4 +124,21 @@ test "once the limits are broken, the hint is just to repair the pump" {
   pass_hours(tab, 40)
   expect tab.texts(role(:timer)) == ["Day 4, 00:00"]
   expect tab.texts(heads_up) == ["Spread over 20 °C. Repair the pump."]
+}
+
+test "the long hint fits, and the sliders stay where they are as the water makes it come and go" {
+  set_time_limit(120s)
+  var saved = cooled(:spring)
+  saved.diary.push(on_day(4, :fail_pump))
+  saved.minute = 9 * 1440
+  tab = open_saved(saved)
+  for width in [320, 340, 360, 390, 672, 700, 1280] {
+    tab.resize(width, 800)
+    tab.type("Water temperature", "35")
+    expect tab.is_visible("Repair the pump.")
+    height = tab.bounding_box(heads_up).height
+    tab.type("Water temperature", "5")
+    expect tab.has_text(heads_up, check_first) and not tab.overflows_horizontally(heads_up)
+    expect tab.bounding_box(heads_up).height == height
+  }
 }

@@ -121,6 +121,10 @@ pub fn Model.without_blankets(self) -> Model {
   Model { ..self, conditions: Conditions { ..@conditions, blankets: 0 } }
 }
 
+pub fn Model.with_pump_repaired(self) -> Model {
+  Model { ..self, conditions: Conditions { ..@conditions, has_pump_failed: false } }
+}
+
 pub fn Model.without_plan(self) -> Model { Model { ..self, plan: Plan() } }
 
 pub fn Model.air(self) -> F64 {

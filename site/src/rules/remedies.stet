@@ -1,29 +1,44 @@
 // A rule of thumb for what to try about a breach. The forecast then shows whether it worked.
-import ./forecast { Breach, points_from }
+import ./forecast { Breach, first_breach, first_breaks_at, points_from, points_show_every_breach }
 import ./limits { breaks_limits }
 import ./model { Conditions, LitersAMinute, WaterDegrees, most_blankets }
 import ./pour { Pour }
 import ./sensors { extremes }
 
-pub table Remedy  | hint: Str {
-  repair_pump     | "Repair the pump."
-  warmer_water    | "Try warmer water."
-  another_blanket | "Try another blanket."
-  more_cooling    | "Try more or colder water."
-}
+pub type Remedy = repair_pump | warmer_water | another_blanket | more_cooling
+
+// `check_water_first` has the minute of the breach that repairing the pump now would bring.
+pub type Hint = try_remedy(Remedy) | check_water_first(minute: Int)
 
 // The hint for the first breach that's forecast. It goes by the water as it would be then.
-pub fn hint_for(breach: Breach, pour: Pour) -> Remedy? {
-  remedy(breach, pour.model.conditions_at(breach.minute))
+pub fn hint_for(breach: Breach, pour: Pour) -> Hint? {
+  // She's only warned off a repair for a breach that it would really bring, and bring sooner.
+  claim if not pour.is_over() and result is some(:check_water_first(minute)) {
+    minute < breach.minute
+      and first_breaks_at(minute, points_from(repaired(pour).model), pour.limits())
+  }
+
+  best = try remedy(breach, pour.model.conditions_at(breach.minute))
+  if best == :repair_pump
+      and first_breach(pour.model.with_pump_repaired(), pour.limits()) is some(after_repair)
+      and after_repair.minute < breach.minute {
+    return :check_water_first(after_repair.minute)
+  }
+
+  :try_remedy(best)
 }
 
 // The harm of a hint that leads her into a breach. If she's told just to repair the pump, and does
 // only that, no limit is broken before the breach that she was warned of.
 pub proof fn a_hinted_repair_brings_no_breach_sooner(breach: Breach, pour: Pour) {
-  require not pour.is_over() and hint_for(breach, pour) == :repair_pump
+  require not pour.is_over() and hint_for(breach, pour) == :try_remedy(:repair_pump)
   claim every point in points_from(repaired(pour).model) {
     if breaks_limits(point.sample, pour.limits()) { point.minute >= breach.minute }
   }
+
+  prove identical(repaired(pour).model, pour.model.with_pump_repaired())
+
+  points_show_every_breach(repaired(pour).model, pour.limits())
 }
 
 fn repaired(take pour: Pour) -> Pour {
