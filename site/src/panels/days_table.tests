@@ -152,6 +152,49 @@ test "a day with one sensor has no spread, and a day with none has no temperatur
     == ["Day 4; —; —; —; 0 of 60 min", "Day 3; 60.1 °C; 59.4 °C; —; 0 of 1,440 min", day_2, day_1]
 }
 
+const names = css(".logbook td:first-child")
+
+test "a day without Core says that it's incomplete, and keeps its figures and its color" {
+  set_time_limit(120s)
+  tab = open_days(SavedPour { minute: 2 * 1440 })
+  tab.click("Core sensor failure")
+  expect rows_of(tab) == [day_2, day_1]
+  pass_hours(tab, 24)
+  expect rows_of(tab) == [
+    "Day 3 Incomplete: 1,440 min without Core; 43.6 °C; 35.4 °C; 7.4 °C; 0 of 1,440 min",
+    day_2,
+    day_1,
+  ]
+  expect counts_in(tab, "gap") == ["0 of 1,440 min"]
+}
+
+test "a minute without two sensors counts once, and neither new limits nor a reload move a mark" {
+  set_time_limit(120s)
+  diary: List<DiaryEntry> = [
+    DiaryEntry { minute: 3 * 1440 - 60, command: :fail_sensor(:top) },
+    DiaryEntry { minute: 3 * 1440 + 60, command: :fail_sensor(:core) },
+    DiaryEntry { minute: 3 * 1440 + 120, command: :repair_sensor(:top) },
+    DiaryEntry { minute: 3 * 1440 + 120, command: :repair_sensor(:core) },
+    DiaryEntry { minute: 3 * 1440 + 180, command: :fail_sensor(:pipe) },
+    DiaryEntry { minute: 3 * 1440 + 240, command: :repair_sensor(:pipe) },
+  ]
+  tab = open_days(SavedPour { minute: 4 * 1440, diary })
+  marked: List<Text> = [
+    "Day 4 Incomplete: 180 min without Core, Top or Pipe",
+    "Day 3 Incomplete: 60 min without Top",
+    "Day 2",
+    "Day 1",
+  ]
+  expect tab.texts(names) == marked
+  expect counts_in(tab, "outside") == ["0 of 1,440 min", "45 of 1,440 min"]
+
+  set_limit(tab, "Largest spread, °C", "40")
+  expect tab.texts(names) == marked
+  tab.reload()
+  tab.click("Days")
+  expect tab.texts(names) == marked
+}
+
 // A day's row as she used to work it out, from its lines of the CSV.
 fn worked_by_hand(number: Int, lines: [Str]) -> Text {
   var readings = List<Int>(), spreads = List<Int>()
