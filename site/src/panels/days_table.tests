@@ -4,6 +4,7 @@ import ../helpers {
 }
 import ../rules/commands { DiaryEntry }
 import ../rules/saving { SavedPour }
+import ../rules/sensors { Sensor }
 
 with test_tabs
 
@@ -195,6 +196,39 @@ test "a minute without two sensors counts once, and neither new limits nor a rel
   expect tab.texts(names) == marked
 }
 
+// A day's name, and what its lines of the CSV are missing.
+fn named_by_hand(number: Int, lines: [Str]) -> Text {
+  gaps = lines.filter(line => line.ends_with(",gap")).map(line => line.split(',').list())
+  var missing = List<Text>()
+  for i, name in ["Core", "Top", "Side", "Pipe"] {
+    if gaps.any(cells => cells[i + 1].is_empty()) { missing.push(name) }
+  }
+
+  last = missing.pop() else return "Day {number}"
+  others = if missing.is_empty() { "" } else { "{missing.join(", ")} or " }
+  "Day {number} Incomplete: {gaps.size.with_commas()} min without {others}{last}"
+}
+
+// Three days from the handover, in quarters of an hour.
+type Quarters = Int where 0 <= it <= 3 * 96
+
+test "whichever sensors are out, and whenever, each day says what its CSV is missing" (
+  outages: [(Sensor, Quarters, Quarters); 4],
+) {
+  set_time_limit(240s)
+  var diary = List<DiaryEntry>()
+  for (sensor, one, other) in outages {
+    diary.push(DiaryEntry { minute: 1920 + 15 * min(one, other), command: :fail_sensor(sensor) })
+    diary.push(DiaryEntry { minute: 1920 + 15 * max(one, other), command: :repair_sensor(sensor) })
+  }
+
+  tab = open_days(SavedPour { minute: 5 * 1440 + 60, diary: diary.sorted_by(it => it.minute) })
+  tab.click("Download CSV")
+  csv = tab.downloads()[0].text()
+  days = csv.lines()[1..].chunks(1440).map(lines => lines.list())
+  expect tab.texts(names).reversed() == List.filled_by(6, i => named_by_hand(i + 1, days[i]))
+}
+
 // A day's row as she used to work it out, from its lines of the CSV.
 fn worked_by_hand(number: Int, lines: [Str]) -> Text {
   var readings = List<Int>(), spreads = List<Int>()
@@ -209,7 +243,8 @@ fn worked_by_hand(number: Int, lines: [Str]) -> Text {
     tenths => in_degrees(tenths else panic("a sensor always works")).replace("-", "−")
   )
   within = lines.count(line => line.ends_with(",within"))
-  "Day {number}; {figures.join("; ")}; {within.with_commas()} of {lines.size.with_commas()} min"
+  name = named_by_hand(number, lines)
+  "{name}; {figures.join("; ")}; {within.with_commas()} of {lines.size.with_commas()} min"
 }
 
 test "the days of a whole watch, with gaps and breaches, agree with its CSV" {
