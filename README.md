@@ -44,7 +44,8 @@ The logbook's **Days** tab has a row for each day that has a logged minute, newe
 - **Hottest, Coolest and Largest spread** come from that day's logged readings alone, and nothing changes them once the day is over. During a gap they go by the sensors that work. A day with no reading has "—" for all three, and one that never had two at once has it for the spread.
 - **Within limits** counts the minutes in which all four sensors kept today's limits, so new limits judge every day again. **A minute in a gap isn't counted, even if it shows no breach.** The ticket's "clear of any breach" would count it, but the brief says that it never is.
 - **The count is green** if it's all of the day's logged minutes, and red if any broke a limit, even during a gap. If only gaps keep it short, it's purple, as gaps are elsewhere.
-- On a phone, each day is a card that has all five columns.
+- **A day with any minute in a gap says so under its name,** as in "Incomplete: 180 min without Core, Top or Pipe". Each such minute counts once, and every sensor that was out in any of them is named.
+- On a phone, each day is a card that has all five columns, and that mark.
 
 ## The rules that it keeps
 
@@ -77,6 +78,7 @@ These hold for any readings, settings and limits. "Within limits" means that all
 8. **Every logged minute belongs to exactly one day's row,** and no row is empty or reaches past what has been logged.
    - **A day's three temperatures come from its logged readings alone.** They're its highest reading, its lowest, and the furthest apart that two sensors read in one minute. Each is missing only if there's no such reading.
    - **Once the day is over, nothing changes them:** no control, new limits, running of the clock or reload.
+   - **A day is marked incomplete exactly when one of its logged minutes is in a gap.** The mark counts just those minutes, and names just the sensors that were out in them.
    - Its count is of the minutes that were within today's limits, so it never includes a gap. The day is marked as within limits exactly when that's all of its minutes, and as outside exactly when one broke a limit.
 9. **The hint is never plain "Repair the pump." when a repair now would bring the first breach sooner,** with nothing else changed. When it says to check the water first, the time that it gives is that of the first breach after a repair, and is sooner than the one that's forecast. Which remedy is hinted at, and that there's a hint at all, is only tested.
 

@@ -1,10 +1,11 @@
 // How the page puts findings and advice into words.
 import ./rules/clock { last_forecast_day }
 import ./rules/commands { Command }
+import ./rules/days { Missing }
 import ./rules/limits { Finding, Limits }
 import ./rules/pour { Pour }
 import ./rules/remedies { Hint }
-import ./rules/sensors { Sensor }
+import ./rules/sensors { PerSensor, Sensor }
 import ./rules/uncovering { Obstacle, Shortfall }
 import ./words
 
@@ -19,11 +20,21 @@ pub fn breaches(finding: Finding, limits: Limits) -> Text {
 
 // As in "no signal from Core and Top; spread over 20 °C". It's empty if nothing is wrong.
 pub fn trouble(finding: Finding, limits: Limits) -> Text {
-  failed = Sensor.all.filter(sensor => finding.failed.at(sensor)).map(sensor => "{sensor.label}")
+  failed = labels_of(finding.failed)
   var parts = List<Text>()
   if not failed.is_empty() { parts.push("no signal from {listed(failed)}") }
   if finding.is_breach() { parts.push(breaches(finding, limits)) }
   parts.join("; ")
+}
+
+// As in "Incomplete: 180 min without Core, Top or Pipe".
+pub fn incomplete(missing: Missing) -> Text {
+  sensors = listed(labels_of(missing.sensors), conjunction: "or")
+  "Incomplete: {missing.minutes.with_commas()} min without {sensors}"
+}
+
+fn labels_of(chosen: PerSensor<Bool>) -> List<Text> {
+  Sensor.all.filter(sensor => chosen.at(sensor)).map(sensor => "{sensor.label}")
 }
 
 pub fn what_to_try(hint: Hint) -> Text {
@@ -94,7 +105,7 @@ pub fn capitalized(text: Str) -> Text {
   if text.is_empty() { "" } else { text[..1].upper_ascii() + text[1..] }
 }
 
-fn listed(parts: [Text]) -> Text {
+fn listed(parts: [Text], conjunction: Str = "and") -> Text {
   if parts.size < 2 { return parts.join("") }
-  "{parts[..parts.size - 1].join(", ")} and {parts[parts.size - 1]}"
+  "{parts[..parts.size - 1].join(", ")} {conjunction} {parts[parts.size - 1]}"
 }

@@ -3,11 +3,13 @@ import fields
 import extra/data_table
 import ../rules/days { DaySummary }
 import ../rules/limits { Verdict }
+import ../sentences
 import ../session
 import ../words
 
 data DayRow {
   day: Text,
+  incomplete: Text?,
   hottest: Text,
   coolest: Text,
   spread: Text,
@@ -31,6 +33,7 @@ fn day_row(summary: DaySummary) -> DayRow {
   logged = summary.to - summary.from
   DayRow {
     day: "Day {summary.number}",
+    incomplete: summary.missing.map(missing => sentences.incomplete(missing)),
     hottest: degrees_if_known(summary.records.hottest),
     coolest: degrees_if_known(summary.records.coolest),
     spread: degrees_if_known(summary.records.largest_spread),
@@ -47,6 +50,10 @@ pub view DaysTable() {
   <data_table.Table table={@table} label="Days" style.max-height="21rem">
     view cell(row, field) {
       match field {
+        "day" => {
+          {row.day}
+          if row.incomplete is some(mark) { " " <small class="incomplete">{mark}</small> }
+        }
         "within" => <span class={row.verdict.name}>{row.within}</span>
         else => "{@table.cell_text(row, field)}"
       }

@@ -1,3 +1,4 @@
+import random
 import test_tabs { BrowserTab, becomes_true, css, open_tab, role, wait }
 import ../helpers {
   in_degrees, on_day, open_cooled, open_saved, pass_hours, set_limit, wait_for_search,
@@ -11,6 +12,7 @@ with test_tabs
 const whole_day = "1,440 of 1,440 min"
 const day_1 = "Day 1; 46.9 °C; 20.0 °C; 10.0 °C; 1,440 of 1,440 min"
 const day_2 = "Day 2; 59.6 °C; 37.0 °C; 19.7 °C; 1,440 of 1,440 min"
+const names = css(".logbook td:first-child")
 const counts = css(".logbook td:last-child")
 
 fn rows_of(tab: BrowserTab) -> List<Text> {
@@ -134,6 +136,7 @@ test "a gap isn't counted as within limits, and is red only if the other sensors
   tab.click("Top sensor failure")
   pass_hours(tab, 1)
   expect counts_in(tab, "gap") == ["480 of 540 min"] and counts_in(tab, "outside").is_empty()
+  expect tab.texts(names) == ["Day 2 Incomplete: 60 min without Top", "Day 1"]
 
   // The core was at 54.5 °C at the handover, so it only passes 55 °C during the gap.
   pass_hours(tab, 3)
@@ -149,11 +152,13 @@ test "a day with one sensor has no spread, and a day with none has no temperatur
     on_day(3, :fail_sensor(:top)), on_day(3, :fail_sensor(:side)), on_day(3, :fail_sensor(:pipe)),
     on_day(4, :fail_sensor(:core)),
   ]
-  expect rows_of(open_days(SavedPour { minute: 3 * 1440 + 60, diary }))
-    == ["Day 4; —; —; —; 0 of 60 min", "Day 3; 60.1 °C; 59.4 °C; —; 0 of 1,440 min", day_2, day_1]
+  expect rows_of(open_days(SavedPour { minute: 3 * 1440 + 60, diary })) == [
+    "Day 4 Incomplete: 60 min without Core, Top, Side or Pipe; —; —; —; 0 of 60 min",
+    "Day 3 Incomplete: 1,440 min without Top, Side or Pipe; 60.1 °C; 59.4 °C; —; 0 of 1,440 min",
+    day_2,
+    day_1,
+  ]
 }
-
-const names = css(".logbook td:first-child")
 
 test "a day without Core says that it's incomplete, and keeps its figures and its color" {
   set_time_limit(120s)
@@ -209,24 +214,22 @@ fn named_by_hand(number: Int, lines: [Str]) -> Text {
   "Day {number} Incomplete: {gaps.size.with_commas()} min without {others}{last}"
 }
 
-// Three days from the handover, in quarters of an hour.
-type Quarters = Int where 0 <= it <= 3 * 96
-
-test "whichever sensors are out, and whenever, each day says what its CSV is missing" (
-  outages: [(Sensor, Quarters, Quarters); 4],
-) {
+// Each run loads the page, so a few long watches are drawn in place of many short ones.
+test "whichever sensors are out, and whenever, each day says what its CSV is missing" {
   set_time_limit(240s)
-  var diary = List<DiaryEntry>()
-  for (sensor, one, other) in outages {
-    diary.push(DiaryEntry { minute: 1920 + 15 * min(one, other), command: :fail_sensor(sensor) })
-    diary.push(DiaryEntry { minute: 1920 + 15 * max(one, other), command: :repair_sensor(sensor) })
+  var draws = random.new(each(1, 2, 3, 4)), diary = List<DiaryEntry>()
+  for _ in 0..16 {
+    sensor = Sensor.all[draws.below(4)]
+    from = 1920 + 15 * draws.below(12 * 96)
+    diary.push(DiaryEntry { minute: from, command: :fail_sensor(sensor) })
+    diary.push(DiaryEntry { minute: from + 15 * draws.below(64), command: :repair_sensor(sensor) })
   }
 
-  tab = open_days(SavedPour { minute: 5 * 1440 + 60, diary: diary.sorted_by(it => it.minute) })
+  tab = open_days(SavedPour { minute: 14 * 1440, diary: diary.sorted_by(it => it.minute) })
   tab.click("Download CSV")
   csv = tab.downloads()[0].text()
   days = csv.lines()[1..].chunks(1440).map(lines => lines.list())
-  expect tab.texts(names).reversed() == List.filled_by(6, i => named_by_hand(i + 1, days[i]))
+  expect tab.texts(names).reversed() == List.filled_by(14, i => named_by_hand(i + 1, days[i]))
 }
 
 // A day's row as she used to work it out, from its lines of the CSV.
@@ -266,14 +269,16 @@ test "the days of a whole watch, with gaps and breaches, agree with its CSV" {
 
 test "every column can be read without scrolling sideways, on a phone and wherever it's narrow" {
   set_time_limit(120s)
-  tab = open_days(SavedPour { minute: 14 * 1440 })
+  diary = if each(false, true) { Sensor.all.map(it => on_day(13, :fail_sensor(it))) } else { [] }
+  tab = open_days(SavedPour { minute: 14 * 1440, diary })
   for width in [320, 360, 600, 768, 1221] {
     tab.resize(width, 800)
     expect not tab.overflows_horizontally(css("html"))
     panel = tab.bounding_box(css(".logbook"))
     cells = tab.bounding_boxes(css(".logbook td"))
     expect cells.size == 14 * 5
-    for box in cells + tab.bounding_boxes(css(".logbook td span, .logbook [role=tab]")) {
+    for box in cells
+        + tab.bounding_boxes(css(".logbook td :is(span, small), .logbook [role=tab]")) {
       expect box.width > 0.0 and panel.x <= box.x and box.x + box.width <= panel.x + panel.width
     }
   }

@@ -5,10 +5,13 @@ import ./limits { Limits, Verdict, breaks_limits, has_failed_sensor, judge, keep
 import ./logbook { Logbook }
 import ./pour { Pour }
 import ./saving { a_reload_loses_nothing, restore, save }
-import ./sensors { Sample, Sensor, Tenths, extremes }
+import ./sensors { PerSensor, Sample, Sensor, Tenths, extremes, for_each_sensor }
 
 // These go by the sensors that worked. There's no spread unless two of them worked at once.
 pub data Records { hottest: Tenths? = none, coolest: Tenths? = none, largest_spread: Int? = none }
+
+// How many of a day's minutes are in a gap, and which sensors were out in any of them.
+pub data Missing { minutes: Int, sensors: PerSensor<Bool> }
 
 // It includes the minute `from`, and stops just before `to`.
 pub data DaySummary {
@@ -18,6 +21,7 @@ pub data DaySummary {
   records: Records,
   minutes_within: Int,
   verdict: Verdict,
+  missing: Missing? = none,
 }
 
 // One for each day that has a logged minute, in order.
@@ -45,6 +49,7 @@ pub fn summarize(logbook: Logbook) -> List<DaySummary> {
 
 spec fn sums_up(summary: DaySummary, samples: [Sample], limits: Limits) -> Bool {
   summary.records == records_of(samples)
+    and summary.missing == missing_from(samples)
     and summary.minutes_within == samples.count(sample => keeps_limits(sample, limits))
     and (summary.verdict == :within) == samples.all(sample => keeps_limits(sample, limits))
     and (summary.verdict == :outside) == samples.any(sample => breaks_limits(sample, limits))
@@ -74,7 +79,24 @@ fn summary_of(number: Int, logbook: Logbook) -> DaySummary {
     :within
   }
 
-  DaySummary { number, from, to, records: records_of(samples), minutes_within, verdict }
+  records = records_of(samples)
+  DaySummary { number, from, to, records, minutes_within, verdict, missing: missing_from(samples) }
+}
+
+fn missing_from(samples: [Sample]) -> Missing? {
+  claim (result is not none) == any sample in samples { has_failed_sensor(sample) }
+  claim if result is some(missing) {
+    missing.minutes == samples.count(sample => has_failed_sensor(sample)) and every sensor: Sensor {
+      missing.sensors.at(sensor) == any sample in samples { sample.at(sensor) is none }
+    }
+  }
+
+  gaps = samples.filter(sample => Sensor.all.any(sensor => sample.at(sensor) is none))
+  if gaps.is_empty() { return none }
+  Missing {
+    minutes: gaps.size,
+    sensors: for_each_sensor(sensor => gaps.any(sample => sample.at(sensor) is none)),
+  }
 }
 
 fn records_of(samples: [Sample]) -> Records {
@@ -140,13 +162,13 @@ spec fn has_two_apart_by(tenths: Int, sample: Sample) -> Bool {
 }
 
 // The harm of reporting a gap as fine. Each minute with a failed sensor is missing from its day's
-// count, and that day isn't shown as within limits.
+// count, and that day is marked as incomplete, and isn't shown as within limits.
 pub proof fn a_gap_never_counts(logbook: Logbook, minute: Int) {
   require 0 <= minute < logbook.minutes.size and has_failed_sensor(logbook.minutes[minute])
 
   spec summary = summarize(logbook)[minute / day]
   spec gaps = logbook.minutes[summary.from..summary.to].count(sample => has_failed_sensor(sample))
-  claim summary.verdict != :within
+  claim summary.verdict != :within and summary.missing?.minutes == gaps
   claim gaps > 0 and summary.minutes_within <= summary.to - summary.from - gaps
 }
 
