@@ -1,5 +1,5 @@
 import test_tabs { BrowserTab, becomes_true, css, open_tab }
-import ../helpers { diary_of, in_degrees, on_day, open_saved, set_limit }
+import ../helpers { diary_of, in_degrees, on_day, open_saved, pass_hours, set_limit }
 import ../rules/commands { DiaryEntry }
 import ../rules/saving { SavedPour }
 
@@ -200,4 +200,77 @@ test "the report gives today's three temperature limits" {
   tab.type("Coolest, °C", "0")
   set_limit(tab, spread_field, "27")
   expect tab.is_visible("Today's limits: spread 27 °C, hottest 75 °C, coolest 0 °C.")
+}
+
+const strength_field = "Strength needed, MPa"
+const weak_at_handover = "Uncovered on Day 2, 08:00 at 17.4 MPa, where 25 were needed."
+
+// A spread of 40 °C leaves strength as all that stands in the way.
+fn open_loose_summer() -> BrowserTab {
+  tab = open_saved(SavedPour { job: :summer })
+  set_limit(tab, spread_field, "40")
+  tab
+}
+
+fn uncover_anyway(tab: BrowserTab) {
+  tab.click("Lift a blanket")
+  tab.click("Uncover anyway")
+}
+
+// Oldest first.
+fn uncoverings_in_diary(tab: BrowserTab) -> List<Text> {
+  diary_of(tab).filter(cell => cell.starts_with("Uncovered")).reversed()
+}
+
+// The class "outside" is red.
+fn uncoverings_in_report(tab: BrowserTab) -> List<Text> {
+  tab.texts(css(".report p.outside")).filter(text => text.starts_with("Uncovered"))
+}
+
+test "uncovering weak concrete shows in the diary and the report, after new limits and a reload" {
+  set_time_limit(120s)
+  tab = open_loose_summer()
+  uncover_anyway(tab)
+  tab.click("Skip to the end")
+  for _ in 0..2 {
+    expect uncoverings_in_diary(tab) == ["Uncovered the concrete at 17.4 MPa, where 25 were needed"]
+    expect tab.texts(css(".report h3")) == ["Every minute was within limits"]
+    expect uncoverings_in_report(tab) == [Text(weak_at_handover)]
+    if tab.value(strength_field) != "10" { set_limit(tab, strength_field, "10") }
+    tab.reload()
+  }
+}
+
+test "each uncovering goes by the strength at its time, and the report names the first weak one" {
+  set_time_limit(120s)
+  tab = open_loose_summer()
+  for covered_hours in [3, 11] {
+    uncover_anyway(tab)
+    pass_hours(tab, 1)
+    tab.click("Lay a blanket")
+    pass_hours(tab, covered_hours)
+  }
+
+  expect tab.is_visible("Day 3, 00:00") and tab.has_text(css(".strength"), "25.0 MPa")
+  tab.click("Lift a blanket")
+  rows: List<Text> = [
+    "Uncovered the concrete at 17.4 MPa, where 25 were needed",
+    "Uncovered the concrete at 19.6 MPa, where 25 were needed",
+    "Uncovered the concrete",
+  ]
+  expect uncoverings_in_diary(tab) == rows
+  set_limit(tab, strength_field, "30")
+  expect uncoverings_in_diary(tab) == rows
+  tab.click("Skip to the end")
+  expect uncoverings_in_report(tab) == [Text(weak_at_handover)]
+}
+
+test "a save from before weak uncoverings were named opens, and names its own" {
+  set_time_limit(120s)
+  saved = `{"job":"summer","limits":{"hottest":70,"spread":40,"coolest":2,"strength":25},`
+    + `"minute":20160,"diary":[{"minute":1920,"command":{"set_blankets":0}}]}`
+  tab = open_tab("/")
+  tab.store(:tab, "pour", saved, is_heard: false)
+  tab.reload()
+  expect uncoverings_in_report(tab) == [Text(weak_at_handover)]
 }
