@@ -1,6 +1,10 @@
+import random
 import test_tabs { BrowserTab, becomes_true, css, open_tab }
-import ../helpers { diary_of, in_degrees, on_day, open_saved, pass_hours, set_limit }
+import ../helpers { at_time, diary_of, in_degrees, on_day, open_saved, pass_hours, set_limit }
 import ../rules/commands { DiaryEntry }
+import ../rules/jobs { Job }
+import ../rules/limits { Limits, StrengthLimit }
+import ../rules/pour { Pour }
 import ../rules/saving { SavedPour }
 
 with test_tabs
@@ -273,4 +277,43 @@ test "a save from before weak uncoverings were named opens, and names its own" {
   tab.store(:tab, "pour", saved, is_heard: false)
   tab.reload()
   expect uncoverings_in_report(tab) == [Text(weak_at_handover)]
+}
+
+// Each run loads the page, so it draws just a few watches. Each fits on one page of the diary.
+test "whatever she does before and after, the record has each uncovering as it was at the time" {
+  set_time_limit(240s)
+  var draws = random.new(each(0..6))
+  var pour = Pour(Job.all[draws.below(3)], Limits {})
+  var rows = List<Text>(), reported = List<Text>()
+  while pour.diary.size < 25 and not pour.is_over() {
+    weakest = pour.logbook.maturity.weakest_strength()
+    needed = pour.limits().strength
+    sensor = Sensor.all[draws.below(4)]
+    match draws.below(8) {
+      0 | 1 => pour.run_until(pour.minute() + 15 * draws.below(96))
+      2 => pour.apply(:set_limits(Limits {
+        strength: StrengthLimit(min(weakest / 10 + draws.below(3), 50)),
+      }))
+      3 => pour.apply(
+        if pour.failed.at(sensor) { :repair_sensor(sensor) } else { :fail_sensor(sensor) }
+      )
+      4 => pour.apply(:set_water(if draws.below(2) == 0 { 10 } else { 30 }))
+      _ if pour.model.conditions.blankets == 0 => pour.apply(:set_blankets(2))
+      else => {
+        pour.apply(:set_blankets(0))
+        strength = "at {weakest / 10}.{weakest % 10} MPa, where {needed} were needed"
+        is_weak = weakest < needed * 10
+        rows.push(
+          if is_weak { "Uncovered the concrete {strength}" } else { "Uncovered the concrete" }
+        )
+        if is_weak and reported.is_empty() {
+          reported.push("Uncovered on {at_time(pour.minute())} {strength}.")
+        }
+      }
+    }
+  }
+
+  pour.run_until(14 * 1440)
+  tab = open_saved(saving.save(pour))
+  expect uncoverings_in_diary(tab) == rows and uncoverings_in_report(tab) == reported
 }
