@@ -16,6 +16,7 @@ It's written in Stet, whose pages are experimental, and it has only been tried i
 - **Bring on trouble:** a cold night, a pump failure or a failed sensor. If repairing the pump now would bring the first breach sooner than is forecast, the hint says to check the water first, and gives the time of that breach. **It compares only the first breach.** So while the limits are already broken it's plain "Repair the pump.", even if a repair would make things worse. With no breach forecast, there's no hint at all.
 - **Test ahead.** The page searches for the earliest time to uncover. Click any later time on the charts, or reach it with the arrow keys and press Enter, to see what uncovering then would do.
 - **Set your limits** at the bottom, beside the estimated strength and the logbook, which downloads as CSV. The diary lists each change to them.
+- **Uncovering weak concrete is on the record.** If the weakest estimated strength is below what's needed as the last blanket comes off, the diary's row gives both. The report keeps its headline, and names the first such time under it, in red. Older saves show theirs too. It goes by the estimate, so a failed sensor can make the concrete count as weak.
 - **New pour** offers spring, winter and summer. Each tab has its own pour, which survives a reload. A new tab takes up the one that was changed last, with its limits.
 
 ## The water plan
@@ -81,6 +82,8 @@ These hold for any readings, settings and limits. "Within limits" means that all
    - **A day is marked incomplete exactly when one of its logged minutes is in a gap.** The mark counts just those minutes, and names just the sensors that were out in them.
    - Its count is of the minutes that were within today's limits, so it never includes a gap. The day is marked as within limits exactly when that's all of its minutes, and as outside exactly when one broke a limit.
 9. **The hint is never plain "Repair the pump." when a repair now would bring the first breach sooner,** with nothing else changed. When it says to check the water first, the time that it gives is that of the first breach after a repair, and is sooner than the one that's forecast. Which remedy is hinted at, and that there's a hint at all, is only tested.
+10. **Uncovering below the strength needed at the time always shows.** Its row in the diary is marked exactly when the weakest estimate was below the limit that was set then, and has those two figures. The report is given the first marked row.
+    - No control, new limits, running of the clock or reload removes that row or changes its mark. A new pour has a new diary.
 
 ### Where the proofs stop
 

@@ -7,6 +7,7 @@ import ./rules/pour { Pour }
 import ./rules/remedies { Hint }
 import ./rules/sensors { PerSensor, Sensor }
 import ./rules/uncovering { Obstacle, Shortfall }
+import ./rules/weakness { WeakUncovering }
 import ./words
 
 // As in "spread over 20 °C and coolest under 2 °C".
@@ -89,6 +90,11 @@ pub fn deed(command: Command, limits: Limits) -> Text {
     :repair_sensor(sensor) => "Repaired the {sensor.label} sensor"
     :set_limits(chosen) => "Changed the limits: {changes(limits, chosen)}"
   }
+}
+
+// As in "at 17.4 MPa, where 25 were needed".
+pub fn how_weak(uncovering: WeakUncovering) -> Text {
+  "at {words.tenths(uncovering.strength)} MPa, where {uncovering.needed} were needed"
 }
 
 // As in "spread 20 to 27 °C, strength 25 to 30 MPa", in the order of the form.

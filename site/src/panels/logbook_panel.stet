@@ -8,6 +8,7 @@ import widgets/tabs
 import ../rules/commands { DiaryEntry }
 import ../rules/limits { Limits }
 import ../rules/logbook { Episode, Tally }
+import ../rules/weakness { WeakUncovering }
 import ../sentences
 import ../session
 import ../spreadsheet
@@ -131,10 +132,15 @@ const diary_columns: List<data_table.Column> = [
   data_table.column("deed", "What was done", sortable: false, cell_class: "wrap"),
 ]
 
-fn diary_rows(entries: [DiaryEntry], first_limits: Limits) -> List<DiaryRow> {
+fn diary_rows(
+  entries: [DiaryEntry],
+  first_limits: Limits,
+  weaknesses: [WeakUncovering?],
+) -> List<DiaryRow> {
   var rows = List<DiaryRow>(), limits = first_limits
   for position, entry in entries {
-    deed = sentences.deed(entry.command, limits)
+    var deed = sentences.deed(entry.command, limits)
+    if weaknesses[position] is some(weak) { deed.add(" {sentences.how_weak(weak)}") }
     rows.push(DiaryRow { position, time: words.moment(entry.minute), deed })
     if entry.command is :set_limits(chosen) { limits = chosen }
   }
@@ -145,7 +151,8 @@ fn diary_rows(entries: [DiaryEntry], first_limits: Limits) -> List<DiaryRow> {
 view Diary() {
   live entries = session.pour.diary
   live first_limits = session.pour.first_limits
-  live rows = diary_rows(@entries, @first_limits)
+  live weaknesses = weakness.weakness_by_row(session.pour)
+  live rows = diary_rows(@entries, @first_limits, @weaknesses)
   live table = data_table.table(@rows.reversed(), row => "{row.position}", diary_columns)
 
   <data_table.Table

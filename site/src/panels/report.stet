@@ -2,6 +2,7 @@
 import ../charts/traces
 import ../rules/logbook { Logbook }
 import ../rules/sensors { Sensor }
+import ../rules/weakness
 import ../sentences
 import ../session
 import ../words
@@ -17,6 +18,9 @@ pub view Report() {
   <section class="panel report">
     <h2>"The watch is over"</h2>
     <Headline logbook={session.pour.logbook}/>
+    if weakness.first_weak_uncovering(session.pour) is some(weak) {
+      <p class="outside">"Uncovered on {words.moment(weak.minute)} {sentences.how_weak(weak)}."</p>
+    }
     <ClearedMinutes/>
     <p class="muted">
       "Today's limits: spread {@limits.spread} °C, hottest {@limits.hottest} °C, coolest {@limits.coolest} °C."

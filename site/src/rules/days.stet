@@ -3,7 +3,7 @@ import ./clock { day }
 import ./commands { Command }
 import ./limits { Limits, Verdict, breaks_limits, has_failed_sensor, judge, keeps_limits }
 import ./logbook { Logbook }
-import ./pour { Pour }
+import ./pour { Pour, carried_on }
 import ./saving { a_reload_loses_nothing, restore, save }
 import ./sensors { PerSensor, Sample, Sensor, Tenths, extremes, for_each_sensor }
 
@@ -192,10 +192,4 @@ pub proof fn what_she_reported_stands(pour: Pour, command: Command, minute: Int,
 
   a_day_that_is_over_keeps_its_records(pour.logbook, later.logbook, number)
   a_reload_loses_nothing(later)
-}
-
-fn carried_on(take pour: Pour, command: Command, minute: Int) -> Pour {
-  pour.apply(command)
-  pour.run_until(minute)
-  pour
 }

@@ -51,6 +51,13 @@ pub type Pour {
   claim every method { @logbook.in_force.starts_with(old @logbook.in_force) }
   claim every method { @first_limits == old @first_limits }
 
+  // The diary never loses an uncovering, or any row before one.
+  claim every method {
+    every row, entry in old @diary {
+      if entry.command == :set_blankets(0) { @diary.starts_with((old @diary)[..row + 1]) }
+    }
+  }
+
   // Nothing is done to a pour that the diary doesn't account for.
   claim every pub method {
     if old @follows_its_diary() { @follows_its_diary() }
@@ -432,6 +439,13 @@ pub proof fn the_forecast_comes_true(pour: Pour, minute: Int) {
 }
 
 fn left_until(take pour: Pour, minute: Int) -> Pour {
+  pour.run_until(minute)
+  pour
+}
+
+// For proofs about whatever she does next.
+pub fn carried_on(take pour: Pour, command: Command, minute: Int) -> Pour {
+  pour.apply(command)
   pour.run_until(minute)
   pour
 }

@@ -44,6 +44,7 @@ pub spec fn played(job: Job, limits: Limits, diary: [DiaryEntry]) -> Course {
 pub spec fn Course.until(self, minute: Int) -> Course {
   decreases max(end_of_watch - @model.minute, 0)
   claim result.model.minute >= min(minute, end_of_watch)
+  claim result.limits == @limits and result.model.minute >= @model.minute
   claim if @model.plan.is_empty() { result.model.plan.is_empty() }
 
   if @model.minute >= min(minute, end_of_watch) { self } else { @stepped().until(minute) }
