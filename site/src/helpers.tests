@@ -1,6 +1,6 @@
 // What the page tests share.
 import json
-import test_tabs { BrowserTab, becomes_true, css, open_tab }
+import test_tabs { BrowserTab, becomes_true, css, open_blank_tab, open_tab }
 import ./rules/commands { Command, DiaryEntry }
 import ./rules/jobs { Job }
 import ./rules/limits { Limits }
@@ -53,6 +53,16 @@ pub fn open_saved(saved: SavedPour) -> BrowserTab {
   tab = open_tab("/")
   tab.store(:tab, "pour", json.encode(saved), is_heard: false)
   tab.reload()
+  tab
+}
+
+// The same, with a touch screen.
+pub fn open_on_phone(saved: SavedPour) -> BrowserTab {
+  tab = open_blank_tab()
+  tab.add_touch_screen()
+  tab.resize(390, 844)
+  tab.store(:tab, "pour", json.encode(saved))
+  tab.visit("/")
   tab
 }
 

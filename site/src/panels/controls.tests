@@ -1,5 +1,7 @@
-import test_tabs { css, open_tab }
-import ../helpers { expect_same_readings, opening_pour, pass_hours }
+import test_tabs { BrowserTab, css, open_tab }
+import ../helpers {
+  cooled, diary_of, expect_same_readings, open_on_phone, opening_pour, pass_hours, sliders_of,
+}
 
 with test_tabs
 
@@ -28,4 +30,37 @@ test "the sensors show what the settings do to the concrete" {
   pour.apply(:set_water(24))
   pour.run_until(35 * 60)
   expect_same_readings(tab, pour)
+}
+
+const sliders: List<Text> = ["Water flow", "Water temperature"]
+
+// The sliders' handles, and then the figures above them.
+fn water_of(tab: BrowserTab) -> Text { "{sliders_of(tab)}: {tab.texts(css("output")).join(", ")}" }
+
+const as_set = "40 at 28: 40 L/min, 28 °C"
+
+test "a swipe up from a slider scrolls the page and leaves the water, and a drag sideways sets it" {
+  set_time_limit(120s)
+  tab = open_on_phone(cooled(:spring))
+  diary = diary_of(tab)
+  tab.set_frame_rate(10)
+  tab.tap("1 h/s")
+  tab.tap("Run")
+  for slider in sliders {
+    x = tab.bounding_box(slider).width / 5.0
+    tab.finger_down(slider, x, 8.0)
+    top = tab.bounding_box(slider).y
+    expect water_of(tab) == as_set
+    tab.finger_move(slider, x, -242.0)
+    tab.finger_up()
+    expect tab.bounding_box(slider).y < top - 200.0 and water_of(tab) == as_set
+  }
+
+  expect tab.is_visible("Pause") and diary_of(tab) == diary
+
+  handle = tab.bounding_box("Water temperature").width * 0.65
+  tab.finger_down("Water temperature", handle, 8.0)
+  tab.finger_move("Water temperature", 0.0, 8.0)
+  tab.finger_up()
+  expect water_of(tab) == "40 at 5: 40 L/min, 5 °C"
 }
