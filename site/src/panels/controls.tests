@@ -64,3 +64,52 @@ test "a swipe up from a slider scrolls the page and leaves the water, and a drag
   tab.finger_up()
   expect water_of(tab) == "40 at 5: 40 L/min, 5 °C"
 }
+
+test "no swipe that scrolls changes the water, wherever on a slider it starts and however it slants" {
+  set_time_limit(240s)
+  tab = open_on_phone(cooled(:spring))
+  saved = tab.stored(:tab, "pour")
+  slider = sliders[each(0, 1)]
+  width = tab.bounding_box(slider).width
+
+  // These take in the bare track, and the middle and the edges of each handle.
+  for share in [0.01, 0.3, 0.63, 0.65, 0.67, 0.96, 0.99] {
+    inward = if share < 0.5 { 1.0 } else { -1.0 }
+    for (across, down) in [(0.0, -120.0), (60.0, 120.0), (120.0, -120.0), (0.0, 120.0)] {
+      tab.finger_down(slider, width * share, 8.0)
+      top = tab.bounding_box(slider).y
+      expect water_of(tab) == as_set
+      tab.finger_move(slider, width * share + across * inward, 8.0 + down)
+      expect water_of(tab) == as_set
+      tab.finger_up()
+      expect tab.bounding_box(slider).y != top and water_of(tab) == as_set
+    }
+  }
+
+  expect tab.stored(:tab, "pour") == saved
+}
+
+test "a mouse and the keys set a slider on a touch screen, even after a finger has touched it" {
+  set_time_limit(120s)
+  tab = open_on_phone(cooled(:spring))
+  slider = "Water temperature"
+  width = tab.bounding_box(slider).width
+  tab.finger_down(slider, width * 0.65, 8.0)
+  match each("tap", "swipe", "interrupted") {
+    "tap" => tab.finger_up()
+    "swipe" => {
+      tab.finger_move(slider, width * 0.65, -120.0)
+      tab.finger_up()
+    }
+    else => tab.cancel_touch()
+  }
+
+  tab.press_in(slider, "left")
+  expect water_of(tab) == "40 at 27: 40 L/min, 27 °C"
+  tab.point_at(slider, 1.0, 8.0)
+  tab.pointer_down()
+  expect water_of(tab) == "40 at 5: 40 L/min, 5 °C"
+  tab.point_at(slider, width - 1.0, -20.0)
+  tab.pointer_up()
+  expect water_of(tab) == "40 at 40: 40 L/min, 40 °C"
+}
