@@ -15,7 +15,7 @@
   gap: 4px;
 }
 
-.slider input {
+.slider :global(input) {
   grid-column: 1 / -1;
   width: 100%;
   margin: 0;

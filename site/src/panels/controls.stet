@@ -1,7 +1,8 @@
 // The blankets and the cooling water, which the consultant sets.
 import icons { Icon }
-import ../rules/model { Blankets, most_blankets }
+import ../rules/model { Blankets, LitersAMinute, WaterDegrees, most_blankets }
 import ../session
+import ./slider { Slider }
 
 pub view Controls() {
   live conditions = session.pour.model.conditions
@@ -15,25 +16,23 @@ pub view Controls() {
         if @conditions.has_pump_failed { "Pump failed: 0 of " }
         "{@conditions.flow} L/min"
       </output>
-      <input
+      <Slider
         id="flow"
-        type="range"
         min="0"
         max="40"
-        value={@conditions.flow}
-        on.input={session.apply(:set_flow(value))}
+        setting={@conditions.flow}
+        on.slide={session.apply(:set_flow(LitersAMinute(value)))}
       />
     </div>
     <div class="slider">
       <label for="water">"Water temperature"</label>
       <output for="water">"{@conditions.water} °C"</output>
-      <input
+      <Slider
         id="water"
-        type="range"
         min="5"
         max="40"
-        value={@conditions.water}
-        on.input={session.apply(:set_water(value))}
+        setting={@conditions.water}
+        on.slide={session.apply(:set_water(WaterDegrees(value)))}
       />
     </div>
   </fieldset>

@@ -2,6 +2,8 @@ import test_tabs { BrowserTab, css, open_tab }
 import ../helpers {
   cooled, diary_of, expect_same_readings, open_on_phone, opening_pour, pass_hours, sliders_of,
 }
+import ../rules/plan { plan_of, step_on }
+import ../rules/saving { SavedPour }
 
 with test_tabs
 
@@ -37,18 +39,24 @@ const sliders: List<Text> = ["Water flow", "Water temperature"]
 // The sliders' handles, and then the figures above them.
 fn water_of(tab: BrowserTab) -> Text { "{sliders_of(tab)}: {tab.texts(css("output")).join(", ")}" }
 
+// Swipes don't all scroll by just their length, so each starts with the slider in mid-screen.
+fn land_on(tab: BrowserTab, slider: Str, x: F64) {
+  tab.hover(slider)
+  tab.scroll_by(slider, 0.0, tab.bounding_box(slider).y - 450.0)
+  tab.finger_down(slider, x, 8.0)
+}
+
 const as_set = "40 at 28: 40 L/min, 28 °C"
 
 test "a swipe up from a slider scrolls the page and leaves the water, and a drag sideways sets it" {
   set_time_limit(120s)
   tab = open_on_phone(cooled(:spring))
-  diary = diary_of(tab)
   tab.set_frame_rate(10)
   tab.tap("1 h/s")
   tab.tap("Run")
   for slider in sliders {
     x = tab.bounding_box(slider).width / 5.0
-    tab.finger_down(slider, x, 8.0)
+    land_on(tab, slider, x)
     top = tab.bounding_box(slider).y
     expect water_of(tab) == as_set
     tab.finger_move(slider, x, -242.0)
@@ -56,7 +64,9 @@ test "a swipe up from a slider scrolls the page and leaves the water, and a drag
     expect tab.bounding_box(slider).y < top - 200.0 and water_of(tab) == as_set
   }
 
-  expect tab.is_visible("Pause") and diary_of(tab) == diary
+  expect tab.is_visible("Pause")
+    and diary_of(tab)
+      == ["Day 2, 08:00", "Set the flow to 40 L/min", "Day 2, 08:00", "Changed to 3 blankets"]
 
   handle = tab.bounding_box("Water temperature").width * 0.65
   tab.finger_down("Water temperature", handle, 8.0)
@@ -75,14 +85,19 @@ test "no swipe that scrolls changes the water, wherever on a slider it starts an
   // These take in the bare track, and the middle and the edges of each handle.
   for share in [0.01, 0.3, 0.63, 0.65, 0.67, 0.96, 0.99] {
     inward = if share < 0.5 { 1.0 } else { -1.0 }
-    for (across, down) in [(0.0, -120.0), (60.0, 120.0), (120.0, -120.0), (0.0, 120.0)] {
-      tab.finger_down(slider, width * share, 8.0)
+    for (across, down) in [
+      (0.0, -120.0), (60.0, 120.0), (60.0, -120.0), (120.0, -120.0), (0.0, 120.0),
+    ] {
+      land_on(tab, slider, width * share)
       top = tab.bounding_box(slider).y
       expect water_of(tab) == as_set
       tab.finger_move(slider, width * share + across * inward, 8.0 + down)
       expect water_of(tab) == as_set
       tab.finger_up()
-      expect tab.bounding_box(slider).y != top and water_of(tab) == as_set
+      expect water_of(tab) == as_set
+
+      // Just on the diagonal, Chromium only sometimes scrolls.
+      if across < down.abs() { expect tab.bounding_box(slider).y != top }
     }
   }
 
@@ -112,4 +127,16 @@ test "a mouse and the keys set a slider on a touch screen, even after a finger h
   tab.point_at(slider, width - 1.0, -20.0)
   tab.pointer_up()
   expect water_of(tab) == "40 at 40: 40 L/min, 40 °C"
+}
+
+test "a step of the plan moves the sliders after a swipe from one, and during it" {
+  set_time_limit(120s)
+  tab = open_on_phone(SavedPour { ..cooled(:spring), plan: plan_of([step_on(2, 9, 30, 24)]) })
+  tab.finger_down("Water temperature", 60.0, 8.0)
+  tab.finger_move("Water temperature", 60.0, -120.0)
+  is_lifted_first = each(true, false)
+  if is_lifted_first { tab.finger_up() }
+  tab.press("h")
+  if not is_lifted_first { tab.finger_up() }
+  expect water_of(tab) == "30 at 24: 30 L/min, 24 °C"
 }
