@@ -1,4 +1,4 @@
-import test_tabs { BrowserTab, becomes_true, css, open_tab, role }
+import test_tabs { BrowserTab, becomes_true, css, open_tab, role, wait }
 import ../charts/charts { expect_trial, try_hour }
 import ../helpers {
   add_step, diary_of, earliest_of, expect_readings, open_cooled, sliders_of, steps_of, at_time,
@@ -61,6 +61,28 @@ test "skipping ahead stops at a breach on the way" {
   tab.click("Skip ahead")
   expect tab.texts(role(:timer)) == ["Day 3, 01:00"]
     and tab.texts(css(".verdict")) == ["Outside limits"]
+}
+
+test "a double click on a skip stops at the breach, and a click a second later goes on" {
+  set_time_limit(120s)
+  tab = open_tab("/")
+  tab.resize(1400, 800)
+  wait_for_search(tab)
+  tab.double_click("Skip ahead")
+  expect tab.texts(role(:timer)) == ["Day 3, 01:00"] and tab.texts(css(".tally dd"))[1] == "15 min"
+  wait(1s)
+  tab.click("Skip ahead")
+  expect tab.texts(role(:timer)) == ["Day 10, 02:15"]
+
+  tab.click("New pour")
+  tab.click("Spring pour")
+  tab.click("Lift a blanket")
+  tab.click("Uncover anyway")
+  wait(1s)
+  tab.double_click("Skip to the end")
+  expect tab.texts(role(:timer)) == ["Day 2, 09:30"]
+  tab.double_click("+1 h")
+  expect tab.texts(role(:timer)) == ["Day 2, 11:30"]
 }
 
 test "lifting the last blanket against the advice pauses the clock and asks first" {
