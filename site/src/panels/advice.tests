@@ -2,7 +2,8 @@ import test_tabs { BrowserTab, becomes_true, css, open_tab, role, wait }
 import ../charts/charts { expect_trial, try_hour }
 import ../helpers {
   add_step, diary_of, earliest_of, expect_readings, open_cooled, sliders_of, steps_of, at_time,
-  on_day, open_saved, open_wrapped, pass_hours, wait_for_search, wrapped_pour,
+  cooled, on_day, open_on_phone, open_saved, open_wrapped, pass_hours, wait_for_search,
+  wrapped_pour,
 }
 import ../rules/commands { DiaryEntry }
 import ../rules/limits { Limits }
@@ -83,6 +84,52 @@ test "a double click on a skip stops at the breach, and a click a second later g
   expect tab.texts(role(:timer)) == ["Day 2, 09:30"]
   tab.double_click("+1 h")
   expect tab.texts(role(:timer)) == ["Day 2, 11:30"]
+}
+
+type Skip = ahead_to_breach | ahead_to_ready | bare_to_breach | bare_to_end
+type Hand = mouse | finger_on_phone | finger_on_tablet
+
+fn before_skip(skip: Skip) -> (SavedPour, Text) {
+  bare = SavedPour { minute: 1920, diary: [DiaryEntry { minute: 1920, command: :set_blankets(0) }] }
+  match skip {
+    :ahead_to_breach => (SavedPour {}, "Skip ahead")
+    :ahead_to_ready => (SavedPour { ..cooled(:spring), minute: 12 * 1440 }, "Skip ahead")
+    :bare_to_breach => (bare, "Skip to the end")
+    :bare_to_end =>
+      (SavedPour { ..bare, minute: 13 * 1440, limits: Limits { spread: 40 } }, "Skip to the end")
+  }
+}
+
+// All that the page shows afterward. A second press lands on the same spot, whatever is there then.
+fn after_pressing(skip: Skip, hand: Hand, is_double: Bool) -> Text {
+  (saved, button) = before_skip(skip)
+  tab = if hand == :mouse { open_saved(saved) } else { open_on_phone(saved) }
+  if hand == :finger_on_tablet { tab.resize(1024, 768) }
+  wait_for_search(tab)
+  time = tab.texts(role(:timer))
+  if hand == :mouse {
+    if is_double { tab.double_click(button) } else { tab.click(button) }
+  } else {
+    (box, page) = (tab.bounding_box(button), tab.bounding_box(css("html")))
+    for _ in 0..if is_double { 2 } else { 1 } {
+      tab.finger_down(css("html"), box.x - page.x + 20.0, box.y - page.y + 16.0)
+      tab.finger_up()
+      wait(200ms)
+    }
+  }
+
+  wait_for_search(tab)
+  expect tab.texts(role(:timer)) != time
+  screen = tab.screen()
+  tab.close()
+  screen
+}
+
+test "a double click or tap on either skip does just what one does, wherever that stops" {
+  set_time_limit(240s)
+  skip = Skip.all[each(0..Skip.all.size)]
+  hand = Hand.all[each(0..Hand.all.size)]
+  expect after_pressing(skip, hand, true) == after_pressing(skip, hand, false)
 }
 
 test "lifting the last blanket against the advice pauses the clock and asks first" {
