@@ -11,6 +11,7 @@ It's written in Stet, whose pages are experimental, and it has only been tried i
 ## Using it
 
 - **Run** the clock. It stops by itself at a new breach, and when it's time to uncover, even if a change of yours brought that about.
+- **A double click or tap on "Skip ahead" or "Skip to the end" counts as one,** as do any clicks that are under half a second apart. "+1 h" counts every click.
 - **Lay or lift blankets, and set the water's flow and temperature.** The thin lines on the charts are the forecast, and follow each change. Water that's too cold chills the concrete around the pipes, so bring it down over days.
 - **On a touch screen, a slider moves only when it's dragged sideways.** A swipe that scrolls the page leaves it alone, and so does a tap.
 - **Plan the water** below the charts, a step at a time, or have the page suggest a plan.
@@ -101,7 +102,7 @@ These hold for any readings, settings and limits. "Within limits" means that all
 - **That a suggestion follows its three rules,** and finds a plan whenever there is one. Tests compare it with a plain version of those rules. Page tests check that it asks first, and that it's dropped if the pour changes meanwhile.
 - **Reading a step from its form,** and the reason that's given for a bad one.
 - **All that the page draws and says:** the figures, the charts with their forecast lines and the water's, the heat map, the logbook's tables, the report and the CSV. Page tests read those back, and work out a whole watch's days again from its CSV. They also check which breach the advice names, and the hints.
-- **That the clock stops** at a new breach and when it's time to uncover, that its notice goes when the pour changes, and that lifting the last blanket against the advice asks first.
+- **That the clock stops** at a new breach and when it's time to uncover, that a double click on a skip doesn't run through that stop, that its notice goes when the pour changes, and that lifting the last blanket against the advice asks first.
 - **That a swipe which scrolls changes neither slider.** Tests swipe from all along both, with Chromium's emulated touch. No real phone has been tried.
 - **That the browser keeps the pour** after each change, that a new tab takes up the latest, and that an older save still opens. A reload judges the record again for each change of limits, which takes about a second for every hundred made late in the watch.
 

@@ -63,7 +63,7 @@ view Earliest() {
       }
     </p>
     if session.search.progress == :found {
-      <button on.click={session.run_until(@minute)}>"Skip ahead"</button>
+      <SkipButton label="Skip ahead" minute={@minute}/>
       if @is_breach_first {
         <p class="warning caveat">"The limits break before then."</p>
       }
@@ -82,5 +82,22 @@ view Uncovered() {
       "The bare concrete won't stay within your limits on these settings. Blankets can be laid again."
     }
   </p>
-  <button on.click={session.run_until(clock.end_of_watch)}>"Skip to the end"</button>
+  <SkipButton label="Skip to the end" minute={clock.end_of_watch}/>
+}
+
+const double_click_ms = 500.0
+
+// The second half of a double click would run on through the breach that the first stopped at.
+view SkipButton(label: Str, minute: Int) {
+  var last_click: F64? = none
+
+  // Not every browser counts taps, so their times are compared too. A key's count is 0.
+  fn press(click: PointerEvent) {
+    is_quick = @last_click is some(last) and click.time_stamp - last < double_click_ms
+    is_repeat = click.click_count > 1 or (click.click_count == 1 and is_quick)
+    @last_click = click.time_stamp
+    if not is_repeat { session.run_until(minute) }
+  }
+
+  <button on.click={press(event)}>{label}</button>
 }

@@ -86,6 +86,20 @@ test "a double click on a skip stops at the breach, and a click a second later g
   expect tab.texts(role(:timer)) == ["Day 2, 11:30"]
 }
 
+test "quick clicks that the browser doesn't count as double skip once, and each key press skips" {
+  set_time_limit(120s)
+  tab = open_tab("/")
+  wait_for_search(tab)
+  for _ in 0..3 {
+    tab.click("Skip ahead")
+    wait(300ms)
+  }
+
+  expect tab.texts(role(:timer)) == ["Day 3, 01:00"]
+  tab.press("enter")
+  expect tab.texts(role(:timer)) == ["Day 10, 02:15"]
+}
+
 type Skip = ahead_to_breach | ahead_to_ready | bare_to_breach | bare_to_end
 type Hand = mouse | finger_on_phone | finger_on_tablet
 

@@ -76,6 +76,7 @@ test "the forecast's warning goes by her limits, and ends when the breach is ove
   wait_for_search(tab)
   tab.click("Skip ahead")
   expect tab.is_visible("Stopped: hottest over 58 °C.")
+  wait(1s)
   tab.click("Skip ahead")
   expect tab.texts(css(".heads-up")) == ["Forecast: no breach on these settings."]
 }
