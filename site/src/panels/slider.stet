@@ -1,5 +1,5 @@
-// The browser's slider, made safe to scroll from. By itself it jumps to where a finger lands, before
-// anyone knows whether that's a drag or the start of a swipe.
+// The browser's slider, made safe to scroll from. By itself it jumps to where a finger lands,
+// before anyone knows whether that's a drag or the start of a swipe.
 import browser
 
 // A drag has gone this many pixels further across than up or down. The margin is there because
@@ -43,6 +43,7 @@ fn place_of(handle: EventHandle) -> (F64, F64) {
 
 // This comes before the next frame, so the handle is never drawn in the wrong place.
 fn put_back(handle: EventHandle, setting: Int) {
-  field = browser.event_of(handle)?.target?.as<HTMLInputElement>() else panic("it's an input's event")
+  field =
+    browser.event_of(handle)?.target?.as<HTMLInputElement>() else panic("it's an input's event")
   field.value = "{setting}"
 }

@@ -138,25 +138,13 @@ pub proof fn points_show_every_breach(model: Model, limits: Limits) {
   if model.minute < end_of_forecast { points_show_every_breach(model.next(), limits) }
 }
 
-// A limit is broken at this minute of a forecast, and none is before it.
-pub spec fn first_breaks_at(minute: Int, points: [Point], limits: Limits) -> Bool {
-  points.any(point => point.minute == minute and breaks_limits(point.sample, limits))
-    and points.all(point => point.minute >= minute or not breaks_limits(point.sample, limits))
-}
-
 // This stops as soon as it finds a breach, which is what makes it cheap to try many times.
 pub fn first_breach(start: Model, limits: Limits) -> Breach? {
   claim (result is none) == stays_within(start, limits)
-  claim if result is some(breach) { first_breaks_at(breach.minute, points_from(start), limits) }
 
   var model = start
   loop {
     invariant stays_within(model, limits) == stays_within(start, limits)
-    invariant every minute: Int {
-      if first_breaks_at(minute, points_from(model), limits) {
-        first_breaks_at(minute, points_from(start), limits)
-      }
-    }
 
     sample = expected_sample(model)
     finding = judge(sample, limits)
@@ -164,4 +152,38 @@ pub fn first_breach(start: Model, limits: Limits) -> Breach? {
     if model.minute >= end_of_forecast { return none }
     model.advance()
   }
+}
+
+// A limit is broken at this minute of a forecast, and none is before it.
+pub spec fn first_breaks_at(minute: Int, points: [Point], limits: Limits) -> Bool {
+  points.any(point => point.minute == minute and breaks_limits(point.sample, limits))
+    and is_clear_before(minute, points, limits)
+}
+
+pub spec fn is_clear_before(minute: Int, points: [Point], limits: Limits) -> Bool {
+  points.all(point => point.minute >= minute or not breaks_limits(point.sample, limits))
+}
+
+// The minute of the first breach, if that's before `deadline`. It looks no further than that.
+pub fn breach_before(deadline: Int, start: Model, limits: Limits) -> Int? {
+  claim if result is some(minute) {
+    minute < deadline and first_breaks_at(minute, points_from(start), limits)
+  } else {
+    is_clear_before(deadline, points_from(start), limits)
+  }
+
+  var model = start
+  while model.minute < deadline {
+    invariant every point in points_from(start) {
+      if breaks_limits(point.sample, limits) { points_from(model).has(point) }
+    }
+
+    invariant every point in points_from(model) { points_from(start).has(point) }
+
+    if judge(expected_sample(model), limits).is_breach() { return model.minute }
+    if model.minute >= end_of_forecast { return none }
+    model.advance()
+  }
+
+  none
 }

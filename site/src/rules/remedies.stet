@@ -1,5 +1,5 @@
 // A rule of thumb for what to try about a breach. The forecast then shows whether it worked.
-import ./forecast { Breach, first_breach, first_breaks_at, points_from, points_show_every_breach }
+import ./forecast { Breach, breach_before, first_breaks_at, points_from }
 import ./limits { breaks_limits }
 import ./model { Conditions, LitersAMinute, WaterDegrees, most_blankets }
 import ./pour { Pour }
@@ -19,10 +19,9 @@ pub fn hint_for(breach: Breach, pour: Pour) -> Hint? {
   }
 
   best = try remedy(breach, pour.model.conditions_at(breach.minute))
-  if best == :repair_pump
-      and first_breach(pour.model.with_pump_repaired(), pour.limits()) is some(after_repair)
-      and after_repair.minute < breach.minute {
-    return :check_water_first(after_repair.minute)
+  if best == :repair_pump {
+    sooner = breach_before(breach.minute, pour.model.with_pump_repaired(), pour.limits())
+    if sooner is some(minute) { return :check_water_first(minute) }
   }
 
   :try_remedy(best)
@@ -35,13 +34,13 @@ pub proof fn a_hinted_repair_brings_no_breach_sooner(breach: Breach, pour: Pour)
   claim every point in points_from(repaired(pour).model) {
     if breaks_limits(point.sample, pour.limits()) { point.minute >= breach.minute }
   }
-
-  prove identical(repaired(pour).model, pour.model.with_pump_repaired())
-
-  points_show_every_breach(repaired(pour).model, pour.limits())
 }
 
 fn repaired(take pour: Pour) -> Pour {
+  claim if not old pour.is_over() {
+    identical(result.model, (old pour).model.with_pump_repaired())
+  }
+
   pour.apply(:repair_pump)
   pour
 }
