@@ -1,5 +1,6 @@
 import test_tabs { BrowserTab, css, open_tab, role, wait }
-import ./helpers { on_day, open_saved, opening_pour, pass_hours }
+import ./helpers { open_saved, opening_pour, pass_hours }
+import ./rules/fixtures { minute_of, on_day }
 import ./rules/forecast
 import ./rules/saving { SavedPour }
 
@@ -91,18 +92,20 @@ fn gives_all_clear(tab: BrowserTab) -> Bool {
 
 test "nothing gives the all-clear while a sensor is out, covered or bare, or at the end" {
   set_time_limit(240s)
-  var diary =
-    [on_day(2, :set_blankets(3)), on_day(2, :set_flow(40)), on_day(7, :set_water(20))].list()
-  if each(false, true) { diary.push(on_day(13, :set_blankets(0))) }
-  minute = each(13 * 1440, 14 * 1440)
+  var diary = [
+    on_day(2, "08:00", :set_blankets(3)), on_day(2, "08:00", :set_flow(40)),
+    on_day(7, "00:00", :set_water(20)),
+  ].list()
+  if each(false, true) { diary.push(on_day(13, "00:00", :set_blankets(0))) }
+  minute = each(minute_of(14, "00:00"), minute_of(14, "24:00"))
   expect gives_all_clear(open_saved(SavedPour { minute, diary }))
-  diary.push(on_day(14, :fail_sensor(:side)))
+  diary.push(on_day(14, "00:00", :fail_sensor(:side)))
   expect not gives_all_clear(open_saved(SavedPour { minute, diary }))
 }
 
 test "each promise about bare concrete names the last day that the forecast covers" {
   set_time_limit(120s)
-  tab = open_saved(SavedPour { minute: 14 * 1440 - 4 * 60 })
+  tab = open_saved(SavedPour { minute: minute_of(14, "20:00") })
   last_minute = forecast.forecast(opening_pour().model).last()?.minute else panic("it has points")
   var promises = tab.texts(css(".advice p, .caption .trial"))
   tab.click("Lift all the blankets")

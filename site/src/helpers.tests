@@ -1,7 +1,8 @@
 // What the page tests share.
 import json
 import test_tabs { BrowserTab, becomes_true, css, open_blank_tab, open_tab }
-import ./rules/commands { Command, DiaryEntry }
+import ./rules/commands { Command }
+import ./rules/fixtures { minute_of, on_day }
 import ./rules/jobs { Job }
 import ./rules/limits { Limits }
 import ./rules/pour { Pour }
@@ -66,10 +67,6 @@ pub fn open_on_phone(saved: SavedPour) -> BrowserTab {
   tab
 }
 
-pub fn on_day(number: Int, command: Command) -> DiaryEntry {
-  DiaryEntry { minute: (number - 1) * 1440, command }
-}
-
 pub fn wrapped_pour() -> Pour {
   var pour = opening_pour()
   pour.apply(:set_blankets(3))
@@ -83,11 +80,8 @@ pub fn at_time(minute: Int) -> Text {
 // A new pour with three blankets and 40 L/min.
 pub fn cooled(job: Job) -> SavedPour {
   commands = [Command.set_blankets(3), :set_flow(40)]
-  SavedPour {
-    job,
-    minute: 1920,
-    diary: commands.map(command => DiaryEntry { minute: 1920, command }),
-  }
+  diary = commands.map(command => on_day(2, "08:00", command))
+  SavedPour { job, minute: minute_of(2, "08:00"), diary }
 }
 
 pub fn open_cooled() -> BrowserTab { open_saved(cooled(:spring)) }

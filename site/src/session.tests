@@ -1,5 +1,6 @@
 import test_tabs { BrowserTab, role, wait }
-import ./helpers { on_day, open_saved, set_limit }
+import ./helpers { open_saved, set_limit }
+import ./rules/fixtures { minute_of, on_day }
 
 with test_tabs
 
@@ -7,7 +8,7 @@ const ready_notice = "Stopped: it's ready to uncover."
 
 // A pour that's left alone is ready at 20:00 on day 14.
 fn stopped_when_ready() -> BrowserTab {
-  tab = open_saved(SavedPour { minute: 14 * 1440 - 5 * 60 })
+  tab = open_saved(SavedPour { minute: minute_of(14, "19:00") })
   tab.click("+1 h")
   expect tab.is_visible(ready_notice)
   tab
@@ -52,7 +53,11 @@ fn running_from(start_from: SavedPour) -> BrowserTab {
 
 test "a running clock stops at a breach that a repaired sensor brings to light" {
   set_time_limit(120s)
-  tab = running_from(SavedPour { minute: 3 * 1440, diary: [on_day(2, :fail_sensor(:side))] })
+  tab = running_from(SavedPour {
+    minute: minute_of(4, "00:00"),
+    diary: [on_day(2, "08:00", :fail_sensor(:side))],
+  })
+
   tab.click("Side sensor failure")
   wait(1s)
   expect tab.is_visible("Outside limits") and tab.is_visible("Stopped: spread over 20 °C.")
@@ -71,14 +76,14 @@ table Change       | notice: Str {
 // By day 11, a pour that has been cooled hard is ready, unless something stands in the way.
 fn held_back_until(change: Change) -> SavedPour {
   var held_back = SavedPour {
-    minute: 10 * 1440,
-    diary: [on_day(2, :set_flow(40)), on_day(2, :set_water(20))],
+    minute: minute_of(11, "00:00"),
+    diary: [on_day(2, "08:00", :set_flow(40)), on_day(2, "08:00", :set_water(20))],
   }
 
   match change {
-    :repaired_sensor => held_back.diary.push(on_day(11, :fail_sensor(:top)))
-    :cooler_water => held_back.diary.push(on_day(11, :set_water(40)))
-    :called_off_night => held_back.diary.push(on_day(11, :bring_cold_night))
+    :repaired_sensor => held_back.diary.push(on_day(11, "00:00", :fail_sensor(:top)))
+    :cooler_water => held_back.diary.push(on_day(11, "00:00", :set_water(40)))
+    :called_off_night => held_back.diary.push(on_day(11, "00:00", :bring_cold_night))
     :tighter_limit | :looser_limit | :another_blanket => held_back.limits.strength = 50
   }
 

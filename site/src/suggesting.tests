@@ -2,7 +2,7 @@ import test_tabs { BrowserTab, becomes_true, css, role, wait }
 import ./helpers {
   add_step, cooled, diary_of, earliest_of, open_cooled, open_saved, set_limit, sliders_of, steps_of,
 }
-import ./rules/commands { DiaryEntry }
+import ./rules/fixtures { minute_of, on_day }
 
 with test_tabs
 
@@ -74,8 +74,8 @@ test "a winter pour gets an earliest time, and its water stays on if it's never 
 
 test "it asks before it replaces her plan, and keeps the water on while that saves time" {
   set_time_limit(240s)
-  var saved = SavedPour { ..cooled(:summer), minute: 3 * 1440 + 15 * 60 }
-  saved.diary.push(DiaryEntry { minute: 1920, command: :set_flow(10) })
+  var saved = SavedPour { ..cooled(:summer), minute: minute_of(4, "15:00") }
+  saved.diary.push(on_day(2, "08:00", :set_flow(10)))
   tab = open_saved(saved)
   expect earliest_of(tab) == "Day 9, 21:30"
   add_step(tab, "12", "8", "35", "35")
@@ -123,7 +123,7 @@ fn expect_not_offered(tab: BrowserTab, reason: Str) {
 
 test "when it isn't offered, the panel says why" {
   set_time_limit(120s)
-  tab = open_saved(SavedPour { minute: 14 * 1440 - 5 * 60 })
+  tab = open_saved(SavedPour { minute: minute_of(14, "19:00") })
   for (trouble, reason) in [
     ("Pump failure", "while the pump is out"),
     ("Top sensor failure", "until every sensor works"),

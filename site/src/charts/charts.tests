@@ -1,8 +1,9 @@
 import test_tabs { BrowserTab, css, open_tab }
 import ../helpers {
-  add_step, at_time, in_degrees, on_day, open_saved, open_wrapped, opening_pour, pass_hours,
-  set_limit, wait_for_search, wrapped_pour,
+  add_step, at_time, in_degrees, open_saved, open_wrapped, opening_pour, pass_hours, set_limit,
+  wait_for_search, wrapped_pour,
 }
+import ../rules/fixtures { minute_of, on_day }
 import ../rules/limits { Limits }
 import ../rules/saving { SavedPour }
 
@@ -30,7 +31,7 @@ test "the forecast's lines follow the settings, and start at the present" {
   pass_hours(tab, 1)
   var pour = opening_pour()
   pour.apply(:set_water(20))
-  pour.run_until(5 * 1440)
+  pour.run_until(minute_of(6, "00:00"))
   points = line(tab, ".sensor-core .forecast")
   expect points[0].starts_with("M1980,") and points.has("L7200,-{pour.model.temperatures().core}")
 }
@@ -61,7 +62,7 @@ test "pointing at an hour gives its readings, from the record or the forecast" {
   expect tab.texts(css(".when")) == ["Day 2, 08:00"]
 
   var pour = opening_pour()
-  pour.run_until(100 * 60)
+  pour.run_until(minute_of(5, "04:00"))
   point_at_hour(tab, 100)
   expect tab.texts(css(".when")) == ["Day 5, 04:00 (forecast)"]
   expect "{tab.texts(css(".plots .key b"))[0]} °C" == in_degrees(pour.model.temperatures().core)
@@ -77,7 +78,7 @@ test "a click tries uncovering at that time, without touching the real blankets"
   tab.pointer_up()
 
   var pour = wrapped_pour()
-  pour.run_until(120 * 60)
+  pour.run_until(minute_of(6, "00:00"))
   pour.apply(:set_blankets(0))
   while not pour.finding().is_breach() { pour.step() }
   expect tab.is_visible(
@@ -208,7 +209,7 @@ test "a trial that's both too weak and too uneven names only the temperature" {
   tab = open_tab("/")
   try_hour(tab, 33)
   var pour = opening_pour()
-  pour.run_until(33 * 60)
+  pour.run_until(minute_of(2, "09:00"))
   expect pour.advice() == :keep_covered(:too_weak)
   pour.apply(:set_blankets(0))
   while not pour.finding().is_breach() { pour.step() }
@@ -219,8 +220,8 @@ test "a trial goes by the maturity that a gap has held back, and passes when the
   set_time_limit(120s)
   saved = SavedPour {
     limits: Limits { spread: 40 },
-    minute: 4 * 1440,
-    diary: [on_day(3, :fail_sensor(:side)), on_day(5, :repair_sensor(:side))],
+    minute: minute_of(5, "00:00"),
+    diary: [on_day(3, "00:00", :fail_sensor(:side)), on_day(5, "00:00", :repair_sensor(:side))],
   }
 
   var pour = saving.restore(saved)

@@ -1,11 +1,10 @@
 import test_tabs { BrowserTab, becomes_true, css, open_tab, role, wait }
 import ../charts/charts { expect_trial, try_hour }
 import ../helpers {
-  add_step, diary_of, earliest_of, expect_readings, open_cooled, sliders_of, steps_of, at_time,
-  cooled, on_day, open_on_phone, open_saved, open_wrapped, pass_hours, wait_for_search,
-  wrapped_pour,
+  add_step, at_time, cooled, diary_of, earliest_of, expect_readings, open_cooled, open_on_phone,
+  open_saved, open_wrapped, pass_hours, sliders_of, steps_of, wait_for_search, wrapped_pour,
 }
-import ../rules/commands { DiaryEntry }
+import ../rules/fixtures { minute_of, on_day }
 import ../rules/limits { Limits }
 import ../rules/saving { SavedPour }
 
@@ -104,13 +103,16 @@ type Skip = ahead_to_breach | ahead_to_ready | bare_to_breach | bare_to_end
 type Hand = mouse | finger_on_phone | finger_on_tablet
 
 fn before_skip(skip: Skip) -> (SavedPour, Text) {
-  bare = SavedPour { minute: 1920, diary: [DiaryEntry { minute: 1920, command: :set_blankets(0) }] }
+  bare = SavedPour { minute: minute_of(2, "08:00"), diary: [on_day(2, "08:00", :set_blankets(0))] }
   match skip {
     :ahead_to_breach => (SavedPour {}, "Skip ahead")
-    :ahead_to_ready => (SavedPour { ..cooled(:spring), minute: 12 * 1440 }, "Skip ahead")
+    :ahead_to_ready =>
+      (SavedPour { ..cooled(:spring), minute: minute_of(13, "00:00") }, "Skip ahead")
     :bare_to_breach => (bare, "Skip to the end")
-    :bare_to_end =>
-      (SavedPour { ..bare, minute: 13 * 1440, limits: Limits { spread: 40 } }, "Skip to the end")
+    :bare_to_end => (
+      SavedPour { ..bare, minute: minute_of(14, "00:00"), limits: Limits { spread: 40 } },
+      "Skip to the end",
+    )
   }
 }
 
@@ -190,8 +192,11 @@ test "once a time to uncover has gone by, the search finds the next one" {
   set_time_limit(120s)
   saved = SavedPour {
     limits: Limits { spread: 17 },
-    minute: 12 * 1440 + 11 * 60,
-    diary: [on_day(2, :set_flow(40)), on_day(2, :set_water(10)), on_day(13, :bring_cold_night)],
+    minute: minute_of(13, "11:00"),
+    diary: [
+      on_day(2, "08:00", :set_flow(40)), on_day(2, "08:00", :set_water(10)),
+      on_day(13, "00:00", :bring_cold_night),
+    ],
   }
 
   var pour = saving.restore(saved)
@@ -213,7 +218,7 @@ test "once a time to uncover has gone by, the search finds the next one" {
 
 test "strong concrete that would still breach is asked about, and ready concrete isn't" {
   set_time_limit(120s)
-  tab = open_saved(SavedPour { minute: 14 * 1440 - 5 * 60 })
+  tab = open_saved(SavedPour { minute: minute_of(14, "19:00") })
   tab.click("Lift a blanket")
   expect tab.has_text(role(:dialog), "Uncovered now: spread over 20 °C by")
   tab.press("escape")
@@ -224,7 +229,7 @@ test "strong concrete that would still breach is asked about, and ready concrete
 
 test "bare concrete is said to stay within limits only while its forecast does" {
   set_time_limit(120s)
-  tab = open_saved(SavedPour { minute: 14 * 1440 - 4 * 60 })
+  tab = open_saved(SavedPour { minute: minute_of(14, "20:00") })
   tab.click("Lift all the blankets")
   expect tab.has_text(css(".advice"), "is forecast to stay within your limits")
   tab.type("Largest spread, °C", "19")
@@ -237,8 +242,8 @@ test "the end of the watch, when no blanket can be lifted, isn't offered as a ti
   set_time_limit(120s)
   tab = open_saved(SavedPour {
     limits: Limits { spread: 40, strength: 46 },
-    minute: 14 * 1440 - 60,
-    diary: [on_day(2, :set_flow(18)), on_day(2, :set_water(22))],
+    minute: minute_of(14, "23:00"),
+    diary: [on_day(2, "08:00", :set_flow(18)), on_day(2, "08:00", :set_water(22))],
   })
 
   wait_for_search(tab)
@@ -250,7 +255,7 @@ test "the end of the watch, when no blanket can be lifted, isn't offered as a ti
 
 test "bare concrete isn't said to stay within limits while a sensor is out" {
   set_time_limit(120s)
-  tab = open_saved(SavedPour { minute: 14 * 1440 - 4 * 60 })
+  tab = open_saved(SavedPour { minute: minute_of(14, "20:00") })
   tab.click("Lift all the blankets")
   tab.click("Top sensor failure")
   expect tab.texts(css(".advice p"))
@@ -260,8 +265,8 @@ test "bare concrete isn't said to stay within limits while a sensor is out" {
 test "while the pump is out, the advice says that it counts on that, covered or bare" {
   set_time_limit(120s)
   tab = open_saved(SavedPour {
-    minute: 6 * 1440,
-    diary: [DiaryEntry { minute: 1920, command: :set_limits(Limits { spread: 40 }) }],
+    minute: minute_of(7, "00:00"),
+    diary: [on_day(2, "08:00", :set_limits(Limits { spread: 40 }))],
   })
 
   is_bare = each(false, true)
@@ -339,7 +344,7 @@ test "the advice goes by the steps that would come after uncovering, and says so
 
 test "bare concrete's forecast counts on the plan too, unless the pump is out" {
   set_time_limit(120s)
-  tab = open_saved(SavedPour { limits: Limits { spread: 40 }, minute: 6 * 1440 })
+  tab = open_saved(SavedPour { limits: Limits { spread: 40 }, minute: minute_of(7, "00:00") })
   add_step(tab, "9", "8", "20", "20")
   tab.click("Lift all the blankets")
   expect tab.has_text(css(".advice"), "through day 17, if the water follows your plan.")

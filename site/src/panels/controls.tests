@@ -2,7 +2,7 @@ import test_tabs { BrowserTab, css, open_tab }
 import ../helpers {
   cooled, diary_of, expect_same_readings, open_on_phone, opening_pour, pass_hours, sliders_of,
 }
-import ../rules/plan { plan_of, step_on }
+import ../rules/fixtures { minute_of, plan_of, step_on }
 import ../rules/saving { SavedPour }
 
 with test_tabs
@@ -30,7 +30,7 @@ test "the sensors show what the settings do to the concrete" {
   pour.apply(:set_blankets(2))
   pour.apply(:set_flow(35))
   pour.apply(:set_water(24))
-  pour.run_until(35 * 60)
+  pour.run_until(minute_of(2, "11:00"))
   expect_same_readings(tab, pour)
 }
 

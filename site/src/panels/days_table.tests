@@ -1,9 +1,8 @@
 import random
 import test_tabs { BrowserTab, becomes_true, css, open_tab, role, wait }
-import ../helpers {
-  in_degrees, on_day, open_cooled, open_saved, pass_hours, set_limit, wait_for_search,
-}
+import ../helpers { in_degrees, open_cooled, open_saved, pass_hours, set_limit, wait_for_search }
 import ../rules/commands { DiaryEntry }
+import ../rules/fixtures { minute_of, on_day }
 import ../rules/saving { SavedPour }
 import ../rules/sensors { Sensor }
 
@@ -56,7 +55,7 @@ test "the reading at midnight ends its day, and the next day's row grows above i
 
 test "new limits judge every day again, and neither they nor a reload change a temperature" {
   set_time_limit(120s)
-  tab = open_saved(SavedPour { minute: 4 * 1440 })
+  tab = open_saved(SavedPour { minute: minute_of(5, "00:00") })
   expect tab.texts(css(".logbook td:nth-child(3)")) == ["2,835"]
   tab.click("Days")
   expect rows_of(tab) == [
@@ -149,10 +148,10 @@ test "a gap isn't counted as within limits, and is red only if the other sensors
 test "a day with one sensor has no spread, and a day with none has no temperatures" {
   set_time_limit(120s)
   diary: List<DiaryEntry> = [
-    on_day(3, :fail_sensor(:top)), on_day(3, :fail_sensor(:side)), on_day(3, :fail_sensor(:pipe)),
-    on_day(4, :fail_sensor(:core)),
+    on_day(3, "00:00", :fail_sensor(:top)), on_day(3, "00:00", :fail_sensor(:side)),
+    on_day(3, "00:00", :fail_sensor(:pipe)), on_day(4, "00:00", :fail_sensor(:core)),
   ]
-  expect rows_of(open_days(SavedPour { minute: 3 * 1440 + 60, diary })) == [
+  expect rows_of(open_days(SavedPour { minute: minute_of(4, "01:00"), diary })) == [
     "Day 4 Incomplete: 60 min without Core, Top, Side or Pipe; —; —; —; 0 of 60 min",
     "Day 3 Incomplete: 1,440 min without Top, Side or Pipe; 60.1 °C; 59.4 °C; —; 0 of 1,440 min",
     day_2,
@@ -162,7 +161,7 @@ test "a day with one sensor has no spread, and a day with none has no temperatur
 
 test "a day without Core says that it's incomplete, and keeps its figures and its color" {
   set_time_limit(120s)
-  tab = open_days(SavedPour { minute: 2 * 1440 })
+  tab = open_days(SavedPour { minute: minute_of(3, "00:00") })
   tab.click("Core sensor failure")
   expect rows_of(tab) == [day_2, day_1]
   pass_hours(tab, 24)
@@ -177,14 +176,14 @@ test "a day without Core says that it's incomplete, and keeps its figures and it
 test "a minute without two sensors counts once, and neither new limits nor a reload move a mark" {
   set_time_limit(120s)
   diary: List<DiaryEntry> = [
-    DiaryEntry { minute: 3 * 1440 - 60, command: :fail_sensor(:top) },
-    DiaryEntry { minute: 3 * 1440 + 60, command: :fail_sensor(:core) },
-    DiaryEntry { minute: 3 * 1440 + 120, command: :repair_sensor(:top) },
-    DiaryEntry { minute: 3 * 1440 + 120, command: :repair_sensor(:core) },
-    DiaryEntry { minute: 3 * 1440 + 180, command: :fail_sensor(:pipe) },
-    DiaryEntry { minute: 3 * 1440 + 240, command: :repair_sensor(:pipe) },
+    on_day(3, "23:00", :fail_sensor(:top)),
+    on_day(4, "01:00", :fail_sensor(:core)),
+    on_day(4, "02:00", :repair_sensor(:top)),
+    on_day(4, "02:00", :repair_sensor(:core)),
+    on_day(4, "03:00", :fail_sensor(:pipe)),
+    on_day(4, "04:00", :repair_sensor(:pipe)),
   ]
-  tab = open_days(SavedPour { minute: 4 * 1440, diary })
+  tab = open_days(SavedPour { minute: minute_of(5, "00:00"), diary })
   marked: List<Text> = [
     "Day 4 Incomplete: 180 min without Core, Top or Pipe",
     "Day 3 Incomplete: 60 min without Top",
@@ -220,12 +219,16 @@ test "whichever sensors are out, and whenever, each day says what its CSV is mis
   var draws = random.new(each(1, 2, 3, 4)), diary = List<DiaryEntry>()
   for _ in 0..16 {
     sensor = Sensor.all[draws.below(4)]
-    from = 1920 + 15 * draws.below(12 * 96)
+    from = minute_of(2, "08:00") + 15 * draws.below(12 * 96)
     diary.push(DiaryEntry { minute: from, command: :fail_sensor(sensor) })
     diary.push(DiaryEntry { minute: from + 15 * draws.below(64), command: :repair_sensor(sensor) })
   }
 
-  tab = open_days(SavedPour { minute: 14 * 1440, diary: diary.sorted_by(it => it.minute) })
+  tab = open_days(SavedPour {
+    minute: minute_of(14, "24:00"),
+    diary: diary.sorted_by(it => it.minute),
+  })
+
   tab.click("Download CSV")
   csv = tab.downloads()[0].text()
   days = csv.lines()[1..].chunks(1440).map(lines => lines.list())
@@ -253,13 +256,13 @@ fn worked_by_hand(number: Int, lines: [Str]) -> Text {
 test "the days of a whole watch, with gaps and breaches, agree with its CSV" {
   set_time_limit(120s)
   diary: List<DiaryEntry> = [
-    DiaryEntry { minute: 3 * 1440 - 15, command: :fail_sensor(:core) },
-    DiaryEntry { minute: 4 * 1440 + 15, command: :repair_sensor(:core) },
-    on_day(7, :set_blankets(0)),
-    on_day(8, :bring_cold_night),
-    on_day(13, :fail_sensor(:side)),
+    on_day(3, "23:45", :fail_sensor(:core)),
+    on_day(5, "00:15", :repair_sensor(:core)),
+    on_day(7, "00:00", :set_blankets(0)),
+    on_day(8, "00:00", :bring_cold_night),
+    on_day(13, "00:00", :fail_sensor(:side)),
   ]
-  tab = open_days(SavedPour { job: :winter, minute: 14 * 1440, diary })
+  tab = open_days(SavedPour { job: :winter, minute: minute_of(14, "24:00"), diary })
   tab.click("Download CSV")
   csv = tab.downloads()[0].text()
   lines = csv.lines()[1..]
@@ -269,8 +272,13 @@ test "the days of a whole watch, with gaps and breaches, agree with its CSV" {
 
 test "every column can be read without scrolling sideways, on a phone and wherever it's narrow" {
   set_time_limit(120s)
-  diary = if each(false, true) { Sensor.all.map(it => on_day(13, :fail_sensor(it))) } else { [] }
-  tab = open_days(SavedPour { minute: 14 * 1440, diary })
+  diary = if each(false, true) {
+    Sensor.all.map(it => on_day(13, "00:00", :fail_sensor(it)))
+  } else {
+    []
+  }
+
+  tab = open_days(SavedPour { minute: minute_of(14, "24:00"), diary })
   for width in [320, 360, 600, 768, 1221] {
     tab.resize(width, 800)
     expect not tab.overflows_horizontally(css("html"))

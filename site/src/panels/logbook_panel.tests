@@ -1,6 +1,6 @@
 import test_tabs { css, open_tab }
-import ../helpers { at_time, on_day, open_saved, opening_pour, pass_hours }
-import ../rules/commands { DiaryEntry }
+import ../helpers { at_time, open_saved, opening_pour, pass_hours }
+import ../rules/fixtures { minute_of, on_day }
 import ../rules/saving { SavedPour }
 
 with test_tabs
@@ -74,14 +74,14 @@ test "a breach during a gap is listed as a gap that names the breach" {
 test "the minutes of gaps and breaches have commas, and sort as numbers" {
   set_time_limit(120s)
   tab = open_saved(SavedPour {
-    minute: 8 * 1440,
+    minute: minute_of(9, "00:00"),
     diary: [
-      DiaryEntry { minute: 1920, command: :set_blankets(3) },
-      on_day(3, :fail_sensor(:top)),
-      on_day(5, :repair_sensor(:top)),
-      on_day(6, :fail_sensor(:top)),
-      DiaryEntry { minute: 5 * 1440 + 900, command: :repair_sensor(:top) },
-      on_day(8, :fail_sensor(:top)),
+      on_day(2, "08:00", :set_blankets(3)),
+      on_day(3, "00:00", :fail_sensor(:top)),
+      on_day(5, "00:00", :repair_sensor(:top)),
+      on_day(6, "00:00", :fail_sensor(:top)),
+      on_day(6, "15:00", :repair_sensor(:top)),
+      on_day(8, "00:00", :fail_sensor(:top)),
     ],
   })
 

@@ -2,6 +2,7 @@ import test_tabs { css, open_tab, role }
 import ../helpers {
   at_time, diary_of, expect_same_readings, open_saved, opening_pour, pass_hours, set_limit,
 }
+import ../rules/fixtures { minute_of }
 import ../rules/limits { Limits }
 import ../rules/pour { Pour }
 import ../rules/saving { SavedPour }
@@ -48,7 +49,7 @@ test "a new pour has its own forecast, and forgets the time that was being tried
 
 test "a new pour has had today's limits from the start, and has an empty diary" {
   set_time_limit(120s)
-  tab = open_saved(SavedPour { minute: 3 * 1440 })
+  tab = open_saved(SavedPour { minute: minute_of(4, "00:00") })
   set_limit(tab, "Largest spread, °C", "27")
   set_limit(tab, "Hottest, °C", "50")
   tab.click("New pour")

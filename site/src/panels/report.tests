@@ -1,7 +1,8 @@
 import random
 import test_tabs { BrowserTab, becomes_true, css, open_tab }
-import ../helpers { at_time, diary_of, in_degrees, on_day, open_saved, pass_hours, set_limit }
+import ../helpers { at_time, diary_of, in_degrees, open_saved, pass_hours, set_limit }
 import ../rules/commands { DiaryEntry }
+import ../rules/fixtures { minute_of, on_day }
 import ../rules/jobs { Job }
 import ../rules/limits { Limits, StrengthLimit }
 import ../rules/pour { Pour }
@@ -11,7 +12,7 @@ with test_tabs
 
 // This opens the page an hour before the end, and runs that hour.
 fn finish(diary: List<DiaryEntry>) -> BrowserTab {
-  tab = open_saved(SavedPour { minute: 14 * 1440 - 60, diary })
+  tab = open_saved(SavedPour { minute: minute_of(14, "23:00"), diary })
   tab.click("+1 h")
   tab
 }
@@ -19,11 +20,11 @@ fn finish(diary: List<DiaryEntry>) -> BrowserTab {
 test "a well kept pour's report gives its figures" {
   set_time_limit(120s)
   diary: List<DiaryEntry> = [
-    on_day(2, :set_blankets(3)), on_day(2, :set_flow(40)), on_day(7, :set_water(20)),
-    on_day(13, :set_blankets(0)),
+    on_day(2, "08:00", :set_blankets(3)), on_day(2, "08:00", :set_flow(40)),
+    on_day(7, "00:00", :set_water(20)), on_day(13, "00:00", :set_blankets(0)),
   ]
   tab = finish(diary)
-  logbook = saving.restore(SavedPour { minute: 14 * 1440, diary }).logbook
+  logbook = saving.restore(SavedPour { minute: minute_of(14, "24:00"), diary }).logbook
   readings = logbook.minutes.map(
     sample => [sample.core, sample.top, sample.side, sample.pipe].map(it => Int(it else 0))
   )
@@ -48,7 +49,9 @@ test "a well kept pour's report gives its figures" {
 test "a pour with a gap is never reported as within limits" {
   set_time_limit(120s)
   tab = finish([
-    on_day(2, :set_blankets(3)), on_day(5, :fail_sensor(:pipe)), on_day(7, :repair_sensor(:pipe)),
+    on_day(2, "08:00", :set_blankets(3)),
+    on_day(5, "00:00", :fail_sensor(:pipe)),
+    on_day(7, "00:00", :repair_sensor(:pipe)),
   ])
   expect tab.texts(css(".report h3")) == ["The record has gaps"]
   figures = tab.texts(css(".report dd"))
@@ -61,21 +64,20 @@ test "a pour with a gap is never reported as within limits" {
 
 test "a pour that was covered again isn't reported as uncovered, and its breach is" {
   set_time_limit(120s)
-  tab = finish([on_day(3, :set_blankets(0)), on_day(4, :set_blankets(3))])
+  tab = finish([on_day(3, "00:00", :set_blankets(0)), on_day(4, "00:00", :set_blankets(3))])
   expect tab.texts(css(".report h3")) == ["The limits were broken"]
   expect tab.texts(css(".report dd"))[0] == "Not yet"
 }
 
 test "a breach isn't hidden by a gap, or by coming just after the end" {
   set_time_limit(120s)
-  in_gap = finish([on_day(2, :fail_sensor(:top))])
+  in_gap = finish([on_day(2, "08:00", :fail_sensor(:top))])
   expect in_gap.texts(css(".report h3")) == ["The limits were broken"]
 
-  last_hour = DiaryEntry { minute: 14 * 1440 - 60, command: :fail_pump }
   late = finish([
-    on_day(2, :set_blankets(3)),
-    last_hour,
-    DiaryEntry { ..last_hour, command: :set_blankets(0) },
+    on_day(2, "08:00", :set_blankets(3)),
+    on_day(14, "23:00", :fail_pump),
+    on_day(14, "23:00", :set_blankets(0)),
   ])
   expect late.texts(css(".report h3")) == ["Every minute was within limits"]
   expect late.is_visible("Forecast for the next three days: spread over 20 °C.")
@@ -86,7 +88,7 @@ test "the largest spread counts what the working sensors recorded during a gap" 
 
   // The Top sensor is never the hottest or the coolest when the spread is at its worst.
   expect finish([]).texts(css(".report dd"))[2] == "26.2 °C"
-  expect finish([on_day(2, :fail_sensor(:top))]).texts(css(".report dd"))[2] == "26.2 °C"
+  expect finish([on_day(2, "08:00", :fail_sensor(:top))]).texts(css(".report dd"))[2] == "26.2 °C"
 }
 
 const spread_field = "Largest spread, °C"
@@ -141,7 +143,7 @@ test "the count of cleared minutes follows each change of limits" {
 
 test "a breach during a gap is counted when it's cleared, and stays a gap" {
   set_time_limit(120s)
-  tab = finish([DiaryEntry { minute: 1920, command: :fail_sensor(:top) }])
+  tab = finish([on_day(2, "08:00", :fail_sensor(:top))])
   set_limit(tab, spread_field, "27")
   expect_record(tab, ["1,920", "0", "18,240"], "Earlier limits were broken", "10,035")
 }
@@ -171,7 +173,7 @@ test "limits that no minute was logged under leave a row in the diary, and no co
 
 test "only the minutes before a limit was loosened are counted as cleared" {
   set_time_limit(240s)
-  tab = open_saved(SavedPour { minute: 3 * 1440 })
+  tab = open_saved(SavedPour { minute: minute_of(4, "00:00") })
   set_limit(tab, spread_field, "27")
   expect tab.is_visible(
     "1,395 min broke the limits in force at the time, and break none of today's."
@@ -313,7 +315,7 @@ test "whatever she does before and after, the record has each uncovering as it w
     }
   }
 
-  pour.run_until(14 * 1440)
+  pour.run_until(minute_of(14, "24:00"))
   tab = open_saved(saving.save(pour))
   expect uncoverings_in_diary(tab) == rows and uncoverings_in_report(tab) == reported
 }

@@ -1,8 +1,9 @@
 import test_tabs { css, open_tab, role, wait }
 import ../helpers {
-  at_time, in_degrees, cooled, on_day, open_cooled, open_saved, open_wrapped, opening_pour,
-  pass_hours, wait_for_search, wrapped_pour,
+  at_time, cooled, open_cooled, open_saved, open_wrapped, opening_pour, pass_hours, wait_for_search,
+  wrapped_pour,
 }
+import ../rules/fixtures { minute_of, on_day }
 import ../suggesting { suggest }
 
 with test_tabs
@@ -130,8 +131,8 @@ test "once the limits are broken, the hint is just to repair the pump" {
 test "the long hint fits, and the sliders stay where they are as the water makes it come and go" {
   set_time_limit(120s)
   var saved = cooled(:spring)
-  saved.diary.push(on_day(4, :fail_pump))
-  saved.minute = 9 * 1440
+  saved.diary.push(on_day(4, "00:00", :fail_pump))
+  saved.minute = minute_of(10, "00:00")
   tab = open_saved(saved)
   for width in [320, 340, 360, 390, 672, 700, 1280] {
     tab.resize(width, 800)

@@ -1,10 +1,10 @@
 import test_tabs { css, open_tab, role, wait }
 import ../helpers {
-  add_step, cooled, earliest_of, open_saved, diary_of, expect_readings, open_cooled, pass_hours,
-  sliders_of, steps_of, at_time, expect_same_readings, wrapped_pour,
+  add_step, at_time, cooled, diary_of, earliest_of, expect_readings, expect_same_readings,
+  open_cooled, open_saved, pass_hours, sliders_of, steps_of, wrapped_pour,
 }
+import ../rules/fixtures { plan_of, step_on }
 import ../rules/model { LitersAMinute, WaterDegrees }
-import ../rules/plan { plan_of, step_on }
 import ../rules/saving { SavedPour }
 
 with test_tabs

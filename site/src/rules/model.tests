@@ -1,6 +1,6 @@
 import ./clock { day, hour }
+import ./fixtures { plan_of, step_on }
 import ./limits { Limits, judge }
-import ./plan { plan_of, step_on }
 import ./sensors { Sample, Sensor, for_all_sensors }
 
 fn on_day_four(conditions: Conditions) -> Temperatures {

@@ -1,12 +1,4 @@
-pub fn step_on(day: Int, hours: Int, flow: LitersAMinute, water: WaterDegrees) -> WaterStep {
-  WaterStep { minute: StepTime((day - 1) * 1440 + hours * 60), flow, water }
-}
-
-pub fn plan_of(steps: [WaterStep]) -> Plan {
-  var plan = Plan()
-  for step in steps { plan = plan.with_step(step) }
-  plan
-}
+import ./fixtures { plan_of, step_on }
 
 test "steps are kept in order of time, and a new one replaces any at its time" {
   (early, middle, late) = (step_on(4, 8, 40, 24), step_on(6, 8, 40, 17), step_on(7, 20, 30, 8))

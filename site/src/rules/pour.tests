@@ -1,8 +1,8 @@
 import ./clock { day, hour }
+import ./fixtures { plan_of, step_on }
 import ./forecast
 import ./logbook { Tally }
 import ./model { WaterDegrees }
-import ./plan { plan_of, step_on }
 
 fn spring() -> Pour { Pour(:spring, Limits {}) }
 

@@ -1,8 +1,9 @@
 import ./clock
 import ./commands { Command }
+import ./fixtures { minute_of, on_day, plan_of, step_on }
 import ./forecast
 import ./model { LitersAMinute, WaterDegrees }
-import ./plan { StepTime, WaterStep, plan_of, step_on }
+import ./plan { StepTime, WaterStep }
 import ./sensors { Sample }
 
 // Quick moves share a minute or a night, and long ones reach the last days and the end of the
@@ -68,6 +69,12 @@ test "times that make no sense still restore a pour" {
   minute = each(-5, 7, Int.max_value())
   pour = restore(SavedPour { minute, diary: [DiaryEntry { minute, command: :bring_cold_night }] })
   expect clock.handover <= pour.minute() <= clock.end_of_watch
+}
+
+test "an entry from before the handover happens at the handover" {
+  early = DiaryEntry { minute: minute_of(2, "00:00"), command: :fail_sensor(:top) }
+  pour = restore(SavedPour { minute: minute_of(2, "09:00"), diary: [early] })
+  expect pour.diary == [on_day(2, "08:00", :fail_sensor(:top))] and pour.logbook.tally.gap == 60
 }
 
 test "a slider that's dragged back to where it began keeps its row in the diary after a reload" {

@@ -1,7 +1,7 @@
 import ./clock { end_of_watch }
+import ./fixtures { minute_of, plan_of, step_on }
 import ./jobs { Job }
 import ./model { Blankets, LitersAMinute }
-import ./plan { plan_of, step_on }
 
 fn prepared(job: Job, blankets: Blankets, flow: LitersAMinute, limits: Limits) -> Pour {
   var pour = Pour(job, limits)
@@ -61,27 +61,28 @@ fn plainly_suggested(pour: Pour) -> Model? {
   model
 }
 
-// `minute` is when she asks. Among these are a cold night, a minute just before a morning, concrete
-// that's ready at once or never, and the last day of the watch.
-table Scene    | job: Job | blankets: Blankets | flow: LitersAMinute | minute: Int | limits: Limits {
-  handover     | :spring  | 3                  | 40                  | 1920        | Limits {}
-  cold_night   | :spring  | 3                  | 40                  | 3345        | Limits {}
-  bitter_night | :spring  | 2                  | 30                  | 3345        | Limits {}
-  slow_water   | :summer  | 3                  | 10                  | 5220        | Limits {}
-  loose        | :summer  | 1                  | 20                  | 1920        | Limits { spread: 40 }
-  no_strength  | :summer  | 2                  | 40                  | 2400        | Limits { spread: 30, strength: 0 }
-  never_strong | :winter  | 3                  | 40                  | 1920        | Limits { strength: 45 }
-  kept_warm    | :spring  | 3                  | 40                  | 7200        | Limits { coolest: 11 }
-  tight        | :spring  | 3                  | 40                  | 1920        | Limits { spread: 17 }
-  late         | :winter  | 3                  | 40                  | 17_000      | Limits {}
-  last_day     | :winter  | 3                  | 40                  | 19_200      | Limits {}
-  thin_cover   | :spring  | 1                  | 20                  | 1920        | Limits {}
-  in_breach    | :spring  | 1                  | 20                  | 5000        | Limits {}
+// She asks at that day and time. Among these are a cold night, a minute just before a morning,
+// concrete that's ready at once or never, and the last day of the watch.
+table Scene | job: Job | blankets: Blankets | flow: LitersAMinute | day: Int | time: Str
+    | limits: Limits {
+  handover     | :spring | 3 | 40 | 2  | "08:00" | Limits {}
+  cold_night   | :spring | 3 | 40 | 3  | "07:45" | Limits {}
+  bitter_night | :spring | 2 | 30 | 3  | "07:45" | Limits {}
+  slow_water   | :summer | 3 | 10 | 4  | "15:00" | Limits {}
+  loose        | :summer | 1 | 20 | 2  | "08:00" | Limits { spread: 40 }
+  no_strength  | :summer | 2 | 40 | 2  | "16:00" | Limits { spread: 30, strength: 0 }
+  never_strong | :winter | 3 | 40 | 2  | "08:00" | Limits { strength: 45 }
+  kept_warm    | :spring | 3 | 40 | 6  | "00:00" | Limits { coolest: 11 }
+  tight        | :spring | 3 | 40 | 2  | "08:00" | Limits { spread: 17 }
+  late         | :winter | 3 | 40 | 12 | "19:20" | Limits {}
+  last_day     | :winter | 3 | 40 | 14 | "08:00" | Limits {}
+  thin_cover   | :spring | 1 | 20 | 2  | "08:00" | Limits {}
+  in_breach    | :spring | 1 | 20 | 4  | "11:20" | Limits {}
 }
 
 fn pour_in(scene: Scene) -> Pour {
   var pour = prepared(scene.job, scene.blankets, scene.flow, scene.limits)
-  pour.run_until(scene.minute)
+  pour.run_until(minute_of(scene.day, scene.time))
   if scene is :cold_night | :bitter_night { pour.apply(:bring_cold_night) }
   expect pour.set_plan(plan_of([step_on(14, 20, 7, 40)]))
   pour

@@ -1,5 +1,6 @@
 import test_tabs { BrowserTab, css, open_tab, wait }
 import ../helpers { pass_hours }
+import ../rules/fixtures { minute_of }
 import ../rules/limits { Limits }
 import ../rules/pour { Pour }
 import ../rules/slab { Node }
@@ -37,6 +38,6 @@ test "the heat map shows the slab's temperatures, and follows a new pour and the
   var pour = Pour(:winter, Limits {})
   expect_heat_of(tab, pour)
   pass_hours(tab, 4)
-  pour.run_until(36 * 60)
+  pour.run_until(minute_of(2, "12:00"))
   expect_heat_of(tab, pour)
 }
