@@ -1,6 +1,6 @@
 import test_tabs { BrowserTab, css, open_tab, role, wait }
-import ./helpers { open_saved, opening_pour, pass_hours }
-import ./rules/fixtures { minute_of, on_day }
+import ./helpers { open_saved, pass_hours }
+import ./rules/fixtures { fresh_pour, minute_of, on_day }
 import ./rules/forecast
 import ./rules/saving { SavedPour }
 
@@ -106,7 +106,7 @@ test "nothing gives the all-clear while a sensor is out, covered or bare, or at 
 test "each promise about bare concrete names the last day that the forecast covers" {
   set_time_limit(120s)
   tab = open_saved(SavedPour { minute: minute_of(14, "20:00") })
-  last_minute = forecast.forecast(opening_pour().model).last()?.minute else panic("it has points")
+  last_minute = forecast.forecast(fresh_pour().model).last()?.minute else panic("it has points")
   var promises = tab.texts(css(".advice p, .caption .trial"))
   tab.click("Lift all the blankets")
   promises += tab.texts(css(".advice p, .caption .trial"))

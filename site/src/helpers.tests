@@ -1,16 +1,9 @@
 // What the page tests share.
 import json
 import test_tabs { BrowserTab, becomes_true, css, open_blank_tab, open_tab }
-import ./rules/commands { Command }
-import ./rules/fixtures { minute_of, on_day }
-import ./rules/jobs { Job }
-import ./rules/limits { Limits }
 import ./rules/pour { Pour }
 import ./rules/saving { SavedPour }
 import ./rules/sensors { Sensor }
-
-// The pour that the page opens with, for a test to run alongside it.
-pub fn opening_pour() -> Pour { Pour(:spring, Limits {}) }
 
 // This doesn't use the page's own formatting, so that a slip there can't hide.
 pub fn in_degrees(tenths: Int) -> Text { "{(F64(tenths) / 10.0).to_fixed(1)} °C" }
@@ -40,15 +33,6 @@ pub fn wait_for_search(tab: BrowserTab) {
   expect becomes_true(60s, () => tab.count(css(".earliest[aria-busy=true]")) == 0)
 }
 
-// Three blankets keep a spring pour within its limits.
-pub fn open_wrapped() -> BrowserTab {
-  tab = open_tab("/")
-  tab.click("Lay a blanket")
-  tab.click("Lay a blanket")
-  wait_for_search(tab)
-  tab
-}
-
 // Opens the page on a pour that's further on.
 pub fn open_saved(saved: SavedPour) -> BrowserTab {
   tab = open_tab("/")
@@ -57,34 +41,21 @@ pub fn open_saved(saved: SavedPour) -> BrowserTab {
   tab
 }
 
-// The same, with a touch screen.
-pub fn open_on_phone(saved: SavedPour) -> BrowserTab {
+pub fn open_pour(pour: Pour) -> BrowserTab { open_saved(saving.save(pour)) }
+
+// This is `open_pour` with a touch screen.
+pub fn open_on_phone(pour: Pour) -> BrowserTab {
   tab = open_blank_tab()
   tab.add_touch_screen()
   tab.resize(390, 844)
-  tab.store(:tab, "pour", json.encode(saved))
+  tab.store(:tab, "pour", json.encode(saving.save(pour)))
   tab.visit("/")
   tab
-}
-
-pub fn wrapped_pour() -> Pour {
-  var pour = opening_pour()
-  pour.apply(:set_blankets(3))
-  pour
 }
 
 pub fn at_time(minute: Int) -> Text {
   "Day {minute / 1440 + 1}, {(minute / 60 % 24).zero_pad(2)}:{(minute % 60).zero_pad(2)}"
 }
-
-// A new pour with three blankets and 40 L/min.
-pub fn cooled(job: Job) -> SavedPour {
-  commands = [Command.set_blankets(3), :set_flow(40)]
-  diary = commands.map(command => on_day(2, "08:00", command))
-  SavedPour { job, minute: minute_of(2, "08:00"), diary }
-}
-
-pub fn open_cooled() -> BrowserTab { open_saved(cooled(:spring)) }
 
 pub fn add_step(tab: BrowserTab, day: Str, hour: Str, flow: Str, water: Str) {
   tab.type("Day", day)

@@ -1,8 +1,8 @@
 import test_tabs { BrowserTab, becomes_true, css, role, wait }
 import ./helpers {
-  add_step, cooled, diary_of, earliest_of, open_cooled, open_saved, set_limit, sliders_of, steps_of,
+  add_step, diary_of, earliest_of, open_pour, open_saved, set_limit, sliders_of, steps_of,
 }
-import ./rules/fixtures { minute_of, on_day }
+import ./rules/fixtures { fresh_pour, minute_of }
 
 with test_tabs
 
@@ -23,7 +23,7 @@ fn mornings(steps: [(Int, Int, Int)]) -> List<Text> {
 
 test "a spring pour's suggested plan keeps every minute within limits, uncovered or not" {
   set_time_limit(240s)
-  tab = open_cooled()
+  tab = open_pour(fresh_pour(blankets: 3, flow: 40))
   suggest(tab)
   expect sliders_of(tab) == "40 at 25" and earliest_of(tab) == "Day 9, 01:00"
   expect steps_of(tab) == mornings([
@@ -58,7 +58,7 @@ test "if no water will do, it says so until something changes, and changes nothi
 
 test "a winter pour gets an earliest time, and its water stays on if it's never strong enough" {
   set_time_limit(240s)
-  tab = open_saved(cooled(:winter))
+  tab = open_pour(fresh_pour(:winter, blankets: 3, flow: 40))
   expect earliest_of(tab) == "None by the end of day 14"
   cooling = mornings([(4, 40, 18), (5, 40, 15), (6, 40, 11), (7, 40, 6), (8, 40, 5)])
   suggest(tab)
@@ -74,9 +74,9 @@ test "a winter pour gets an earliest time, and its water stays on if it's never 
 
 test "it asks before it replaces her plan, and keeps the water on while that saves time" {
   set_time_limit(240s)
-  var saved = SavedPour { ..cooled(:summer), minute: minute_of(4, "15:00") }
-  saved.diary.push(on_day(2, "08:00", :set_flow(10)))
-  tab = open_saved(saved)
+  var pour = fresh_pour(:summer, blankets: 3, flow: 10)
+  pour.run_until(minute_of(4, "15:00"))
+  tab = open_pour(pour)
   expect earliest_of(tab) == "Day 9, 21:30"
   add_step(tab, "12", "8", "35", "35")
   suggest(tab)
@@ -93,7 +93,7 @@ type Interruption = blanket | slider | step | clock | new_pour
 
 test "it pauses the clock and leaves the page free, and is dropped if anything changes meanwhile" {
   set_time_limit(240s)
-  tab = open_cooled()
+  tab = open_pour(fresh_pour(blankets: 3, flow: 40))
   tab.set_frame_rate(4)
   tab.click("Run")
   tab.click(button)

@@ -1,9 +1,8 @@
 import test_tabs { BrowserTab, css, open_tab }
 import ../helpers {
-  add_step, at_time, in_degrees, open_saved, open_wrapped, opening_pour, pass_hours, set_limit,
-  wait_for_search, wrapped_pour,
+  add_step, at_time, in_degrees, open_pour, open_saved, pass_hours, set_limit, wait_for_search,
 }
-import ../rules/fixtures { minute_of, on_day }
+import ../rules/fixtures { fresh_pour, minute_of, on_day }
 import ../rules/limits { Limits }
 import ../rules/saving { SavedPour }
 
@@ -29,7 +28,7 @@ test "the forecast's lines follow the settings, and start at the present" {
   tab = open_tab("/")
   tab.type("Water temperature", "20")
   pass_hours(tab, 1)
-  var pour = opening_pour()
+  var pour = fresh_pour()
   pour.apply(:set_water(20))
   pour.run_until(minute_of(6, "00:00"))
   points = line(tab, ".sensor-core .forecast")
@@ -61,7 +60,7 @@ test "pointing at an hour gives its readings, from the record or the forecast" {
   expect tab.texts(css(".plots .key b")) == ["54.5", "41.8", "39.6", "41.9", "11.7", "28.0", "14.9"]
   expect tab.texts(css(".when")) == ["Day 2, 08:00"]
 
-  var pour = opening_pour()
+  var pour = fresh_pour()
   pour.run_until(minute_of(5, "04:00"))
   point_at_hour(tab, 100)
   expect tab.texts(css(".when")) == ["Day 5, 04:00 (forecast)"]
@@ -72,12 +71,13 @@ test "pointing at an hour gives its readings, from the record or the forecast" {
 
 test "a click tries uncovering at that time, without touching the real blankets" {
   set_time_limit(120s)
-  tab = open_wrapped()
+  tab = open_pour(fresh_pour(blankets: 3))
+  wait_for_search(tab)
   point_at_hour(tab, 120)
   tab.pointer_down()
   tab.pointer_up()
 
-  var pour = wrapped_pour()
+  var pour = fresh_pour(blankets: 3)
   pour.run_until(minute_of(6, "00:00"))
   pour.apply(:set_blankets(0))
   while not pour.finding().is_breach() { pour.step() }
@@ -208,7 +208,7 @@ test "a trial that's both too weak and too uneven names only the temperature" {
   set_time_limit(120s)
   tab = open_tab("/")
   try_hour(tab, 33)
-  var pour = opening_pour()
+  var pour = fresh_pour()
   pour.run_until(minute_of(2, "09:00"))
   expect pour.advice() == :keep_covered(:too_weak)
   pour.apply(:set_blankets(0))

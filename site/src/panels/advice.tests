@@ -1,11 +1,12 @@
 import test_tabs { BrowserTab, becomes_true, css, open_tab, role, wait }
 import ../charts/charts { expect_trial, try_hour }
 import ../helpers {
-  add_step, at_time, cooled, diary_of, earliest_of, expect_readings, open_cooled, open_on_phone,
-  open_saved, open_wrapped, pass_hours, sliders_of, steps_of, wait_for_search, wrapped_pour,
+  add_step, at_time, diary_of, earliest_of, expect_readings, open_on_phone, open_pour, open_saved,
+  pass_hours, sliders_of, steps_of, wait_for_search,
 }
-import ../rules/fixtures { minute_of, on_day }
+import ../rules/fixtures { fresh_pour, minute_of, on_day }
 import ../rules/limits { Limits }
+import ../rules/pour { Pour }
 import ../rules/saving { SavedPour }
 
 with test_tabs
@@ -14,11 +15,13 @@ const earliest = css(".earliest b")
 
 test "the earliest time that's shown is when uncovering is first advised" {
   set_time_limit(120s)
-  tab = open_wrapped()
+  tab = open_tab("/")
+  tab.click("Lay a blanket")
+  tab.click("Lay a blanket")
+  wait_for_search(tab)
   tab.type("Water flow", "40")
   wait_for_search(tab)
-  var pour = wrapped_pour()
-  pour.apply(:set_flow(40))
+  var pour = fresh_pour(blankets: 3, flow: 40)
   while pour.advice() != :uncover { pour.step() }
   expect tab.texts(earliest) == [at_time(pour.minute())]
   expect tab.is_visible("Keep it covered") and not tab.is_visible("Lift all the blankets")
@@ -34,8 +37,7 @@ test "the earliest time that's shown is when uncovering is first advised" {
 
 test "the advice is taken back while there's trouble" {
   set_time_limit(120s)
-  tab = open_wrapped()
-  tab.type("Water flow", "40")
+  tab = open_pour(fresh_pour(blankets: 3, flow: 40))
   wait_for_search(tab)
   tab.click("Skip ahead")
   for trouble in ["Cold night", "Pump failure", "Core sensor failure"] {
@@ -48,7 +50,8 @@ test "the advice is taken back while there's trouble" {
 
 test "with no cooling there's no time to uncover, and nothing to skip to" {
   set_time_limit(120s)
-  tab = open_wrapped()
+  tab = open_pour(fresh_pour(blankets: 3))
+  wait_for_search(tab)
   tab.type("Water flow", "0")
   wait_for_search(tab)
   expect tab.texts(earliest) == ["None by the end of day 14"] and not tab.is_visible("Skip ahead")
@@ -102,24 +105,23 @@ test "quick clicks that the browser doesn't count as double skip once, and each 
 type Skip = ahead_to_breach | ahead_to_ready | bare_to_breach | bare_to_end
 type Hand = mouse | finger_on_phone | finger_on_tablet
 
-fn before_skip(skip: Skip) -> (SavedPour, Text) {
-  bare = SavedPour { minute: minute_of(2, "08:00"), diary: [on_day(2, "08:00", :set_blankets(0))] }
-  match skip {
-    :ahead_to_breach => (SavedPour {}, "Skip ahead")
-    :ahead_to_ready =>
-      (SavedPour { ..cooled(:spring), minute: minute_of(13, "00:00") }, "Skip ahead")
-    :bare_to_breach => (bare, "Skip to the end")
-    :bare_to_end => (
-      SavedPour { ..bare, minute: minute_of(14, "00:00"), limits: Limits { spread: 40 } },
-      "Skip to the end",
-    )
+fn before_skip(skip: Skip) -> (Pour, Text) {
+  var pour = match skip {
+    :ahead_to_breach => fresh_pour()
+    :ahead_to_ready => fresh_pour(blankets: 3, flow: 40)
+    :bare_to_breach => fresh_pour(blankets: 0)
+    :bare_to_end => fresh_pour(blankets: 0, limits: Limits { spread: 40 })
   }
+
+  if skip == :ahead_to_ready { pour.run_until(minute_of(13, "00:00")) }
+  if skip == :bare_to_end { pour.run_until(minute_of(14, "00:00")) }
+  (pour, if skip is :ahead_to_breach | :ahead_to_ready { "Skip ahead" } else { "Skip to the end" })
 }
 
 // All that the page shows afterward. A second press lands on the same spot, whatever is there then.
 fn after_pressing(skip: Skip, hand: Hand, is_double: Bool) -> Text {
-  (saved, button) = before_skip(skip)
-  tab = if hand == :mouse { open_saved(saved) } else { open_on_phone(saved) }
+  (pour, button) = before_skip(skip)
+  tab = if hand == :mouse { open_pour(pour) } else { open_on_phone(pour) }
   if hand == :finger_on_tablet { tab.resize(1024, 768) }
   wait_for_search(tab)
   time = tab.texts(role(:timer))
@@ -163,10 +165,11 @@ test "lifting the last blanket against the advice pauses the clock and asks firs
 
 test "a running clock stops once when it's time to uncover, and can be run on" {
   set_time_limit(120s)
-  tab = open_wrapped()
+  tab = open_pour(fresh_pour(blankets: 3))
+  wait_for_search(tab)
   tab.type("Largest spread, °C", "40")
   tab.click("Apply limits")
-  var pour = wrapped_pour()
+  var pour = fresh_pour(blankets: 3)
   pour.apply(:set_limits(Limits { spread: 40 }))
   while pour.advice() != :uncover { pour.step() }
 
@@ -287,7 +290,7 @@ test "while the pump is out, the advice says that it counts on that, covered or 
 const no_breach = "Forecast: no breach on these settings."
 
 fn open_with_three_steps() -> BrowserTab {
-  tab = open_cooled()
+  tab = open_pour(fresh_pour(blankets: 3, flow: 40))
   expect earliest_of(tab) == "Day 13, 15:15"
   add_step(tab, "6", "8", "40", "17")
   add_step(tab, "4", "8", "40", "24")
@@ -354,7 +357,7 @@ test "bare concrete's forecast counts on the plan too, unless the pump is out" {
 
 test "a step's breach is warned of under the earliest time, with a hint for the water then" {
   set_time_limit(240s)
-  tab = open_cooled()
+  tab = open_pour(fresh_pour(blankets: 3, flow: 40))
   height = tab.bounding_box(css(".advice")).height
   tab.type("Water temperature", "40")
   add_step(tab, "3", "8", "40", "5")

@@ -1,9 +1,6 @@
 import test_tabs { BrowserTab, css, open_tab }
-import ../helpers {
-  cooled, diary_of, expect_same_readings, open_on_phone, opening_pour, pass_hours, sliders_of,
-}
-import ../rules/fixtures { minute_of, plan_of, step_on }
-import ../rules/saving { SavedPour }
+import ../helpers { diary_of, expect_same_readings, open_on_phone, pass_hours, sliders_of }
+import ../rules/fixtures { fresh_pour, minute_of, plan_of, step_on }
 
 with test_tabs
 
@@ -26,9 +23,7 @@ test "the sensors show what the settings do to the concrete" {
   expect tab.texts(css("output")) == ["35 L/min", "24 °C"]
   pass_hours(tab, 3)
 
-  var pour = opening_pour()
-  pour.apply(:set_blankets(2))
-  pour.apply(:set_flow(35))
+  var pour = fresh_pour(blankets: 2, flow: 35)
   pour.apply(:set_water(24))
   pour.run_until(minute_of(2, "11:00"))
   expect_same_readings(tab, pour)
@@ -50,7 +45,7 @@ const as_set = "40 at 28: 40 L/min, 28 °C"
 
 test "a swipe up from a slider scrolls the page and leaves the water, and a drag sideways sets it" {
   set_time_limit(120s)
-  tab = open_on_phone(cooled(:spring))
+  tab = open_on_phone(fresh_pour(blankets: 3, flow: 40))
   tab.set_frame_rate(10)
   tab.tap("1 h/s")
   tab.tap("Run")
@@ -77,7 +72,7 @@ test "a swipe up from a slider scrolls the page and leaves the water, and a drag
 
 test "no swipe that scrolls changes the water, wherever on a slider it starts and however it slants" {
   set_time_limit(240s)
-  tab = open_on_phone(cooled(:spring))
+  tab = open_on_phone(fresh_pour(blankets: 3, flow: 40))
   saved = tab.stored(:tab, "pour")
   slider = sliders[each(0, 1)]
   width = tab.bounding_box(slider).width
@@ -106,7 +101,7 @@ test "no swipe that scrolls changes the water, wherever on a slider it starts an
 
 test "a mouse and the keys set a slider on a touch screen, even after a finger has touched it" {
   set_time_limit(120s)
-  tab = open_on_phone(cooled(:spring))
+  tab = open_on_phone(fresh_pour(blankets: 3, flow: 40))
   slider = "Water temperature"
   width = tab.bounding_box(slider).width
   tab.finger_down(slider, width * 0.65, 8.0)
@@ -131,7 +126,9 @@ test "a mouse and the keys set a slider on a touch screen, even after a finger h
 
 test "a step of the plan moves the sliders after a swipe from one, and during it" {
   set_time_limit(120s)
-  tab = open_on_phone(SavedPour { ..cooled(:spring), plan: plan_of([step_on(2, 9, 30, 24)]) })
+  var pour = fresh_pour(blankets: 3, flow: 40)
+  expect pour.set_plan(plan_of([step_on(2, 9, 30, 24)]))
+  tab = open_on_phone(pour)
   tab.finger_down("Water temperature", 60.0, 8.0)
   tab.finger_move("Water temperature", 60.0, -120.0)
   is_lifted_first = each(true, false)

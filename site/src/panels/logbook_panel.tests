@@ -1,6 +1,6 @@
 import test_tabs { css, open_tab }
-import ../helpers { at_time, open_saved, opening_pour, pass_hours }
-import ../rules/fixtures { minute_of, on_day }
+import ../helpers { at_time, open_saved, pass_hours }
+import ../rules/fixtures { fresh_pour, minute_of, on_day }
 import ../rules/saving { SavedPour }
 
 with test_tabs
@@ -41,7 +41,7 @@ test "a tighter limit turns past minutes into a breach" {
   tab = open_tab("/")
   tab.type("Hottest, °C", "50")
   tab.click("Apply limits")
-  minutes = 15 * opening_pour().history.count(point => (point.sample.core else 0) > 500)
+  minutes = 15 * fresh_pour().history.count(point => (point.sample.core else 0) > 500)
   expect tab.texts(cells)
     == [at_time(1920 - minutes), "Day 2, 08:00", "{minutes}", "Breach: hottest over 50 °C"]
   expect tab.texts(tally) == ["{(1920 - minutes).with_commas()} min", "{minutes} min", "0 min"]

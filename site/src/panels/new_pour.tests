@@ -1,10 +1,6 @@
 import test_tabs { css, open_tab, role }
-import ../helpers {
-  at_time, diary_of, expect_same_readings, open_saved, opening_pour, pass_hours, set_limit,
-}
-import ../rules/fixtures { minute_of }
-import ../rules/limits { Limits }
-import ../rules/pour { Pour }
+import ../helpers { at_time, diary_of, expect_same_readings, open_saved, pass_hours, set_limit }
+import ../rules/fixtures { fresh_pour, minute_of }
 import ../rules/saving { SavedPour }
 
 with test_tabs
@@ -20,7 +16,7 @@ test "a new pour starts at the handover with a clean logbook, and keeps the limi
   tab.click("New pour")
   tab.click("Winter pour")
   expect tab.texts(role(:timer)) == ["Day 2, 08:00"] and tab.is_visible("Run")
-  expect_same_readings(tab, Pour(:winter, Limits {}))
+  expect_same_readings(tab, fresh_pour(:winter))
   expect tab.texts(css(".tally dd")) == ["1,920 min", "0 min", "0 min"]
   expect tab.texts(css(".figures dt"))[0] == "Spread ≤ 25"
 }
@@ -41,7 +37,7 @@ test "a new pour has its own forecast, and forgets the time that was being tried
   expect tab.is_visible(role(:button, "Clear"))
   tab.click("New pour")
   tab.click("Summer pour")
-  var pour = Pour(:summer, Limits {})
+  var pour = fresh_pour(:summer)
   while not pour.finding().is_breach() { pour.step() }
   expect tab.is_visible("Forecast: spread over 20 °C by {at_time(pour.minute())}.")
   expect not tab.is_visible(role(:button, "Clear"))
@@ -57,7 +53,7 @@ test "a new pour has had today's limits from the start, and has an empty diary" 
   expect diary_of(tab).is_empty()
 
   // The night shift's minutes were logged under that hottest limit.
-  minutes = 15 * opening_pour().history.count(point => (point.sample.core else 0) > 500)
+  minutes = 15 * fresh_pour().history.count(point => (point.sample.core else 0) > 500)
   set_limit(tab, "Hottest, °C", "70")
   tab.reload()
   expect tab.is_visible(

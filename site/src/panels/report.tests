@@ -2,10 +2,9 @@ import random
 import test_tabs { BrowserTab, becomes_true, css, open_tab }
 import ../helpers { at_time, diary_of, in_degrees, open_saved, pass_hours, set_limit }
 import ../rules/commands { DiaryEntry }
-import ../rules/fixtures { minute_of, on_day }
+import ../rules/fixtures { fresh_pour, minute_of, on_day }
 import ../rules/jobs { Job }
 import ../rules/limits { Limits, StrengthLimit }
-import ../rules/pour { Pour }
 import ../rules/saving { SavedPour }
 
 with test_tabs
@@ -285,7 +284,7 @@ test "a save from before weak uncoverings were named opens, and names its own" {
 test "whatever she does before and after, the record has each uncovering as it was at the time" {
   set_time_limit(240s)
   var draws = random.new(each(0..6))
-  var pour = Pour(Job.all[draws.below(3)], Limits {})
+  var pour = fresh_pour(Job.all[draws.below(3)])
   var rows = List<Text>(), reported = List<Text>()
   while pour.diary.size < 25 and not pour.is_over() {
     weakest = pour.logbook.maturity.weakest_strength()

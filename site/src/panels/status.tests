@@ -1,9 +1,6 @@
 import test_tabs { css, open_tab, role, wait }
-import ../helpers {
-  at_time, cooled, open_cooled, open_saved, open_wrapped, opening_pour, pass_hours, wait_for_search,
-  wrapped_pour,
-}
-import ../rules/fixtures { minute_of, on_day }
+import ../helpers { at_time, open_pour, pass_hours, wait_for_search }
+import ../rules/fixtures { fresh_pour, minute_of }
 import ../suggesting { suggest }
 
 with test_tabs
@@ -18,7 +15,7 @@ test "the figures are the spread, the hottest and the coolest of the sensors" {
 
 test "the clock stops at a breach, just when it was forecast, and can be run on" {
   set_time_limit(120s)
-  var pour = opening_pour()
+  var pour = fresh_pour()
   while not pour.finding().is_breach() { pour.step() }
 
   tab = open_tab("/")
@@ -38,8 +35,10 @@ test "the clock stops at a breach, just when it was forecast, and can be run on"
 
 test "more blankets clear the forecast's warning, and icy water brings another" {
   set_time_limit(120s)
-  expect open_tab("/").is_visible("Try another blanket.")
-  tab = open_wrapped()
+  tab = open_tab("/")
+  expect tab.is_visible("Try another blanket.")
+  tab.click("Lay a blanket")
+  tab.click("Lay a blanket")
   expect tab.texts(css(".heads-up")) == ["Forecast: no breach on these settings."]
   tab.type("Water temperature", "5")
   expect tab.is_visible("Try warmer water.")
@@ -67,10 +66,11 @@ test "the sliders stay where they are while the forecast changes" {
 
 test "the forecast's warning goes by her limits, and ends when the breach is over" {
   set_time_limit(120s)
-  var pour = wrapped_pour()
+  var pour = fresh_pour(blankets: 3)
   while pour.model.temperatures().core <= 580 { pour.step() }
 
-  tab = open_wrapped()
+  tab = open_pour(fresh_pour(blankets: 3))
+  wait_for_search(tab)
   tab.type("Hottest, °C", "58")
   tab.click("Apply limits")
   expect tab.is_visible("Forecast: hottest over 58 °C by {at_time(pour.minute())}.")
@@ -84,7 +84,8 @@ test "the forecast's warning goes by her limits, and ends when the breach is ove
 
 test "more cooling isn't hinted when the water is at its fastest and coldest" {
   set_time_limit(120s)
-  tab = open_wrapped()
+  tab = open_pour(fresh_pour(blankets: 3))
+  wait_for_search(tab)
   tab.type("Hottest, °C", "50")
   tab.click("Apply limits")
   tab.type("Water flow", "40")
@@ -98,7 +99,7 @@ const check_first = "Check the water before you repair the pump: a repair now br
 
 test "a repair that would bring the breach sooner is warned of, until the water is put right" {
   set_time_limit(240s)
-  tab = open_cooled()
+  tab = open_pour(fresh_pour(blankets: 3, flow: 40))
   suggest(tab)
   pass_hours(tab, 48)
   tab.click("Pump failure")
@@ -130,10 +131,11 @@ test "once the limits are broken, the hint is just to repair the pump" {
 
 test "the long hint fits, and the sliders stay where they are as the water makes it come and go" {
   set_time_limit(120s)
-  var saved = cooled(:spring)
-  saved.diary.push(on_day(4, "00:00", :fail_pump))
-  saved.minute = minute_of(10, "00:00")
-  tab = open_saved(saved)
+  var pour = fresh_pour(blankets: 3, flow: 40)
+  pour.run_until(minute_of(4, "00:00"))
+  pour.apply(:fail_pump)
+  pour.run_until(minute_of(10, "00:00"))
+  tab = open_pour(pour)
   for width in [320, 340, 360, 390, 672, 700, 1280] {
     tab.resize(width, 800)
     tab.type("Water temperature", "35")

@@ -1,12 +1,13 @@
 import test_tabs { css, open_tab }
-import ../helpers { opening_pour, pass_hours }
+import ../helpers { pass_hours }
+import ../rules/fixtures { fresh_pour }
 import ../rules/sensors { Sensor }
 
 with test_tabs
 
 test "each sensor's maturity is the area under its line, and its strength follows from that" {
   tab = open_tab("/")
-  quarter_hours = opening_pour().history[1..].list()
+  quarter_hours = fresh_pour().history[1..].list()
   var expected = List<Text>()
   for sensor in Sensor.all {
     degree_hours = quarter_hours.sum(point => Int(point.sample.at(sensor) else 0)) / 40

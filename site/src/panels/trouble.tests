@@ -1,5 +1,6 @@
 import test_tabs { css, open_tab }
-import ../helpers { expect_same_readings, opening_pour, pass_hours }
+import ../helpers { expect_same_readings, pass_hours }
+import ../rules/fixtures { fresh_pour }
 
 with test_tabs
 
@@ -30,10 +31,10 @@ test "a cold night can be called off only until it begins" {
 
 test "a failed sensor shows no reading until it's repaired" {
   tab = open_tab("/")
-  var pour = opening_pour()
+  var pour = fresh_pour()
   tab.click("Side sensor failure")
   pour.apply(:fail_sensor(:side))
   expect_same_readings(tab, pour)
   tab.click("Side sensor failure")
-  expect_same_readings(tab, opening_pour())
+  expect_same_readings(tab, fresh_pour())
 }

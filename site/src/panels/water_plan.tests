@@ -1,17 +1,16 @@
 import test_tabs { css, open_tab, role, wait }
 import ../helpers {
-  add_step, at_time, cooled, diary_of, earliest_of, expect_readings, expect_same_readings,
-  open_cooled, open_saved, pass_hours, sliders_of, steps_of, wrapped_pour,
+  add_step, at_time, diary_of, earliest_of, expect_readings, expect_same_readings, open_pour,
+  pass_hours, sliders_of, steps_of,
 }
-import ../rules/fixtures { plan_of, step_on }
+import ../rules/fixtures { fresh_pour, plan_of, step_on }
 import ../rules/model { LitersAMinute, WaterDegrees }
-import ../rules/saving { SavedPour }
 
 with test_tabs
 
 test "steps are listed in order of time, and can be replaced, removed and cleared" {
   set_time_limit(120s)
-  tab = open_cooled()
+  tab = open_pour(fresh_pour(blankets: 3, flow: 40))
   expect tab.is_visible("No steps are planned.") and tab.is_disabled("Clear all steps")
   diary = diary_of(tab)
   add_step(tab, "10", "8", "40", "17")
@@ -31,7 +30,7 @@ test "steps are listed in order of time, and can be replaced, removed and cleare
 
 test "a bad step is refused with a reason, and changes nothing" {
   set_time_limit(120s)
-  tab = open_cooled()
+  tab = open_pour(fresh_pour(blankets: 3, flow: 40))
   add_step(tab, "3", "8", "30", "20")
   bad_hour = "The hour must be a whole number from 0 to 23."
   bad_flow = "The flow must be a whole number from 0 to 40."
@@ -61,7 +60,7 @@ test "a bad step is refused with a reason, and changes nothing" {
 
 test "the first and last times are taken, and go to a new tab but not to a new pour" {
   set_time_limit(120s)
-  tab = open_cooled()
+  tab = open_pour(fresh_pour(blankets: 3, flow: 40))
   add_step(tab, "2", "9", "40", "24")
   add_step(tab, "14", "23", "0", "40")
   both: List<Text> = ["Day 2, 09:00: 40 L/min, 24 °C", "Day 14, 23:00: 0 L/min, 40 °C"]
@@ -73,7 +72,7 @@ test "the first and last times are taken, and go to a new tab but not to a new p
 
 test "steps move the sliders while the pump is out, and a slider moved by hand holds until the next" {
   set_time_limit(120s)
-  tab = open_cooled()
+  tab = open_pour(fresh_pour(blankets: 3, flow: 40))
   add_step(tab, "2", "10", "30", "24")
   add_step(tab, "2", "14", "40", "26")
   tab.click("Pump failure")
@@ -95,7 +94,7 @@ test "steps move the sliders while the pump is out, and a slider moved by hand h
 
 test "a running clock takes each step at its time, at any speed, and doesn't stop for it" {
   set_time_limit(120s)
-  tab = open_cooled()
+  tab = open_pour(fresh_pour(blankets: 3, flow: 40))
   add_step(tab, "2", "9", "30", "26")
   add_step(tab, "2", "10", "40", "27")
   tab.set_frame_rate(4)
@@ -104,7 +103,7 @@ test "a running clock takes each step at its time, at any speed, and doesn't sto
   wait(3s)
   tab.click("Pause")
 
-  var by_hand = wrapped_pour()
+  var by_hand = fresh_pour(blankets: 3)
   for (hours, flow, water) in [(32, 40, 28), (33, 30, 26), (34, 40, 27)] {
     by_hand.run_until(hours * 60)
     by_hand.apply(:set_flow(LitersAMinute(flow)))
@@ -119,7 +118,9 @@ test "a running clock takes each step at its time, at any speed, and doesn't sto
 test "a plan can have a step for every hour of the watch" {
   set_time_limit(240s)
   steps = List.filled_by(303, i => step_on(2, 9 + i, 40, WaterDegrees(28 - i / 14)))
-  tab = open_saved(SavedPour { ..cooled(:spring), plan: plan_of(steps) })
+  var pour = fresh_pour(blankets: 3, flow: 40)
+  expect pour.set_plan(plan_of(steps))
+  tab = open_pour(pour)
   expect steps_of(tab).size == 25
   tab.click(css(".water-plan button", text: "13"))
   expect steps_of(tab).last() == "Day 14, 23:00: 40 L/min, 7 °C"

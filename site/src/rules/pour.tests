@@ -1,16 +1,12 @@
 import ./clock { day, hour }
-import ./fixtures { plan_of, step_on }
+import ./fixtures { finished, fresh_pour, plan_of, step_on }
 import ./forecast
 import ./logbook { Tally }
 import ./model { WaterDegrees }
 
-fn spring() -> Pour { Pour(:spring, Limits {}) }
-
 // Two blankets, and water that's made colder each day, keep a spring pour within its limits.
-pub fn well_kept() -> Pour {
-  var pour = spring()
-  pour.apply(:set_blankets(2))
-  pour.apply(:set_flow(40))
+fn well_kept() -> Pour {
+  var pour = fresh_pour(blankets: 2, flow: 40)
   for (days, water) in [(4, 24), (5, 20), (6, 16), (7, 12)] {
     pour.run_until(days * day)
     pour.apply(:set_water(WaterDegrees(water)))
@@ -19,11 +15,7 @@ pub fn well_kept() -> Pour {
   pour
 }
 
-fn earliest(pour: Pour) -> Int {
-  var search = pour.start_search()
-  while search.progress == :testing { search.go_on(1000) }
-  search.model.minute
-}
+fn earliest(pour: Pour) -> Int { finished(pour.start_search()).model.minute }
 
 test "every job is handed over at eight on day 2, with a clean logbook" {
   pour = Pour(each(Job.spring, Job.winter, Job.summer), Limits {})
@@ -31,7 +23,7 @@ test "every job is handed over at eight on day 2, with a clean logbook" {
 }
 
 test "what was forecast is exactly what happens" {
-  var pour = spring()
+  var pour = fresh_pour()
   pour.apply(:bring_cold_night)
   expected = forecast.forecast(pour.model)
   pour.run_until(5 * day)
@@ -76,7 +68,7 @@ test "trouble or a tighter limit takes the advice back at once" {
 }
 
 test "a sensor's gap lasts from its failure to its repair, and earns no maturity" {
-  var pour = spring()
+  var pour = fresh_pour()
   before = pour.logbook.maturity
   pour.apply(:fail_sensor(:top))
   pour.run_until(handover + 2 * hour)
@@ -89,7 +81,7 @@ test "a sensor's gap lasts from its failure to its repair, and earns no maturity
 }
 
 test "a cold night can be called off until it begins, and another brought on when it's over" {
-  var pour = spring()
+  var pour = fresh_pour()
   pour.apply(:bring_cold_night)
   pour.apply(:call_off_cold_night)
   expect pour.coming_cold_night() is none
@@ -103,7 +95,7 @@ test "a cold night can be called off until it begins, and another brought on whe
 }
 
 test "the diary leaves out a repeat, and all but the end of a slider's drag" {
-  var pour = spring()
+  var pour = fresh_pour()
   for command in [Command.fail_pump, :fail_pump, :set_flow(25), :set_flow(30), :set_water(20)] {
     pour.apply(command)
   }
@@ -112,7 +104,7 @@ test "the diary leaves out a repeat, and all but the end of a slider's drag" {
 }
 
 test "nothing but the limits changes once the watch is over" {
-  var pour = spring()
+  var pour = fresh_pour()
   pour.run_until(20 * day)
   pour.apply(:set_blankets(3))
   expect pour.minute() == 14 * day and pour.model.conditions.blankets == 1 and pour.diary.is_empty()
@@ -121,7 +113,7 @@ test "nothing but the limits changes once the watch is over" {
 }
 
 test "each change of limits has its own row, even in one minute, and the same limits have none" {
-  var pour = spring()
+  var pour = fresh_pour()
   changes = [Command.set_limits(Limits { spread: 27 }), :set_limits(Limits {})]
   for command in [changes[1], changes[0], changes[0], changes[1]] { pour.apply(command) }
   expect pour.diary.map(entry => entry.command) == changes
@@ -140,9 +132,7 @@ fn coldest_safe_water(pour: Pour) -> WaterDegrees {
 
 test "every job can be uncovered by day 13 with no breach" {
   set_time_limit(120s)
-  var pour = Pour(each(Job.spring, Job.winter, Job.summer), Limits {})
-  pour.apply(:set_blankets(3))
-  pour.apply(:set_flow(40))
+  var pour = fresh_pour(each(Job.spring, Job.winter, Job.summer), blankets: 3, flow: 40)
   while pour.advice() != :uncover and pour.minute() < 13 * day {
     pour.apply(:set_water(coldest_safe_water(pour)))
     pour.run_until(pour.minute() + 12 * hour)
@@ -155,7 +145,7 @@ test "every job can be uncovered by day 13 with no breach" {
 }
 
 test "a second sensor's failure or repair leaves the first one failed" {
-  var pour = spring()
+  var pour = fresh_pour()
   pour.apply(:fail_sensor(:top))
   for command in [Command.fail_sensor(:pipe), :repair_sensor(:pipe)] {
     pour.apply(command)
@@ -169,7 +159,7 @@ test "a second sensor's failure or repair leaves the first one failed" {
 
 test "the search goes by her limits, and by the maturity that a gap has held back" {
   set_time_limit(120s)
-  var pour = spring()
+  var pour = fresh_pour()
   pour.apply(:set_limits(Limits { spread: 40, strength: 30 }))
   without_gap = earliest(pour)
   pour.apply(:fail_sensor(:side))
@@ -184,7 +174,7 @@ test "the search goes by her limits, and by the maturity that a gap has held bac
 }
 
 test "each step gets one row at its time, even if it changes nothing, and editing the plan gets none" {
-  var pour = spring()
+  var pour = fresh_pour()
   expect pour.set_plan(plan_of([step_on(2, 9, 20, 28), step_on(14, 23, 0, 5)]))
   expect pour.diary.is_empty()
   pour.run_until(handover + hour)
@@ -196,7 +186,7 @@ test "each step gets one row at its time, even if it changes nothing, and editin
 }
 
 test "a plan with a step that isn't later than now is refused" {
-  var pour = spring()
+  var pour = fresh_pour()
   expect pour.set_plan(plan_of([step_on(3, 8, 40, 24)]))
   before = copy pour
   expect not pour.set_plan(plan_of([step_on(2, each(7, 8), 40, 24), step_on(5, 8, 40, 20)]))
@@ -204,7 +194,7 @@ test "a plan with a step that isn't later than now is refused" {
 }
 
 test "no command touches the plan" (commands: List<Command>) {
-  var pour = spring()
+  var pour = fresh_pour()
   planned = plan_of([step_on(3, 8, 40, 24)])
   expect pour.set_plan(planned)
   for command in commands { pour.apply(command) }

@@ -1,6 +1,6 @@
 import ./clock
 import ./commands { Command }
-import ./fixtures { minute_of, on_day, plan_of, step_on }
+import ./fixtures { fresh_pour, minute_of, on_day, plan_of, step_on }
 import ./forecast
 import ./model { LitersAMinute, WaterDegrees }
 import ./plan { StepTime, WaterStep }
@@ -32,7 +32,7 @@ test "a pour that's saved and restored has the same readings, settings and logbo
   moves: List<(Wait, Command)>,
 ) {
   set_time_limit(120s)
-  var pour = Pour(job, Limits {})
+  var pour = fresh_pour(job)
   for (wait, command) in moves {
     pour.apply(command)
     pour.run_until(pour.minute() + wait.minutes)
@@ -78,7 +78,7 @@ test "an entry from before the handover happens at the handover" {
 }
 
 test "a slider that's dragged back to where it began keeps its row in the diary after a reload" {
-  var pour = Pour(:spring, Limits {})
+  var pour = fresh_pour()
   for command in [Command.set_water(24), :set_flow(25), :set_flow(20), :set_water(22)] {
     pour.apply(command)
   }
@@ -140,7 +140,7 @@ test "a plan gives the readings that were forecast, and that the sliders would, 
   pauses: [Wait; 3],
 ) {
   set_time_limit(240s)
-  var by_hand = Pour(job, Limits {}), steps = List<WaterStep>()
+  var by_hand = fresh_pour(job), steps = List<WaterStep>()
   for command in trouble { by_hand.apply(command) }
   var planned = copy by_hand
   for (wait, flow, water) in settings {

@@ -1,14 +1,7 @@
 import ./clock { end_of_watch }
-import ./fixtures { minute_of, plan_of, step_on }
+import ./fixtures { finished, fresh_pour, minute_of, plan_of, step_on }
 import ./jobs { Job }
 import ./model { Blankets, LitersAMinute }
-
-fn prepared(job: Job, blankets: Blankets, flow: LitersAMinute, limits: Limits) -> Pour {
-  var pour = Pour(job, limits)
-  pour.apply(:set_blankets(blankets))
-  pour.apply(:set_flow(flow))
-  pour
-}
 
 fn suggested(pour: Pour) -> Model? {
   var suggestion = Suggestion(pour)
@@ -17,8 +10,7 @@ fn suggested(pour: Pour) -> Model? {
 }
 
 fn earliest_time(model: Model, pour: Pour) -> Int? {
-  var search = Search(model, pour.logbook.maturity, pour.limits())
-  while search.progress == :testing { search.go_on(1000) }
+  search = finished(Search(model, pour.logbook.maturity, pour.limits()))
   if search.progress == :found { search.model.minute } else { none }
 }
 
@@ -81,7 +73,7 @@ table Scene | job: Job | blankets: Blankets | flow: LitersAMinute | day: Int | t
 }
 
 fn pour_in(scene: Scene) -> Pour {
-  var pour = prepared(scene.job, scene.blankets, scene.flow, scene.limits)
+  var pour = fresh_pour(scene.job, scene.blankets, scene.flow, scene.limits)
   pour.run_until(minute_of(scene.day, scene.time))
   if scene is :cold_night | :bitter_night { pour.apply(:bring_cold_night) }
   expect pour.set_plan(plan_of([step_on(14, 20, 7, 40)]))
@@ -110,7 +102,7 @@ test "a suggestion is what the rules give, and keeps the limits whether she unco
 
 test "a suggestion can cost time where strength holds her up" {
   set_time_limit(120s)
-  pour = prepared(:spring, 3, 40, Limits { spread: 40 })
+  pour = fresh_pour(blankets: 3, flow: 40, limits: Limits { spread: 40 })
   expect first_breach(pour.model, pour.limits()) is none
   expect suggested(pour) is some(model)
     and earliest_time(model, pour) is some(with_plan)

@@ -1,4 +1,5 @@
 import ./clock { day }
+import ./fixtures { finished }
 import ./model { Conditions }
 
 // A spring pour that has been cooled hard, and its maturity.
@@ -18,11 +19,9 @@ fn obstacle_at(minute: Int, limits: Limits) -> Obstacle? {
   obstacle(model, maturity, limits)
 }
 
-fn finished_search(limits: Limits) -> Search {
+fn search_from_day_5(limits: Limits) -> Search {
   (model, maturity) = cooled_until(4 * day)
-  var search = Search(model, maturity, limits)
-  while search.progress == :testing { search.go_on(100) }
-  search
+  finished(Search(model, maturity, limits))
 }
 
 test "young concrete is too weak, then too hot inside, and at last ready" {
@@ -41,13 +40,13 @@ test "a breach that's many days off still stands in the way" {
 
 test "the search finds a time that's ready, when the step before it isn't" {
   limits = each(Limits {}, Limits { strength: 42 })
-  search = finished_search(limits)
+  search = search_from_day_5(limits)
   expect search.progress == :found
   expect obstacle_at(search.model.minute, limits) is none
   expect obstacle_at(search.model.minute - clock.step, limits) is not none
 }
 
 test "the search gives up at the end of the watch" {
-  search = finished_search(Limits { strength: 50 })
+  search = search_from_day_5(Limits { strength: 50 })
   expect search.progress == :out_of_time and search.model.minute == 14 * day
 }

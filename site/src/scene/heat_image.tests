@@ -1,10 +1,9 @@
-import ../rules/limits { Limits }
-import ../rules/pour { Pour }
+import ../rules/fixtures { fresh_pour }
 
 expect color_of(-20.0) == scale[0] and color_of(50.0) == scale[5] and color_of(95.0) == scale[8]
 
 test "the pixel at each node has the color of that node's temperature" {
-  slab = Pour(:spring, Limits {}).model.slab
+  slab = fresh_pour().model.slab
   bytes = pixels(slab)
   for row in 0..base_row {
     for column in 0..side_column {

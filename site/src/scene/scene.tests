@@ -1,7 +1,6 @@
 import test_tabs { BrowserTab, css, open_tab, wait }
 import ../helpers { pass_hours }
-import ../rules/fixtures { minute_of }
-import ../rules/limits { Limits }
+import ../rules/fixtures { fresh_pour, minute_of }
 import ../rules/pour { Pour }
 import ../rules/slab { Node }
 import ./heat_image { color_of }
@@ -31,11 +30,11 @@ fn expect_heat_of(tab: BrowserTab, pour: Pour) {
 test "the heat map shows the slab's temperatures, and follows a new pour and the clock" {
   set_time_limit(120s)
   tab = open_tab("/")
-  expect_heat_of(tab, Pour(:spring, Limits {}))
+  expect_heat_of(tab, fresh_pour())
 
   tab.click("New pour")
   tab.click("Winter pour")
-  var pour = Pour(:winter, Limits {})
+  var pour = fresh_pour(:winter)
   expect_heat_of(tab, pour)
   pass_hours(tab, 4)
   pour.run_until(minute_of(2, "12:00"))
