@@ -1,5 +1,5 @@
 import test_tabs { BrowserTab, css, open_tab, role, wait }
-import ./helpers { open_saved, pass_hours }
+import ./helpers { open_saved, pass_hours, set_limit }
 import ./rules/fixtures { fresh_pour, minute_of, on_day }
 import ./rules/forecast
 import ./rules/saving { SavedPour }
@@ -25,8 +25,7 @@ test "a reload brings back the pour as it was" {
   tab = open_tab("/")
   tab.click("Lay a blanket")
   tab.click("Side sensor failure")
-  tab.type("Hottest, °C", "65")
-  tab.click("Apply limits")
+  set_limit(tab, "Hottest, °C", "65")
   tab.click("+1 h")
   before = tab.screen()
   tab.reload()
@@ -39,8 +38,7 @@ test "a failure or a limit is kept by a reload, though the clock hasn't moved si
   tab.click("Top sensor failure")
   tab.reload()
   expect tab.is_visible("No signal from Top.")
-  tab.type("Largest spread, °C", "25")
-  tab.click("Apply limits")
+  set_limit(tab, "Largest spread, °C", "25")
   tab.reload()
   expect tab.is_visible("Spread ≤ 25")
 }
@@ -119,8 +117,7 @@ test "each promise about bare concrete names the last day that the forecast cove
 test "closing the tab loses neither the pour nor her limits" {
   set_time_limit(120s)
   tab = open_tab("/")
-  tab.type("Largest spread, °C", "18")
-  tab.click("Apply limits")
+  set_limit(tab, "Largest spread, °C", "18")
   tab.click("Top sensor failure")
   tab.click("+1 h")
   tab.close()
@@ -138,10 +135,7 @@ test "each open tab keeps its own pour, and a new tab takes up the one that was 
   first.click("+1 h")
   match each("command", "limits", "clock", "new pour") {
     "command" => second.click("Lay a blanket")
-    "limits" => {
-      second.type("Hottest, °C", "65")
-      second.click("Apply limits")
-    }
+    "limits" => set_limit(second, "Hottest, °C", "65")
     "clock" => pass_hours(second, 2)
     else => {
       second.click("New pour")

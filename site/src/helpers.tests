@@ -1,6 +1,7 @@
 // What the page tests share.
 import json
-import test_tabs { BrowserTab, becomes_true, css, open_blank_tab, open_tab }
+import test_tabs { BrowserTab, becomes_true, css, open_blank_tab, open_tab, role }
+import ./rules/fixtures { minute_of }
 import ./rules/pour { Pour }
 import ./rules/saving { SavedPour }
 import ./rules/sensors { Sensor }
@@ -23,6 +24,38 @@ pub fn set_limit(tab: BrowserTab, label: Str, number: Str) {
   tab.click("Apply limits")
 }
 
+pub fn uncover_anyway(tab: BrowserTab) {
+  tab.click("Lift a blanket")
+  tab.click("Uncover anyway")
+}
+
+// Waits until it's done, or has a question.
+pub fn suggest(tab: BrowserTab) {
+  tab.click("Suggest a plan")
+  expect becomes_true(
+    60s,
+    () => tab.count(role(:dialog)) > 0 or not tab.is_visible("Working out a plan…"),
+  )
+}
+
+// The charts span 17 days, and take the nearest whole hour.
+pub fn point_at_time(tab: BrowserTab, minute: Int) {
+  width = tab.bounding_box(css(".plots")).width
+  tab.point_at(css(".plots"), width * F64(minute) / F64(minute_of(17, "24:00")), 60.0)
+}
+
+pub fn try_uncovering(tab: BrowserTab, minute: Int) {
+  point_at_time(tab, minute)
+  tab.pointer_down()
+  tab.pointer_up()
+}
+
+// `is_failing` is of both the line and its caption.
+pub fn expect_trial(tab: BrowserTab, caption: Str, is_failing: Bool) {
+  expect tab.texts(css(".caption .trial")) == ["If uncovered on {caption}"]
+  expect tab.count(css(".trial.fails")) == if is_failing { 2 } else { 0 }
+}
+
 // The diary's cells, newest row first.
 pub fn diary_of(tab: BrowserTab) -> List<Text> {
   tab.click("Diary")
@@ -33,13 +66,15 @@ pub fn wait_for_search(tab: BrowserTab) {
   expect becomes_true(60s, () => tab.count(css(".earliest[aria-busy=true]")) == 0)
 }
 
-// Opens the page on a pour that's further on.
-pub fn open_saved(saved: SavedPour) -> BrowserTab {
+// Opens the page on whatever its tab has stored.
+pub fn open_stored(text: Str) -> BrowserTab {
   tab = open_tab("/")
-  tab.store(:tab, "pour", json.encode(saved), is_heard: false)
+  tab.store(:tab, "pour", text, is_heard: false)
   tab.reload()
   tab
 }
+
+pub fn open_saved(saved: SavedPour) -> BrowserTab { open_stored(json.encode(saved)) }
 
 pub fn open_pour(pour: Pour) -> BrowserTab { open_saved(saving.save(pour)) }
 

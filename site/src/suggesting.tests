@@ -1,6 +1,6 @@
-import test_tabs { BrowserTab, becomes_true, css, role, wait }
+import test_tabs { BrowserTab, css, wait }
 import ./helpers {
-  add_step, diary_of, earliest_of, open_pour, open_saved, set_limit, sliders_of, steps_of,
+  add_step, diary_of, earliest_of, open_pour, open_saved, set_limit, sliders_of, steps_of, suggest,
 }
 import ./rules/fixtures { fresh_pour, minute_of }
 
@@ -10,12 +10,6 @@ const button = "Suggest a plan"
 const working = "Working out a plan…"
 const no_water = "No water temperature keeps your limits with these blankets and this flow."
 const dropped = "No plan was suggested, since the pour changed meanwhile."
-
-// Waits until it's done, or has a question.
-pub fn suggest(tab: BrowserTab) {
-  tab.click(button)
-  expect becomes_true(60s, () => tab.count(role(:dialog)) > 0 or not tab.is_visible(working))
-}
 
 fn mornings(steps: [(Int, Int, Int)]) -> List<Text> {
   steps.map(((day, flow, water)) => "Day {day}, 08:00: {flow} L/min, {water} °C")

@@ -1,6 +1,7 @@
 import test_tabs { BrowserTab, css, open_tab }
 import ../helpers {
-  add_step, at_time, in_degrees, open_pour, open_saved, pass_hours, set_limit, wait_for_search,
+  add_step, at_time, expect_trial, in_degrees, open_pour, open_saved, pass_hours, point_at_time,
+  set_limit, try_uncovering, wait_for_search,
 }
 import ../rules/fixtures { fresh_pour, minute_of, on_day }
 import ../rules/limits { Limits }
@@ -49,20 +50,15 @@ test "a gap breaks the lines that depend on its sensor, and is shaded" {
   expect tab.attribute(band, "x") == "1920" and tab.attribute(band, "width") == "120"
 }
 
-fn point_at_hour(tab: BrowserTab, hours: Int) {
-  width = tab.bounding_box(css(".plots")).width
-  tab.point_at(css(".plots"), width * F64(hours) / (17.0 * 24.0), 60.0)
-}
-
 test "pointing at an hour gives its readings, from the record or the forecast" {
   tab = open_tab("/")
-  point_at_hour(tab, 32)
+  point_at_time(tab, minute_of(2, "08:00"))
   expect tab.texts(css(".plots .key b")) == ["54.5", "41.8", "39.6", "41.9", "11.7", "28.0", "14.9"]
   expect tab.texts(css(".when")) == ["Day 2, 08:00"]
 
   var pour = fresh_pour()
   pour.run_until(minute_of(5, "04:00"))
-  point_at_hour(tab, 100)
+  point_at_time(tab, minute_of(5, "04:00"))
   expect tab.texts(css(".when")) == ["Day 5, 04:00 (forecast)"]
   expect "{tab.texts(css(".plots .key b"))[0]} °C" == in_degrees(pour.model.temperatures().core)
   tab.hover("Run")
@@ -73,9 +69,7 @@ test "a click tries uncovering at that time, without touching the real blankets"
   set_time_limit(120s)
   tab = open_pour(fresh_pour(blankets: 3))
   wait_for_search(tab)
-  point_at_hour(tab, 120)
-  tab.pointer_down()
-  tab.pointer_up()
+  try_uncovering(tab, minute_of(6, "00:00"))
 
   var pour = fresh_pour(blankets: 3)
   pour.run_until(minute_of(6, "00:00"))
@@ -107,14 +101,11 @@ test "the trial goes back to the earliest time when it's cleared, and is withhel
 test "a trial is judged by her limits" {
   set_time_limit(120s)
   tab = open_tab("/")
-  point_at_hour(tab, 334)
-  tab.pointer_down()
-  tab.pointer_up()
+  try_uncovering(tab, minute_of(14, "22:00"))
   expect tab.is_visible(
     "If uncovered on Day 14, 22:00: within the temperature limits through day 17."
   )
-  tab.type("Largest spread, °C", "19")
-  tab.click("Apply limits")
+  set_limit(tab, "Largest spread, °C", "19")
   expect tab.has_text(css(".caption"), "If uncovered on Day 14, 22:00: spread over 19 °C by")
 }
 
@@ -132,10 +123,8 @@ test "a trial is dropped once its time has gone by" {
 test "uncovering can be tried in the last hour of the watch, but not at its end" {
   set_time_limit(120s)
   tab = open_tab("/")
-  for hours in [335, 336] {
-    point_at_hour(tab, hours)
-    tab.pointer_down()
-    tab.pointer_up()
+  for time in ["23:00", "24:00"] {
+    try_uncovering(tab, minute_of(14, time))
     expect tab.has_text(css(".caption"), "If uncovered on Day 14, 23:00")
   }
 }
@@ -161,7 +150,7 @@ test "the keyboard reaches each hour on either side of now, and reads what a poi
   tab = open_tab("/")
   readout = css(".plots header")
   for hours_on in [-3, -2, -1, 1, 2, 3] {
-    point_at_hour(tab, 32 + hours_on)
+    point_at_time(tab, minute_of(2, "08:00") + hours_on * 60)
     by_pointer = tab.texts(readout)
     tab.hover("Run")
     for _ in 0..hours_on.abs() {
@@ -170,18 +159,6 @@ test "the keyboard reaches each hour on either side of now, and reads what a poi
 
     expect tab.texts(readout) == by_pointer
   }
-}
-
-pub fn try_hour(tab: BrowserTab, hours: Int) {
-  point_at_hour(tab, hours)
-  tab.pointer_down()
-  tab.pointer_up()
-}
-
-// `is_failing` is of both the line and its caption.
-pub fn expect_trial(tab: BrowserTab, caption: Str, is_failing: Bool) {
-  expect tab.texts(css(".caption .trial")) == ["If uncovered on {caption}"]
-  expect tab.count(css(".trial.fails")) == if is_failing { 2 } else { 0 }
 }
 
 test "a trial fails if the concrete would be too weak by its time, wherever the clock is" {
@@ -196,18 +173,18 @@ test "a trial fails if the concrete would be too weak by its time, wherever the 
   pass_hours(tab, each(0, 5))
   cool = "within the temperature limits through day 17"
   weak = "{cool}, but the weakest concrete would have"
-  try_hour(tab, 7 * 24 + 12)
+  try_uncovering(tab, minute_of(8, "12:00"))
   expect_trial(tab, "Day 8, 12:00: {weak} 44.5 MPa, and needs 45.", true)
-  try_hour(tab, 7 * 24 + 20)
+  try_uncovering(tab, minute_of(8, "20:00"))
   expect_trial(tab, "Day 8, 20:00: {weak} 44.9 MPa, and needs 45.", true)
-  try_hour(tab, 7 * 24 + 21)
+  try_uncovering(tab, minute_of(8, "21:00"))
   expect_trial(tab, "Day 8, 21:00: {cool}.", false)
 }
 
 test "a trial that's both too weak and too uneven names only the temperature" {
   set_time_limit(120s)
   tab = open_tab("/")
-  try_hour(tab, 33)
+  try_uncovering(tab, minute_of(2, "09:00"))
   var pour = fresh_pour()
   pour.run_until(minute_of(2, "09:00"))
   expect pour.advice() == :keep_covered(:too_weak)
@@ -227,9 +204,9 @@ test "a trial goes by the maturity that a gap has held back, and passes when the
   var pour = saving.restore(saved)
   while pour.advice() != :uncover { pour.run_until(pour.minute() + 60) }
   tab = open_saved(saved)
-  try_hour(tab, pour.minute() / 60 - 1)
+  try_uncovering(tab, pour.minute() - 60)
   expect tab.has_text(css(".caption .fails"), "but the weakest concrete would have 24.")
-  try_hour(tab, pour.minute() / 60)
+  try_uncovering(tab, pour.minute())
   expect_trial(
     tab,
     "{at_time(pour.minute())}: within the temperature limits through day 17.",

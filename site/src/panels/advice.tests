@@ -1,8 +1,8 @@
 import test_tabs { BrowserTab, becomes_true, css, open_tab, role, wait }
-import ../charts/charts { expect_trial, try_hour }
 import ../helpers {
-  add_step, at_time, diary_of, earliest_of, expect_readings, open_on_phone, open_pour, open_saved,
-  pass_hours, sliders_of, steps_of, wait_for_search,
+  add_step, at_time, diary_of, earliest_of, expect_readings, expect_trial, open_on_phone, open_pour,
+  open_saved, pass_hours, set_limit, sliders_of, steps_of, try_uncovering, uncover_anyway,
+  wait_for_search,
 }
 import ../rules/fixtures { fresh_pour, minute_of, on_day }
 import ../rules/limits { Limits }
@@ -79,8 +79,7 @@ test "a double click on a skip stops at the breach, and a click a second later g
 
   tab.click("New pour")
   tab.click("Spring pour")
-  tab.click("Lift a blanket")
-  tab.click("Uncover anyway")
+  uncover_anyway(tab)
   wait(1s)
   tab.double_click("Skip to the end")
   expect tab.texts(role(:timer)) == ["Day 2, 09:30"]
@@ -157,8 +156,7 @@ test "lifting the last blanket against the advice pauses the clock and asks firs
   expect tab.has_text(role(:dialog), "The weakest concrete has 13.")
   tab.press("escape")
   expect tab.is_visible("1 blanket") and tab.is_visible("Run")
-  tab.click("Lift a blanket")
-  tab.click("Uncover anyway")
+  uncover_anyway(tab)
   expect tab.is_visible("No blankets") and tab.is_disabled("Lift a blanket")
   expect tab.has_text(css(".advice"), "won't stay within your limits")
 }
@@ -167,8 +165,7 @@ test "a running clock stops once when it's time to uncover, and can be run on" {
   set_time_limit(120s)
   tab = open_pour(fresh_pour(blankets: 3))
   wait_for_search(tab)
-  tab.type("Largest spread, °C", "40")
-  tab.click("Apply limits")
+  set_limit(tab, "Largest spread, °C", "40")
   var pour = fresh_pour(blankets: 3)
   pour.apply(:set_limits(Limits { spread: 40 }))
   while pour.advice() != :uncover { pour.step() }
@@ -235,8 +232,7 @@ test "bare concrete is said to stay within limits only while its forecast does" 
   tab = open_saved(SavedPour { minute: minute_of(14, "20:00") })
   tab.click("Lift all the blankets")
   expect tab.has_text(css(".advice"), "is forecast to stay within your limits")
-  tab.type("Largest spread, °C", "19")
-  tab.click("Apply limits")
+  set_limit(tab, "Largest spread, °C", "19")
   expect tab.has_text(css(".advice"), "won't stay within your limits")
 }
 
@@ -302,9 +298,9 @@ fn open_with_three_steps() -> BrowserTab {
 test "the earliest time and the trial follow the plan, and skipping ahead takes every step" {
   set_time_limit(240s)
   tab = open_with_three_steps()
-  try_hour(tab, 8 * 24 + 19)
+  try_uncovering(tab, minute_of(9, "19:00"))
   expect_trial(tab, "Day 9, 19:00: spread over 20 °C by Day 10, 06:00.", true)
-  try_hour(tab, 8 * 24 + 20)
+  try_uncovering(tab, minute_of(9, "20:00"))
   expect_trial(tab, "Day 9, 20:00: within the temperature limits through day 17.", false)
 
   tab.reload()

@@ -1,6 +1,8 @@
 import random
-import test_tabs { BrowserTab, becomes_true, css, open_tab, role, wait }
-import ../helpers { in_degrees, open_pour, open_saved, pass_hours, set_limit, wait_for_search }
+import test_tabs { BrowserTab, css, open_tab, role, wait }
+import ../helpers {
+  in_degrees, open_pour, open_saved, pass_hours, set_limit, suggest, wait_for_search,
+}
 import ../rules/commands { DiaryEntry }
 import ../rules/fixtures { fresh_pour, minute_of, on_day }
 import ../rules/saving { SavedPour }
@@ -85,8 +87,7 @@ test "new limits judge every day again, and neither they nor a reload change a t
 test "a whole watch has fourteen days, which new limits judge again and a new pour replaces" {
   set_time_limit(240s)
   tab = open_pour(fresh_pour(blankets: 3, flow: 40))
-  tab.click("Suggest a plan")
-  expect becomes_true(60s, () => not tab.is_visible("Working out a plan…"))
+  suggest(tab)
   wait_for_search(tab)
   tab.click("Skip ahead")
   expect tab.texts(role(:timer)) == ["Day 9, 01:00"]

@@ -1,5 +1,5 @@
 import test_tabs { css, open_tab }
-import ../helpers { wait_for_search }
+import ../helpers { set_limit, wait_for_search }
 
 with test_tabs
 
@@ -35,8 +35,7 @@ test "the earliest time is searched for again under new limits" {
   set_time_limit(120s)
   tab = open_tab("/")
   wait_for_search(tab)
-  tab.type("Largest spread, °C", "15")
-  tab.click("Apply limits")
+  set_limit(tab, "Largest spread, °C", "15")
   wait_for_search(tab)
   expect tab.texts(css(".earliest b")) == ["None by the end of day 14"]
 }

@@ -1,5 +1,5 @@
 import test_tabs { css, open_tab }
-import ../helpers { at_time, open_saved, pass_hours }
+import ../helpers { at_time, open_saved, pass_hours, set_limit }
 import ../rules/fixtures { fresh_pour, minute_of, on_day }
 import ../rules/saving { SavedPour }
 
@@ -32,15 +32,13 @@ test "minutes with a failed sensor are listed as gaps, and no limits make them c
   ]
   expect tab.texts(cells) == gaps and tab.texts(tally) == ["1,980 min", "0 min", "180 min"]
 
-  tab.type("Largest spread, °C", "40")
-  tab.click("Apply limits")
+  set_limit(tab, "Largest spread, °C", "40")
   expect tab.texts(cells) == gaps and tab.texts(tally) == ["1,980 min", "0 min", "180 min"]
 }
 
 test "a tighter limit turns past minutes into a breach" {
   tab = open_tab("/")
-  tab.type("Hottest, °C", "50")
-  tab.click("Apply limits")
+  set_limit(tab, "Hottest, °C", "50")
   minutes = 15 * fresh_pour().history.count(point => (point.sample.core else 0) > 500)
   expect tab.texts(cells)
     == [at_time(1920 - minutes), "Day 2, 08:00", "{minutes}", "Breach: hottest over 50 °C"]
@@ -65,8 +63,7 @@ test "a breach during a gap is listed as a gap that names the breach" {
   tab = open_tab("/")
   tab.click("Top sensor failure")
   pass_hours(tab, 1)
-  tab.type("Hottest, °C", "50")
-  tab.click("Apply limits")
+  set_limit(tab, "Hottest, °C", "50")
   expect tab.texts(cells)[..4]
     == ["Day 2, 08:00", "Day 2, 09:00", "60", "Gap: no signal from Top; hottest over 50 °C"]
 }

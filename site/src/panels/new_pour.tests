@@ -8,8 +8,7 @@ with test_tabs
 test "a new pour starts at the handover with a clean logbook, and keeps the limits" {
   set_time_limit(120s)
   tab = open_tab("/")
-  tab.type("Largest spread, °C", "25")
-  tab.click("Apply limits")
+  set_limit(tab, "Largest spread, °C", "25")
   tab.click("Top sensor failure")
   pass_hours(tab, 1)
   tab.click("Run")

@@ -1,6 +1,8 @@
 import random
 import test_tabs { BrowserTab, becomes_true, css, open_tab }
-import ../helpers { at_time, diary_of, in_degrees, open_saved, pass_hours, set_limit }
+import ../helpers {
+  at_time, diary_of, in_degrees, open_saved, open_stored, pass_hours, set_limit, uncover_anyway,
+}
 import ../rules/commands { DiaryEntry }
 import ../rules/fixtures { fresh_pour, minute_of, on_day }
 import ../rules/jobs { Job }
@@ -185,9 +187,7 @@ test "a pour that was saved with no changes of limits has had its limits from th
   set_time_limit(120s)
   saved = `{"job":"spring","limits":{"hottest":70,"spread":25,"coolest":2,"strength":25},`
     + `"minute":20160,"diary":[{"minute":20145,"command":{"set_flow":25}}]}`
-  tab = open_tab("/")
-  tab.store(:tab, "pour", saved, is_heard: false)
-  tab.reload()
+  tab = open_stored(saved)
   expect_record(tab, ["17,535", "2,625", "0"], "The limits were broken", none)
   set_limit(tab, spread_field, "27")
   expect_record(tab, ["20,160", "0", "0"], "Earlier limits were broken", "2,625")
@@ -215,11 +215,6 @@ fn open_loose_summer() -> BrowserTab {
   tab = open_saved(SavedPour { job: :summer })
   set_limit(tab, spread_field, "40")
   tab
-}
-
-fn uncover_anyway(tab: BrowserTab) {
-  tab.click("Lift a blanket")
-  tab.click("Uncover anyway")
 }
 
 // Oldest first.
@@ -274,9 +269,7 @@ test "a save from before weak uncoverings were named opens, and names its own" {
   set_time_limit(120s)
   saved = `{"job":"summer","limits":{"hottest":70,"spread":40,"coolest":2,"strength":25},`
     + `"minute":20160,"diary":[{"minute":1920,"command":{"set_blankets":0}}]}`
-  tab = open_tab("/")
-  tab.store(:tab, "pour", saved, is_heard: false)
-  tab.reload()
+  tab = open_stored(saved)
   expect uncoverings_in_report(tab) == [Text(weak_at_handover)]
 }
 

@@ -1,7 +1,6 @@
 import test_tabs { css, open_tab, role, wait }
-import ../helpers { at_time, open_pour, pass_hours, wait_for_search }
+import ../helpers { at_time, open_pour, pass_hours, set_limit, suggest, wait_for_search }
 import ../rules/fixtures { fresh_pour, minute_of }
-import ../suggesting { suggest }
 
 with test_tabs
 
@@ -71,8 +70,7 @@ test "the forecast's warning goes by her limits, and ends when the breach is ove
 
   tab = open_pour(fresh_pour(blankets: 3))
   wait_for_search(tab)
-  tab.type("Hottest, °C", "58")
-  tab.click("Apply limits")
+  set_limit(tab, "Hottest, °C", "58")
   expect tab.is_visible("Forecast: hottest over 58 °C by {at_time(pour.minute())}.")
   wait_for_search(tab)
   tab.click("Skip ahead")
@@ -86,8 +84,7 @@ test "more cooling isn't hinted when the water is at its fastest and coldest" {
   set_time_limit(120s)
   tab = open_pour(fresh_pour(blankets: 3))
   wait_for_search(tab)
-  tab.type("Hottest, °C", "50")
-  tab.click("Apply limits")
+  set_limit(tab, "Hottest, °C", "50")
   tab.type("Water flow", "40")
   expect tab.is_visible("Try more or colder water.")
   tab.type("Water temperature", "5")

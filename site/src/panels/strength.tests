@@ -1,5 +1,5 @@
 import test_tabs { css, open_tab }
-import ../helpers { pass_hours }
+import ../helpers { pass_hours, set_limit }
 import ../rules/fixtures { fresh_pour }
 import ../rules/sensors { Sensor }
 
@@ -31,8 +31,7 @@ test "a failed sensor's maturity stands still while the others grow" {
 
 test "only the sensors that have the strength that's needed are marked as enough" {
   tab = open_tab("/")
-  tab.type("Strength needed, MPa", "15")
-  tab.click("Apply limits")
+  set_limit(tab, "Strength needed, MPa", "15")
   strong = tab.texts(css(".bar")).filter(text => (text.cut(' ').0.to_float() else 0.0) >= 15.0)
   expect 0 < strong.size < 4 and tab.texts(css(".bar.enough")) == strong
 }
