@@ -1,6 +1,7 @@
-import test_tabs { BrowserTab, role, wait }
-import ./helpers { open_saved, set_limit }
-import ./rules/fixtures { minute_of, on_day }
+import test_tabs { BrowserTab, becomes_true, role, wait }
+import ./helpers { at_time, open_pour, open_saved, set_limit, wait_for_search }
+import ./rules/fixtures { fresh_pour, minute_of, on_day }
+import ./rules/limits { Limits }
 
 with test_tabs
 
@@ -41,6 +42,24 @@ test "the notice of a stop stays just as long as the pour is as it was then" {
   }
 
   expect tab.is_visible(ready_notice) == (deed == :just_looking)
+}
+
+test "a running clock stops once when it's time to uncover, and can be run on" {
+  set_time_limit(120s)
+  tab = open_pour(fresh_pour(blankets: 3))
+  wait_for_search(tab)
+  set_limit(tab, "Largest spread, °C", "40")
+  var alongside = fresh_pour(blankets: 3)
+  alongside.apply(:set_limits(Limits { spread: 40 }))
+  while alongside.advice() != :uncover { alongside.step() }
+
+  tab.set_frame_rate(4)
+  tab.click("12 h/s")
+  tab.click("Run")
+  expect becomes_true(20s, () => tab.is_visible("Stopped: it's ready to uncover."))
+  expect tab.texts(role(:timer)) == [at_time(alongside.minute())] and tab.is_visible("Run")
+  tab.click("+1 h")
+  expect tab.texts(role(:timer)) == [at_time(alongside.minute() + 60)]
 }
 
 fn running_from(start_from: SavedPour) -> BrowserTab {
