@@ -1,4 +1,5 @@
 import test_tabs { open_tab, role }
+import ./helpers { diary_of, open_finished }
 
 with test_tabs
 
@@ -20,4 +21,15 @@ test "a key that's typed in a field or at a question isn't a shortcut" {
   tab.press("b")
   tab.press("escape")
   expect tab.is_visible("1 blanket")
+}
+
+test "no key does anything once the watch is over" {
+  set_time_limit(120s)
+  tab = open_finished([])
+  for key in ["l", "b", "p", "h"] {
+    tab.press(key)
+    expect tab.count(role(:dialog)) == 0 and tab.is_visible("Run")
+  }
+
+  expect tab.texts(role(:timer)) == ["Day 14, 24:00"] and diary_of(tab).is_empty()
 }

@@ -66,6 +66,17 @@ test "a winter pour gets an earliest time, and its water stays on if it's never 
   expect earliest_of(tab) == "None by the end of day 14"
 }
 
+test "with a high coolest limit, a suggestion can leave no time to uncover" {
+  set_time_limit(240s)
+  tab = open_pour(fresh_pour(blankets: 3, flow: 40))
+  set_limit(tab, "Coolest, °C", "11")
+  expect earliest_of(tab) == "Day 13, 15:15"
+  suggest(tab)
+  expect sliders_of(tab) == "40 at 25" and earliest_of(tab) == "None by the end of day 14"
+  expect steps_of(tab)
+    == mornings([(3, 40, 24), (4, 40, 22), (5, 40, 18), (6, 40, 14), (7, 40, 9), (8, 40, 8)])
+}
+
 test "it asks before it replaces her plan, and keeps the water on while that saves time" {
   set_time_limit(240s)
   var pour = fresh_pour(:summer, blankets: 3, flow: 10)

@@ -1,5 +1,5 @@
 import test_tabs { css, open_tab }
-import ../helpers { set_limit, wait_for_search }
+import ../helpers { diary_of, set_limit, wait_for_search }
 
 with test_tabs
 
@@ -29,6 +29,31 @@ test "a limit that's blank, not a number or out of range is refused" {
     tab.press("enter")
     expect tab.texts(css(".figures dt"))[0] == "Spread ≤ 20"
   }
+}
+
+test "each limit takes both ends of its range, and stays as it was for a number past them" {
+  set_time_limit(120s)
+  (label, name, unit, default, lowest, highest) = each(
+    ("Largest spread, °C", "spread", "°C", 20, 5, 40),
+    ("Hottest, °C", "hottest", "°C", 70, 40, 90),
+    ("Coolest, °C", "coolest", "°C", 2, 0, 20),
+    ("Strength needed, MPa", "strength", "MPa", 25, 0, 50),
+  )
+
+  tab = open_tab("/")
+  for (taken, refused) in [(lowest, lowest - 1), (highest, highest + 1)] {
+    set_limit(tab, label, "{taken}")
+    set_limit(tab, label, "{refused}")
+    tab.reload()
+    expect tab.value(label) == "{taken}"
+  }
+
+  expect diary_of(tab) == [
+    "Day 2, 08:00",
+    "Changed the limits: {name} {lowest} to {highest} {unit}",
+    "Day 2, 08:00",
+    "Changed the limits: {name} {default} to {lowest} {unit}",
+  ]
 }
 
 test "the earliest time is searched for again under new limits" {

@@ -1,5 +1,5 @@
 import test_tabs { css, open_tab }
-import ../helpers { at_time, open_saved, pass_hours, set_limit }
+import ../helpers { at_time, diary_of, open_saved, pass_hours, set_limit }
 import ../rules/fixtures { fresh_pour, minute_of, on_day }
 import ../rules/saving { SavedPour }
 
@@ -56,6 +56,30 @@ test "the diary lists what was done, newest first" {
     "Day 2, 09:00", "The pump failed",
     "Day 2, 08:00", "Set the flow to 30 L/min",
     "Day 2, 08:00", "Changed to 2 blankets",
+  ]
+}
+
+test "the diary words each kind of trouble and its end, after a reload too" {
+  set_time_limit(120s)
+  tab = open_tab("/")
+  for button in ["Cold night", "Cold night", "Side sensor failure", "Pump failure", "+1 h"] {
+    tab.click(button)
+  }
+
+  for button in ["Side sensor failure", "Pump failure", "Lay a blanket", "Lift a blanket"] {
+    tab.click(button)
+  }
+
+  tab.reload()
+  expect diary_of(tab) == [
+    "Day 2, 09:00", "Changed to 1 blanket",
+    "Day 2, 09:00", "Changed to 2 blankets",
+    "Day 2, 09:00", "Repaired the pump",
+    "Day 2, 09:00", "Repaired the Side sensor",
+    "Day 2, 08:00", "The pump failed",
+    "Day 2, 08:00", "The Side sensor failed",
+    "Day 2, 08:00", "Called off the cold night",
+    "Day 2, 08:00", "Brought on a cold night",
   ]
 }
 

@@ -81,6 +81,14 @@ test "the largest spread counts what the working sensors recorded during a gap" 
     == "26.2 °C"
 }
 
+test "with Core out from the handover, the figures go by what was recorded" {
+  set_time_limit(120s)
+  tab = open_finished([on_day(2, "08:00", :fail_sensor(:core))])
+  expect tab.texts(css(".report h3")) == ["The record has gaps"]
+  expect tab.texts(css(".report dd"))
+    == ["Not yet", "54.5 °C", "14.9 °C", "16.1 MPa", "0 min", "12 d 16 h"]
+}
+
 test "the report gives today's three temperature limits" {
   set_time_limit(120s)
   tab = open_finished([])

@@ -1,5 +1,7 @@
 import test_tabs { css, open_tab, role, wait }
-import ../helpers { at_time, open_pour, pass_hours, set_limit, suggest, wait_for_search }
+import ../helpers {
+  at_time, open_pour, pass_hours, set_limit, suggest, uncover_anyway, wait_for_search,
+}
 import ../rules/fixtures { fresh_pour, minute_of }
 
 with test_tabs
@@ -124,6 +126,17 @@ test "once the limits are broken, the hint is just to repair the pump" {
   pass_hours(tab, 40)
   expect tab.texts(role(:timer)) == ["Day 4, 00:00"]
   expect tab.texts(heads_up) == ["Spread over 20 °C. Repair the pump."]
+}
+
+test "concrete that will be too cold gets a hint for a blanket, even while the pump is out" {
+  set_time_limit(120s)
+  tab = open_pour(fresh_pour(:winter))
+  tab.type("Largest spread, °C", "40")
+  set_limit(tab, "Coolest, °C", "20")
+  tab.click("Pump failure")
+  uncover_anyway(tab)
+  expect tab.texts(heads_up)
+    == ["Forecast: coolest under 20 °C by Day 2, 20:45. Try another blanket."]
 }
 
 test "the long hint fits, and the sliders stay where they are as the water makes it come and go" {

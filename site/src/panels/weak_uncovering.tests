@@ -2,9 +2,10 @@
 import random
 import test_tabs { BrowserTab, css }
 import ../helpers {
-  at_time, diary_of, open_saved, open_stored, pass_hours, set_limit, uncover_anyway,
+  at_time, diary_of, open_finished, open_pour, open_saved, open_stored, pass_hours, set_limit,
+  uncover_anyway,
 }
-import ../rules/fixtures { fresh_pour, minute_of }
+import ../rules/fixtures { fresh_pour, minute_of, on_day }
 import ../rules/jobs { Job }
 import ../rules/limits { Limits, StrengthLimit }
 import ../rules/saving { SavedPour }
@@ -67,6 +68,37 @@ test "each uncovering goes by the strength at its time, and the report names the
   expect uncoverings_in_diary(tab) == rows
   tab.click("Skip to the end")
   expect uncoverings_in_report(tab) == [Text(weak_at_handover)]
+}
+
+test "a sensor's gap makes the concrete count as weak, though the others are strong" {
+  set_time_limit(120s)
+  var pour = fresh_pour()
+  pour.apply(:set_limits(Limits { spread: 40 }))
+  pour.apply(:fail_sensor(:top))
+  pour.run_until(minute_of(6, "08:00"))
+  tab = open_pour(pour)
+  tab.click("Top sensor failure")
+  strengths = tab.texts(css(".bar")).sorted()
+  expect strengths[..2] == ["13.5 MPa", "36.8 MPa"]
+  uncover_anyway(tab)
+  expect uncoverings_in_diary(tab) == ["Uncovered the concrete at 13.5 MPa, where 25 were needed"]
+  tab.click("Skip to the end")
+  expect tab.texts(css(".report h3")) == ["The record has gaps"]
+  expect uncoverings_in_report(tab)
+    == ["Uncovered on Day 6, 08:00 at 13.5 MPa, where 25 were needed."]
+}
+
+test "the report names a weak uncovering before the cleared minutes, and then gives its figures" {
+  set_time_limit(120s)
+  tab = open_finished([on_day(2, "08:00", :set_blankets(0))])
+  set_limit(tab, "Largest spread, °C", "40")
+  expect tab.texts(css(".report .outside")) == [
+    "The limits were broken",
+    "Uncovered on Day 2, 08:00 at 13.3 MPa, where 25 were needed.",
+    "15,405 min broke the limits in force at the time, and break none of today's.",
+  ]
+  expect tab.texts(css(".report dd"))
+    == ["Day 2, 08:00", "60.1 °C", "41.7 °C", "42.3 MPa", "14 h 15 min", "0 min"]
 }
 
 test "a save from before weak uncoverings were named opens, and names its own" {
