@@ -3,10 +3,9 @@ import ./rules/clock { last_forecast_day }
 import ./rules/commands { Command }
 import ./rules/days { Missing }
 import ./rules/limits { Finding, Limits }
-import ./rules/pour { Pour }
 import ./rules/remedies { Hint }
 import ./rules/sensors { PerSensor, Sensor }
-import ./rules/uncovering { Obstacle, Shortfall }
+import ./rules/uncovering { Obstacle }
 import ./rules/weakness { WeakUncovering }
 import ./words
 
@@ -48,21 +47,19 @@ pub fn what_to_try(hint: Hint) -> Text {
   }
 }
 
-pub fn why_keep_covered(obstacle: Obstacle, pour: Pour) -> Text {
+pub fn why_keep_covered(obstacle: Obstacle, limits: Limits) -> Text {
   match obstacle {
-    :too_weak => {
-      weakest = words.tenths(pour.logbook.maturity.weakest_strength())
-      "The weakest concrete has {weakest} MPa, and needs {pour.limits().strength}."
-    }
+    :too_weak(strength) =>
+      "The weakest concrete has {words.tenths(strength)} MPa, and needs {limits.strength}."
     :would_breach(breach) =>
-      "Uncovered now: {breaches(breach.finding, pour.limits())} by {words.moment(breach.minute)}."
+      "Uncovered now: {breaches(breach.finding, limits)} by {words.moment(breach.minute)}."
   }
 }
 
 // What follows "If uncovered on …:".
-pub fn trial_result(shortfall: Shortfall?, limits: Limits) -> Text {
+pub fn trial_result(obstacle: Obstacle?, limits: Limits) -> Text {
   no_breach = "within the temperature limits through day {last_forecast_day}"
-  reason = shortfall else return "{no_breach}."
+  reason = obstacle else return "{no_breach}."
   match reason {
     :would_breach(breach) => "{breaches(breach.finding, limits)} by {words.moment(breach.minute)}."
     :too_weak(strength) => {

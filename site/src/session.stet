@@ -161,7 +161,7 @@ pub action lift_blanket() {
 
 fn objection() -> Text? {
   match @advice {
-    :keep_covered(obstacle) => sentences.why_keep_covered(obstacle, @pour)
+    :keep_covered(obstacle) => sentences.why_keep_covered(obstacle, @pour.limits())
     :repair_sensors => sentences.why_no_advice
     :uncover | :already_uncovered | :too_late => none
   }

@@ -119,7 +119,7 @@ view SpreadChart() {
     <g class="spread"><Lines series={:spread}/></g>
     <path
       class="trial"
-      class.fails={trial.shortfall is not none}
+      class.fails={trial.obstacle is not none}
       d={traces.path(trial.points, :spread)}
     />
   </Plot>
@@ -147,9 +147,9 @@ view Lines(series: Series) {
 view TrialCaption() {
   <p class="caption">
     if trial.start is some(minute) {
-      <span class="key trial" class.fails={trial.shortfall is not none}>
+      <span class="key trial" class.fails={trial.obstacle is not none}>
         "If uncovered on {words.moment(minute)}: "
-        {sentences.trial_result(trial.shortfall, session.pour.limits())}
+        {sentences.trial_result(trial.obstacle, session.pour.limits())}
       </span>
     }
     if trial.picked is not none {

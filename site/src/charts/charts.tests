@@ -187,7 +187,7 @@ test "a trial that's both too weak and too uneven names only the temperature" {
   try_uncovering(tab, minute_of(2, "09:00"))
   var pour = fresh_pour()
   pour.run_until(minute_of(2, "09:00"))
-  expect pour.advice() == :keep_covered(:too_weak)
+  expect pour.advice() is :keep_covered(:too_weak(_))
   pour.apply(:set_blankets(0))
   while not pour.finding().is_breach() { pour.step() }
   expect_trial(tab, "Day 2, 09:00: spread over 20 °C by {at_time(pour.minute())}.", true)

@@ -2,7 +2,7 @@
 // picked, or else at the earliest time to uncover.
 import ../rules/clock
 import ../rules/forecast { Point }
-import ../rules/uncovering { Shortfall }
+import ../rules/uncovering { Obstacle }
 import ../session
 
 var picked_minute: Int? = none
@@ -25,8 +25,8 @@ live strength: Int? = @start.map(
   minute => uncovering.strength_at(minute, session.outlook, session.pour.logbook.maturity)
 )
 
-pub live shortfall: Shortfall? = if @strength is some(strength) {
-  uncovering.shortfall(@points, strength, session.pour.limits())
+pub live obstacle: Obstacle? = if @strength is some(strength) {
+  uncovering.obstacle_to_trial(@points, strength, session.pour.limits())
 } else {
   none
 }

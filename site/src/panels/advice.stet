@@ -23,7 +23,7 @@ pub view Advice() {
       }
       :keep_covered(obstacle) => {
         <h3>"Keep it covered"</h3>
-        <p>{sentences.why_keep_covered(obstacle, session.pour)}</p>
+        <p>{sentences.why_keep_covered(obstacle, session.pour.limits())}</p>
         <Earliest/>
       }
       :repair_sensors => {

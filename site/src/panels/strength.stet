@@ -45,7 +45,7 @@ pub view Strength() {
 view StrengthBar(strength: Int) {
   <span
     class="bar"
-    class.enough={strength >= session.pour.limits().strength * 10}
+    class.enough={session.pour.limits().is_strong_enough(strength)}
     style.background-size="{100 * strength / final_strength}% 3px, 100% 3px"
   >
     "{words.tenths(strength)} MPa"

@@ -18,6 +18,9 @@ pub data Limits {
 
 pub Limits is Json
 
+// `tenths` is a strength in tenths of a megapascal.
+pub fn Limits.is_strong_enough(self, tenths: Int) -> Bool { tenths >= @strength * 10 }
+
 pub type Verdict = within | outside | gap
 
 // All that's wrong in one minute. The sensors that still work can show a breach during a gap.

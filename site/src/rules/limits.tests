@@ -9,6 +9,11 @@ test "a reading that's exactly at a limit is within it" {
   expect finding(220, 20, 100, 150).verdict() == :within
 }
 
+test "a strength that's exactly what's needed is enough" {
+  expect Limits { strength: 25 }.is_strong_enough(250)
+  expect not Limits { strength: 25 }.is_strong_enough(249)
+}
+
 test "a tenth of a degree past a limit is outside it, and the finding says which" {
   expect finding(701, 600, 600, 650) == Finding { is_too_hot: true }
   expect finding(600, 500, 399, 550) == Finding { is_too_uneven: true }

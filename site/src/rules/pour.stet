@@ -14,7 +14,8 @@ import ./plan { Plan }
 import ./replay { Course, is_in_order, only_the_last_counts, played, rows_at, the_diary_keeps_up }
 import ./sensors { PerSensor, Sample, Sensor, for_all_sensors, for_each_sensor, read_sensors }
 import ./uncovering {
-  Obstacle, Search, earliest_ready, is_ready, obstacle, shortfall, strength_at, totals_at,
+  Obstacle, Search, earliest_ready, is_ready, obstacle_now, obstacle_to_trial, strength_at,
+  totals_at,
 }
 import ./weather { ColdNight }
 
@@ -355,7 +356,7 @@ pub fn Pour.advice(self) -> Advice {
   if @is_over() { return :too_late }
   if @model.conditions.blankets == 0 { return :already_uncovered }
   if @failed != for_all_sensors(false) { return :repair_sensors }
-  in_the_way = obstacle(@model, @logbook.maturity, @limits()) else return :uncover
+  in_the_way = obstacle_now(@model, @logbook.maturity, @limits()) else return :uncover
   :keep_covered(in_the_way)
 }
 
@@ -420,7 +421,7 @@ pub proof fn a_trial_agrees_with_the_advice(
   spec later = left_until(pour, minute)
   spec strength = strength_at(minute, outlook, pour.logbook.maturity)
   claim strength == later.logbook.maturity.weakest_strength()
-  claim (shortfall(bare, strength, pour.limits()) is none) == (later.advice() == :uncover)
+  claim (obstacle_to_trial(bare, strength, pour.limits()) is none) == (later.advice() == :uncover)
 
   stops_change_nothing(earlier, pour.minute(), minute)
   points_show_every_breach(earlier.as_of(minute).without_blankets(), pour.limits())

@@ -168,7 +168,7 @@ test "the search goes by her limits, and by the maturity that a gap has held bac
   found = earliest(pour)
   expect without_gap + day <= found < end_of_watch
   pour.run_until(found - clock.step)
-  expect pour.advice() == :keep_covered(:too_weak)
+  expect pour.advice() is :keep_covered(:too_weak(_))
   pour.step()
   expect pour.advice() == :uncover
 }

@@ -7,7 +7,8 @@ import ./maturity { Maturity, Totals }
 import ./model { Model }
 import ./sensors { Sensor }
 
-pub type Obstacle = too_weak | would_breach(Breach)
+// Why not to uncover, now or at a later time. `strength` is the weakest concrete's.
+pub type Obstacle = too_weak(strength: Int) | would_breach(Breach)
 
 pub spec fn is_ready(model: Model, maturity: Maturity, limits: Limits) -> Bool {
   stays_within(model.without_blankets(), limits)
@@ -29,15 +30,32 @@ pub spec fn earliest_ready(model: Model, totals: Totals, limits: Limits) -> Int?
   earliest_ready(next, totals.after(clock.step, expected_sample(next)), limits)
 }
 
-// What stands in the way of lifting every blanket at this moment.
-pub fn obstacle(model: Model, maturity: Maturity, limits: Limits) -> Obstacle? {
+// What stands in the way of lifting every blanket at this moment. Unlike `obstacle_to_trial`, it
+// names weakness first, which spares a search the forecast for each time that's too early.
+pub fn obstacle_now(model: Model, maturity: Maturity, limits: Limits) -> Obstacle? {
   claim (result is none) == is_ready(model, maturity, limits)
   claim if model.minute < end_of_watch {
     (result is none) == (earliest_ready(model, maturity.totals(), limits) == model.minute)
   }
 
-  if maturity.weakest_strength() < limits.strength * 10 { return :too_weak }
+  claim if result is some(:too_weak(named)) {
+    named == maturity.weakest_strength() < limits.strength * 10
+  }
+
+  strength = maturity.weakest_strength()
+  if not limits.is_strong_enough(strength) { return :too_weak(strength) }
   :would_breach(try first_breach(model.without_blankets(), limits))
+}
+
+// What would stand in the way at a trial's time. Unlike `obstacle_now`, it names a breach first,
+// since that's what the trial's line shows. `bare` is the forecast without blankets from that time,
+// and `strength` is for that time.
+pub fn obstacle_to_trial(bare: [Point], strength: Int, limits: Limits) -> Obstacle? {
+  claim if breach_in(bare, limits) is some(breach) { result == :would_breach(breach) }
+  claim if result is some(:too_weak(named)) { named == strength < limits.strength * 10 }
+
+  if breach_in(bare, limits) is some(breach) { return :would_breach(breach) }
+  if limits.is_strong_enough(strength) { none } else { :too_weak(strength) }
 }
 
 // The strength of the weakest concrete at a later minute of a forecast. The forecast's first point
@@ -60,19 +78,6 @@ pub fn strength_at(minute: Int, outlook: [Point], maturity: Maturity) -> Int {
 pub spec fn totals_at(minute: Int, outlook: [Point], totals: Totals) -> Totals {
   if outlook.size < 2 or outlook[0].minute >= minute { return totals }
   totals_at(minute, outlook[1..], totals.after(clock.step, outlook[1].sample))
-}
-
-// Why a trial of uncovering fails.
-pub type Shortfall = would_breach(Breach) | too_weak(strength: Int)
-
-// `bare` is the forecast without blankets from the trial's time, and `strength` is for that time.
-pub fn shortfall(bare: [Point], strength: Int, limits: Limits) -> Shortfall? {
-  // A breach of temperature is named first.
-  claim if breach_in(bare, limits) is some(breach) { result == :would_breach(breach) }
-  claim if result is some(:too_weak(named)) { named == strength < limits.strength * 10 }
-
-  if breach_in(bare, limits) is some(breach) { return :would_breach(breach) }
-  if strength < limits.strength * 10 { :too_weak(strength) } else { none }
 }
 
 pub type Progress = testing | found | out_of_time
@@ -112,17 +117,16 @@ pub fn Search.test_next(edit self) -> Int {
   claim (@progress == :found) == is_ready(old @model, old @maturity, old @limits)
   claim @model.minute == old @model.minute + if @progress == :found { 0 } else { clock.step }
 
-  in_the_way = obstacle(@model, @maturity, @limits) else {
+  in_the_way = obstacle_now(@model, @maturity, @limits) else {
     @progress = :found
     return 0
   }
 
   @model.advance()
   if @model.minute >= end_of_watch { @progress = :out_of_time }
-  sample = expected_sample(@model)
-  for _ in 0..clock.step { @maturity.add_minute(sample) }
+  @maturity.add_minutes(clock.step, expected_sample(@model))
   match in_the_way {
-    :too_weak => 1
+    :too_weak(_) => 1
     :would_breach(breach) => (breach.minute - @model.minute) / clock.step + 2
   }
 }

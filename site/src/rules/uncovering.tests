@@ -16,7 +16,7 @@ fn cooled_until(minute: Int) -> (Model, Maturity) {
 
 fn obstacle_at(minute: Int, limits: Limits) -> Obstacle? {
   (model, maturity) = cooled_until(minute)
-  obstacle(model, maturity, limits)
+  obstacle_now(model, maturity, limits)
 }
 
 fn search_from_day_5(limits: Limits) -> Search {
@@ -25,10 +25,18 @@ fn search_from_day_5(limits: Limits) -> Search {
 }
 
 test "young concrete is too weak, then too hot inside, and at last ready" {
-  expect obstacle_at(day, Limits {}) == :too_weak
+  expect obstacle_at(day, Limits {}) is some(:too_weak(_))
   expect obstacle_at(5 * day, Limits {}) is some(:would_breach(breach))
     and breach.finding.is_too_uneven
   expect obstacle_at(10 * day, Limits {}) is none
+}
+
+test "concrete that's both too weak and too uneven is called weak now, and uneven in a trial" {
+  (model, maturity) = cooled_until(day)
+  strength = maturity.weakest_strength()
+  bare = forecast.forecast(model.without_blankets())
+  expect obstacle_now(model, maturity, Limits {}) == :too_weak(strength)
+  expect obstacle_to_trial(bare, strength, Limits {}) is some(:would_breach(_))
 }
 
 test "a breach that's many days off still stands in the way" {

@@ -30,7 +30,7 @@ pub fn weakness_by_row(pour: Pour) -> List<WeakUncovering?> {
       for sample in pour.logbook.minutes[counted..entry.minute] { maturity.add_minute(sample) }
       counted = entry.minute
       strength = maturity.weakest_strength()
-      if strength < limits.strength * 10 {
+      if not limits.is_strong_enough(strength) {
         found = WeakUncovering { minute: entry.minute, strength, needed: limits.strength }
       }
     }
