@@ -100,27 +100,6 @@ pub fn uncovered_at(start: Model, minute: Int) -> List<Point> {
   forecast(model.without_blankets())
 }
 
-pub data Breach { minute: Int, sample: Sample, finding: Finding }
-
-// The first breach in a forecast that has already been made.
-pub fn breach_in(points: [Point], limits: Limits) -> Breach? {
-  claim (result is none) == every point in points { not breaks_limits(point.sample, limits) }
-  claim if result is some(breach) {
-    any i, point in points {
-      breach == Breach {
-        minute: point.minute,
-        sample: point.sample,
-        finding: judge(point.sample, limits),
-      }
-        and breaks_limits(point.sample, limits)
-        and every earlier in points[..i] { not breaks_limits(earlier.sample, limits) }
-    }
-  }
-
-  point = try points.first_where(point => judge(point.sample, limits).is_breach())
-  Breach { minute: point.minute, sample: point.sample, finding: judge(point.sample, limits) }
-}
-
 // The limits are kept now, and at every step to the end of the forecast.
 pub spec fn stays_within(model: Model, limits: Limits) -> Bool {
   decreases max(end_of_forecast - model.minute, 0)
@@ -138,52 +117,67 @@ pub proof fn points_show_every_breach(model: Model, limits: Limits) {
   if model.minute < end_of_forecast { points_show_every_breach(model.next(), limits) }
 }
 
-// This stops as soon as it finds a breach, which is what makes it cheap to try many times.
-pub fn first_breach(start: Model, limits: Limits) -> Breach? {
-  claim (result is none) == stays_within(start, limits)
+pub data Breach { minute: Int, sample: Sample, finding: Finding }
+
+// What every claim means by "the first breach".
+pub spec fn first_breach_among(points: [Point], limits: Limits) -> Breach? {
+  claim (result is none) == every point in points { not breaks_limits(point.sample, limits) }
+  claim if result is some(breach) {
+    any i, point in points {
+      breach == Breach {
+        minute: point.minute,
+        sample: point.sample,
+        finding: judge(point.sample, limits),
+      }
+        and breaks_limits(point.sample, limits)
+        and every earlier in points[..i] { not breaks_limits(earlier.sample, limits) }
+    }
+  }
+
+  point = try points.first()
+  if not breaks_limits(point.sample, limits) { return first_breach_among(points[1..], limits) }
+  Breach { minute: point.minute, sample: point.sample, finding: judge(point.sample, limits) }
+}
+
+// A forecast is in order of time, so its first breach is also its soonest.
+pub proof fn no_breach_comes_sooner(model: Model, limits: Limits) {
+  decreases max(end_of_forecast - model.minute, 0)
+  claim every point in points_from(model) {
+    if breaks_limits(point.sample, limits) {
+      first_breach_among(points_from(model), limits) is some(first) and first.minute <= point.minute
+    }
+  }
+
+  if model.minute < end_of_forecast { no_breach_comes_sooner(model.next(), limits) }
+}
+
+// The first breach in a forecast that has already been made.
+pub fn breach_in(points: [Point], limits: Limits) -> Breach? {
+  claim result == first_breach_among(points, limits)
+
+  point = try points.first_where(point => judge(point.sample, limits).is_breach())
+  Breach { minute: point.minute, sample: point.sample, finding: judge(point.sample, limits) }
+}
+
+// The first breach from `start` on, unless it comes at the deadline or later. This stops as soon as
+// it knows, which is what makes it cheap to try many times.
+pub fn first_breach(start: Model, limits: Limits, deadline: Int? = none) -> Breach? {
+  spec first = first_breach_among(points_from(start), limits)
+  spec is_too_late = first is some(breach) and deadline is some(minute) and breach.minute >= minute
+  claim result == if is_too_late { none } else { first }
+  claim if deadline is none { (result is none) == stays_within(start, limits) } by {
+    points_show_every_breach(start, limits)
+  }
 
   var model = start
   loop {
-    invariant stays_within(model, limits) == stays_within(start, limits)
+    invariant first_breach_among(points_from(model), limits) == first
 
+    if deadline is some(minute) and model.minute >= minute { return none }
     sample = expected_sample(model)
     finding = judge(sample, limits)
-    if finding.verdict() != :within { return Breach { minute: model.minute, sample, finding } }
+    if finding.is_breach() { return Breach { minute: model.minute, sample, finding } }
     if model.minute >= end_of_forecast { return none }
     model.advance()
   }
-}
-
-// A limit is broken at this minute of a forecast, and none is before it.
-pub spec fn first_breaks_at(minute: Int, points: [Point], limits: Limits) -> Bool {
-  points.any(point => point.minute == minute and breaks_limits(point.sample, limits))
-    and is_clear_before(minute, points, limits)
-}
-
-pub spec fn is_clear_before(minute: Int, points: [Point], limits: Limits) -> Bool {
-  points.all(point => point.minute >= minute or not breaks_limits(point.sample, limits))
-}
-
-// The minute of the first breach, if that's before `deadline`. It looks no further than that.
-pub fn breach_before(deadline: Int, start: Model, limits: Limits) -> Int? {
-  claim if result is some(minute) {
-    minute < deadline and first_breaks_at(minute, points_from(start), limits)
-  } else {
-    is_clear_before(deadline, points_from(start), limits)
-  }
-
-  var model = start
-  while model.minute < deadline {
-    invariant every point in points_from(start) {
-      if breaks_limits(point.sample, limits) { points_from(model).has(point) }
-    }
-
-    invariant every point in points_from(model) { points_from(start).has(point) }
-
-    if judge(expected_sample(model), limits).is_breach() { return model.minute }
-    if model.minute >= end_of_forecast { return none }
-    model.advance()
-  }
-
-  none
 }

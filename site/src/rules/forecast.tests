@@ -19,6 +19,13 @@ test "the first breach is the first point of the forecast that's outside the lim
   expect first_breach(start, limits) == breach_in(forecast(start), limits)
 }
 
+test "a breach is found if it comes before the deadline, and not if it comes just then" {
+  start = model_at(day)
+  breach = first_breach(start, Limits {}) else panic("one blanket isn't enough in winter")
+  expect first_breach(start, Limits {}, deadline: breach.minute + 1) == breach
+  expect first_breach(start, Limits {}, deadline: breach.minute) is none
+}
+
 test "there's no breach of limits that are loose enough" {
   expect first_breach(model_at(day), Limits { spread: 30 }) is none
 }

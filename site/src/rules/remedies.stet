@@ -1,5 +1,5 @@
 // A rule of thumb for what to try about a breach. The forecast then shows whether it worked.
-import ./forecast { Breach, breach_before, first_breaks_at, points_from }
+import ./forecast { Breach, first_breach, first_breach_among, no_breach_comes_sooner, points_from }
 import ./limits { breaks_limits }
 import ./model { Conditions, LitersAMinute, WaterDegrees, most_blankets }
 import ./pour { Pour }
@@ -15,13 +15,13 @@ pub fn hint_for(breach: Breach, pour: Pour) -> Hint? {
   // She's only warned off a repair for a breach that it would really bring, and bring sooner.
   claim if not pour.is_over() and result is some(:check_water_first(minute)) {
     minute < breach.minute
-      and first_breaks_at(minute, points_from(repaired(pour).model), pour.limits())
+      and first_breach_among(points_from(repaired(pour).model), pour.limits())?.minute == minute
   }
 
   best = try remedy(breach, pour.model.conditions_at(breach.minute))
   if best == :repair_pump {
-    sooner = breach_before(breach.minute, pour.model.with_pump_repaired(), pour.limits())
-    if sooner is some(minute) { return :check_water_first(minute) }
+    sooner = first_breach(pour.model.with_pump_repaired(), pour.limits(), deadline: breach.minute)
+    if sooner is some(found) { return :check_water_first(found.minute) }
   }
 
   :try_remedy(best)
@@ -34,6 +34,8 @@ pub proof fn a_hinted_repair_brings_no_breach_sooner(breach: Breach, pour: Pour)
   claim every point in points_from(repaired(pour).model) {
     if breaks_limits(point.sample, pour.limits()) { point.minute >= breach.minute }
   }
+
+  no_breach_comes_sooner(pour.model.with_pump_repaired(), pour.limits())
 }
 
 fn repaired(take pour: Pour) -> Pour {
