@@ -9,6 +9,8 @@ pub fn tenths(value: Int) -> Text {
 
 pub fn degrees(value: Int) -> Text { "{tenths(value)} °C" }
 
+pub fn degrees_if_known(value: Int?) -> Text { value.map(known => degrees(known)) else "—" }
+
 pub fn reading(value: Tenths?) -> Text { value.map(known => degrees(known)) else "No signal" }
 
 // The watch ends at a midnight, which reads better as the end of its last day.

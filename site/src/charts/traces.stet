@@ -1,6 +1,7 @@
 // The lines of the charts. They're drawn in the data's own units: minutes across, and tenths of a
 // degree up, which in SVG is negative.
 import ../rules/forecast { Point }
+import ../rules/limits { is_gap }
 import ../rules/sensors { Sensor, extremes }
 
 pub type Series = sensor(Sensor) | air | water | spread
@@ -11,7 +12,7 @@ pub fn value_at(point: Point, series: Series) -> Int? {
     :sensor(sensor) => point.sample.at(sensor).map(reading => Int(reading))
     :air => Int(point.air)
     :water => point.water.map(degrees => 10 * degrees)
-    :spread if Sensor.all.any(sensor => point.sample.at(sensor) is none) => none
+    :spread if is_gap(point.sample) => none
     :spread => extremes(point.sample)?.spread()
   }
 }

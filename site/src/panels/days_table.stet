@@ -27,16 +27,14 @@ const columns: List<data_table.Column> = [
   data_table.column("within", "Within limits", sortable: false, numeric: true),
 ]
 
-fn degrees_if_known(tenths: Int?) -> Text { tenths.map(known => words.degrees(known)) else "—" }
-
 fn day_row(summary: DaySummary) -> DayRow {
   logged = summary.to - summary.from
   DayRow {
     day: "Day {summary.number}",
     incomplete: summary.missing.map(missing => sentences.incomplete(missing)),
-    hottest: degrees_if_known(summary.records.hottest),
-    coolest: degrees_if_known(summary.records.coolest),
-    spread: degrees_if_known(summary.records.largest_spread),
+    hottest: words.degrees_if_known(summary.records.hottest),
+    coolest: words.degrees_if_known(summary.records.coolest),
+    spread: words.degrees_if_known(summary.records.largest_spread),
     within: "{summary.minutes_within.with_commas()} of {logged.with_commas()} min",
     verdict: summary.verdict,
   }

@@ -1,7 +1,5 @@
 // How the pour went. This takes the place of the controls when the watch is over.
-import ../charts/traces
 import ../rules/logbook { Logbook }
-import ../rules/sensors { Sensor }
 import ../rules/weakness
 import ../sentences
 import ../session
@@ -12,8 +10,7 @@ import ./new_pour { NewPourButton }
 pub view Report() {
   live tally = session.pour.logbook.tally
   live limits = session.pour.limits()
-  live history = session.pour.history
-  live hottest = Sensor.all.map(sensor => traces.peak(@history, :sensor(sensor))).max() else 0
+  live records = session.pour.logbook.records()
 
   <section class="panel report">
     <h2>"The watch is over"</h2>
@@ -35,10 +32,10 @@ pub view Report() {
         <dt>"Uncovered"</dt>
         <dd>{session.pour.uncovered_since().map(words.moment) else "Not yet"}</dd>
       </div>
-      <div><dt>"Hottest recorded"</dt><dd>{words.degrees(@hottest)}</dd></div>
+      <div><dt>"Hottest recorded"</dt><dd>{words.degrees_if_known(@records.hottest)}</dd></div>
       <div>
         <dt>"Largest spread recorded"</dt>
-        <dd>{words.degrees(session.pour.logbook.largest_spread())}</dd>
+        <dd>{words.degrees_if_known(@records.largest_spread)}</dd>
       </div>
       <div>
         <dt>"Weakest concrete"</dt>

@@ -69,6 +69,6 @@ view HeadsUp(finding: Finding, limits: Limits) {
 view Figure(name: Str, value: Int?, limit: Str, is_past: Bool) {
   <div class.outside={is_past}>
     <dt>"{name} "<small>{limit}</small></dt>
-    <dd>{value.map(known => words.degrees(known)) else "—"}</dd>
+    <dd>{words.degrees_if_known(value)}</dd>
   </div>
 }

@@ -1,14 +1,12 @@
 // The logbook summed up a day at a time.
 import ./clock { day }
 import ./commands { Command }
-import ./limits { Limits, Verdict, breaks_limits, has_failed_sensor, judge, keeps_limits }
+import ./limits { Limits, Verdict, breaks_limits, has_failed_sensor, is_gap, judge, keeps_limits }
 import ./logbook { Logbook }
 import ./pour { Pour, carried_on }
+import ./records { Records, records_of }
 import ./saving { a_reload_loses_nothing, restore, save }
-import ./sensors { PerSensor, Sample, Sensor, Tenths, extremes, for_each_sensor }
-
-// These go by the sensors that worked. There's no spread unless two of them worked at once.
-pub data Records { hottest: Tenths? = none, coolest: Tenths? = none, largest_spread: Int? = none }
+import ./sensors { PerSensor, Sample, Sensor, for_each_sensor }
 
 // How many of a day's minutes are in a gap, and which sensors were out in any of them.
 pub data Missing { minutes: Int, sensors: PerSensor<Bool> }
@@ -79,8 +77,15 @@ fn summary_of(number: Int, logbook: Logbook) -> DaySummary {
     :within
   }
 
-  records = records_of(samples)
-  DaySummary { number, from, to, records, minutes_within, verdict, missing: missing_from(samples) }
+  DaySummary {
+    number,
+    from,
+    to,
+    records: records_of(samples),
+    minutes_within,
+    verdict,
+    missing: missing_from(samples),
+  }
 }
 
 fn missing_from(samples: [Sample]) -> Missing? {
@@ -91,73 +96,11 @@ fn missing_from(samples: [Sample]) -> Missing? {
     }
   }
 
-  gaps = samples.filter(sample => Sensor.all.any(sensor => sample.at(sensor) is none))
+  gaps = samples.filter(sample => is_gap(sample))
   if gaps.is_empty() { return none }
   Missing {
     minutes: gaps.size,
     sensors: for_each_sensor(sensor => gaps.any(sample => sample.at(sensor) is none)),
-  }
-}
-
-fn records_of(samples: [Sample]) -> Records {
-  // No reading is past the hottest or the coolest, and each of those is a reading.
-  claim every sample in samples {
-    every sensor: Sensor {
-      if sample.at(sensor) is some(reading) {
-        result.hottest is some(hottest)
-          and reading <= hottest
-          and result.coolest is some(coolest)
-          and coolest <= reading
-      }
-    }
-  }
-
-  claim if result.hottest is some(hottest) {
-    any sample in samples { has_reading(hottest, sample) }
-  }
-
-  claim if result.coolest is some(coolest) {
-    any sample in samples { has_reading(coolest, sample) }
-  }
-
-  // The same goes for the spread between two sensors in one minute.
-  claim every sample in samples {
-    not has_two_apart_by(
-      if result.largest_spread is some(largest) { largest + 1 } else { 0 },
-      sample,
-    )
-  }
-
-  claim if result.largest_spread is some(largest) {
-    any sample in samples { has_two_apart_by(largest, sample) }
-  }
-
-  var records = Records {}
-  for sample in samples {
-    range = extremes(sample) else continue
-    records.hottest = max(range.hottest, records.hottest else range.hottest)
-    records.coolest = min(range.coolest, records.coolest else range.coolest)
-    if Sensor.all.count(sensor => sample.at(sensor) is not none) >= 2 {
-      records.largest_spread = max(range.spread(), records.largest_spread else 0)
-    }
-  }
-
-  records
-}
-
-spec fn has_reading(tenths: Int, sample: Sample) -> Bool {
-  any sensor: Sensor { sample.at(sensor) is some(reading) and reading == tenths }
-}
-
-// Two different sensors work, and differ by at least this much.
-spec fn has_two_apart_by(tenths: Int, sample: Sample) -> Bool {
-  any one: Sensor {
-    any other: Sensor {
-      one != other
-        and sample.at(one) is some(reading)
-        and sample.at(other) is some(other_reading)
-        and reading - other_reading >= tenths
-    }
   }
 }
 

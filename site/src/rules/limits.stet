@@ -48,6 +48,12 @@ pub spec fn has_failed_sensor(sample: Sample) -> Bool {
   any sensor: Sensor { sample.at(sensor) is none }
 }
 
+pub fn is_gap(sample: Sample) -> Bool {
+  claim result == has_failed_sensor(sample)
+
+  sample.core is none or sample.top is none or sample.side is none or sample.pipe is none
+}
+
 // Every sensor has a reading, none is too hot or too cold, and no two are too far apart.
 pub spec fn keeps_limits(sample: Sample, limits: Limits) -> Bool {
   every one: Sensor {

@@ -1,7 +1,8 @@
 // The record of every minute since the pour, and what follows from it.
-import ./limits { Finding, Limits, Verdict, breaks_limits, has_failed_sensor, judge, keeps_limits }
+import ./limits { Finding, Limits, breaks_limits, has_failed_sensor, judge, keeps_limits }
 import ./maturity { Maturity, earned, has_kept_up }
-import ./sensors { Sample, Sensor, extremes }
+import ./records { Records, records_of }
+import ./sensors { Sample, Sensor }
 
 // A run of minutes that have the same finding. It includes `from`, and stops just before `to`.
 pub data Episode { from: Int, to: Int, finding: Finding }
@@ -137,28 +138,11 @@ pub fn Logbook.outcome(self) -> Outcome {
   if @tally.gap > 0 { :has_gaps } else { :all_within }
 }
 
-// The furthest apart that two sensors have read in the same minute, in tenths of a degree.
-pub fn Logbook.largest_spread(self) -> Int {
-  claim every sample in @minutes { not are_apart_by(result + 1, sample) }
-  claim result == 0 or any sample in @minutes { are_apart_by(result, sample) }
+// The report's extremes, which leave out no minute.
+pub fn Logbook.records(self) -> Records {
+  claim result == records_of(@minutes)
 
-  var largest = 0
-  for sample in @minutes {
-    if extremes(sample) is some(range) { largest = max(largest, range.spread()) }
-  }
-
-  largest
-}
-
-// Some two sensors that work differ by at least this much.
-spec fn are_apart_by(tenths: Int, sample: Sample) -> Bool {
-  any one: Sensor {
-    any other: Sensor {
-      sample.at(one) is some(reading)
-        and sample.at(other) is some(other_reading)
-        and reading - other_reading >= tenths
-    }
-  }
+  records_of(@minutes)
 }
 
 // The gaps and the breaches, in order.

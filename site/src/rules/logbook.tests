@@ -25,6 +25,11 @@ test "neighboring minutes with the same trouble are listed as one incident" {
   ]
 }
 
+test "the records are of every minute, and go by the sensors that worked" {
+  expect logged([even, PerSensor { ..uneven, top: none }, even]).records()
+    == Records { hottest: 650, coolest: 400, largest_spread: 250 }
+}
+
 test "looser limits can clear a breach, but never a gap" {
   logbook = logged([uneven, top_failed, even]).with_limits(Limits { spread: 40 })
   expect logbook.tally == Tally { within: 2, gap: 1 }
