@@ -1,12 +1,11 @@
 // How the page puts findings and advice into words.
 import ./rules/clock { last_forecast_day }
-import ./rules/commands { Command }
 import ./rules/days { Missing }
+import ./rules/diary { DiaryRow, WeakUncovering }
 import ./rules/limits { Finding, Limits }
 import ./rules/remedies { Hint }
 import ./rules/sensors { PerSensor, Sensor }
 import ./rules/uncovering { Obstacle }
-import ./rules/weakness { WeakUncovering }
 import ./words
 
 // As in "spread over 20 °C and coolest under 2 °C".
@@ -71,9 +70,10 @@ pub fn trial_result(obstacle: Obstacle?, limits: Limits) -> Text {
 
 pub const why_no_advice = "Uncovering can't be advised until every sensor works."
 
-// `limits` are those that were set before the command.
-pub fn deed(command: Command, limits: Limits) -> Text {
-  match command {
+// What a row of the diary says was done.
+pub fn deed(row: DiaryRow) -> Text {
+  match row.entry.command {
+    :set_blankets(0) if row.weakness is some(weak) => "Uncovered the concrete {how_weak(weak)}"
     :set_blankets(0) => "Uncovered the concrete"
     :set_blankets(count) => "Changed to {count.with_noun("blanket", "blankets")}"
     :set_flow(flow) => "Set the flow to {flow} L/min"
@@ -85,7 +85,7 @@ pub fn deed(command: Command, limits: Limits) -> Text {
     :call_off_cold_night => "Called off the cold night"
     :fail_sensor(sensor) => "The {sensor.label} sensor failed"
     :repair_sensor(sensor) => "Repaired the {sensor.label} sensor"
-    :set_limits(chosen) => "Changed the limits: {changes(limits, chosen)}"
+    :set_limits(chosen) => "Changed the limits: {changes(row.limits, chosen)}"
   }
 }
 

@@ -1,10 +1,10 @@
 // How the pour went. This takes the place of the controls when the watch is over.
+import ../rules/diary { first_weak_uncovering }
 import ../rules/logbook { Logbook }
-import ../rules/weakness
 import ../sentences
 import ../session
 import ../words
-import ./logbook_panel { ClearedMinutes }
+import ./cleared_minutes { ClearedMinutes }
 import ./new_pour { NewPourButton }
 
 pub view Report() {
@@ -15,7 +15,7 @@ pub view Report() {
   <section class="panel report">
     <h2>"The watch is over"</h2>
     <Headline logbook={session.pour.logbook}/>
-    if weakness.first_weak_uncovering(session.pour) is some(weak) {
+    if first_weak_uncovering(session.pour) is some(weak) {
       <p class="outside">"Uncovered on {words.moment(weak.minute)} {sentences.how_weak(weak)}."</p>
     }
     <ClearedMinutes/>

@@ -1,5 +1,5 @@
-// The times that the concrete was uncovered before it had the strength that was needed. They follow
-// from the diary and the readings, so nothing more has to be saved.
+// The diary's rows, which mark each time that the concrete was uncovered before it had the strength
+// that was needed. They follow from the entries and the readings, so nothing more has to be saved.
 import ./commands { Command, DiaryEntry, limits_after }
 import ./jobs { Job }
 import ./limits { Limits, StrengthLimit }
@@ -12,58 +12,66 @@ import ./sensors { Sample }
 // `strength` is the weakest at that minute, in tenths of a megapascal.
 pub data WeakUncovering { minute: Int, strength: Int, needed: StrengthLimit }
 
-// One for each row of the diary, which is none unless that row uncovered weak concrete.
-pub fn weakness_by_row(pour: Pour) -> List<WeakUncovering?> {
-  claim result.size == pour.diary.size
-  claim every row, found in result { describes(found, row, pour) }
+// An entry with all that's needed to put it into words. `limits` are those that were set before it,
+// and `weakness` is none unless it uncovered weak concrete.
+pub data DiaryRow { entry: DiaryEntry, limits: Limits, weakness: WeakUncovering? }
 
-  var by_row = List<WeakUncovering?>(), limits = pour.first_limits
+// One for each entry, oldest first.
+pub fn diary_rows(pour: Pour) -> List<DiaryRow> {
+  claim result.size == pour.diary.size
+  claim every position, row in result { is_row_for_entry(row, position, pour) }
+
+  var rows = List<DiaryRow>(), limits = pour.first_limits
   var maturity = Maturity(), counted = 0
-  for row, entry in pour.diary {
-    invariant by_row.size == row and every done, found in by_row { describes(found, done, pour) }
-    invariant limits == limits_set_by(pour.diary[..row], pour.first_limits)
+  for position, entry in pour.diary {
+    invariant rows.size == position
+    invariant every done, row in rows { is_row_for_entry(row, done, pour) }
+    invariant limits == limits_set_by(pour.diary[..position], pour.first_limits)
     invariant 0 <= counted <= pour.logbook.minutes.size
     invariant maturity.totals() == totals_of(pour.logbook.minutes[..counted])
 
-    var found: WeakUncovering? = none
+    var weakness: WeakUncovering? = none
     if entry.command == :set_blankets(0) {
       for sample in pour.logbook.minutes[counted..entry.minute] { maturity.add_minute(sample) }
       counted = entry.minute
       strength = maturity.weakest_strength()
       if not limits.is_strong_enough(strength) {
-        found = WeakUncovering { minute: entry.minute, strength, needed: limits.strength }
+        weakness = WeakUncovering { minute: entry.minute, strength, needed: limits.strength }
       }
     }
 
-    by_row.push(found)
+    rows.push(DiaryRow { entry, limits, weakness })
     if entry.command is :set_limits(chosen) { limits = chosen }
   }
 
-  by_row
+  rows
 }
 
 // The one that the report names.
 pub fn first_weak_uncovering(pour: Pour) -> WeakUncovering? {
-  spec by_row = weakness_by_row(pour)
-  claim (result is none) == by_row.all(found => found is none)
-  claim result is none or any row, found in by_row {
-    found == result and by_row[..row].all(earlier => earlier is none)
+  spec rows = diary_rows(pour)
+  claim (result is none) == rows.all(row => row.weakness is none)
+  claim result is none or any position, row in rows {
+    row.weakness == result and rows[..position].all(earlier => earlier.weakness is none)
   }
 
-  try weakness_by_row(pour).first_where(found => found is not none)
+  first = try diary_rows(pour).first_where(row => row.weakness is not none)
+  first.weakness
 }
 
 // A row goes by the minutes that were logged before it, and by the limits that were set before it.
-spec fn describes(found: WeakUncovering?, row: Int, pour: Pour) -> Bool {
-  entry = pour.diary[row]
-  if entry.command != :set_blankets(0) { return found is none }
+spec fn is_row_for_entry(row: DiaryRow, position: Int, pour: Pour) -> Bool {
+  entry = pour.diary[position]
+  limits = limits_set_by(pour.diary[..position], pour.first_limits)
+  if row.entry != entry or row.limits != limits { return false }
+  if entry.command != :set_blankets(0) { return row.weakness is none }
   strength = totals_of(pour.logbook.minutes[..entry.minute]).weakest_strength()
-  needed = limits_set_by(pour.diary[..row], pour.first_limits).strength
-  says(found, entry.minute, strength, needed)
+  is_marked_just_if_weak(row, entry.minute, strength, limits.strength)
 }
 
-spec fn says(found: WeakUncovering?, minute: Int, strength: Int, needed: Int) -> Bool {
-  weak = found else return strength >= needed * 10
+// The row is marked exactly when the strength is less than what's needed, and with these figures.
+spec fn is_marked_just_if_weak(row: DiaryRow, minute: Int, strength: Int, needed: Int) -> Bool {
+  weak = row.weakness else return strength >= needed * 10
   strength < needed * 10
     and weak.minute == minute
     and weak.strength == strength
@@ -92,8 +100,8 @@ pub proof fn a_weak_uncovering_shows(pour: Pour) {
   spec strength = pour.logbook.maturity.weakest_strength()
   spec bare = carried_on(pour, :set_blankets(0), pour.minute())
   claim bare.diary == pour.diary + [DiaryEntry { minute: pour.minute(), command: :set_blankets(0) }]
-  claim if weakness_by_row(bare) returns by_row {
-    says(by_row[pour.diary.size], pour.minute(), strength, pour.limits().strength)
+  claim if diary_rows(bare) returns rows {
+    is_marked_just_if_weak(rows[pour.diary.size], pour.minute(), strength, pour.limits().strength)
   }
 
   the_diary_has_her_limits(pour.model.job, pour.first_limits, pour.diary)
@@ -107,12 +115,12 @@ pub proof fn a_weak_uncovering_stands(pour: Pour, row: Int, command: Command, mi
 
   spec later = carried_on(pour, command, minute)
   spec reloaded = restore(save(later))
-  claim if weakness_by_row(pour) returns before {
-    if weakness_by_row(later) returns after { after[row] == before[row] }
+  claim if diary_rows(pour) returns before {
+    if diary_rows(later) returns after { after[row] == before[row] }
   }
 
-  claim if weakness_by_row(pour) returns before {
-    if weakness_by_row(reloaded) returns after { after[row] == before[row] }
+  claim if diary_rows(pour) returns before {
+    if diary_rows(reloaded) returns after { after[row] == before[row] }
   }
 
   a_reload_loses_nothing(later)
