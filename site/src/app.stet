@@ -20,6 +20,7 @@ import ./rules/pour { Pour }
 import ./rules/saving
 import ./rules/suggestion { Suggestion }
 import ./rules/uncovering { Search }
+import ./rules/what_if
 import ./scene/scene { Scene }
 import ./session
 import ./suggesting
@@ -36,6 +37,11 @@ claim never uses Search.test_next except [session.search_a_while, Suggestion.go_
 
 // A suggestion is only taken up by the action that checks that it's still for this pour.
 claim never uses session.take_up except [suggesting.suggest_plan]
+
+// These are only for proofs.
+claim never uses what_if.left_until
+claim never uses what_if.carried_on
+claim never uses what_if.followed_until
 
 view Page() {
   <div class="console dark" on.keydown={keys.press(event)}>

@@ -2,6 +2,7 @@
 import storage
 import widgets/dialog
 import widgets/toasts
+import ./rules/advice { advice_for }
 import ./rules/clock
 import ./rules/commands { Command }
 import ./rules/forecast
@@ -45,7 +46,7 @@ pub var search = @pour.start_search()
 live last_forecast = forecast.forecast(@last_changed)
 pub live outlook = forecast.still_ahead(@last_forecast, @pour.minute())
 pub live coming_breach = forecast.breach_in(@outlook, @pour.limits())
-pub live advice = @pour.advice()
+pub live advice = advice_for(@pour)
 
 // The forecast and the search are of the pour as it is now. No earliest time is shown during a gap.
 spec fn is_up_to_date(pour: Pour, last_changed: Model, search: Search) -> Bool {

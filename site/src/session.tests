@@ -51,7 +51,7 @@ test "a running clock stops once when it's time to uncover, and can be run on" {
   set_limit(tab, "Largest spread, °C", "40")
   var alongside = fresh_pour(blankets: 3)
   alongside.apply(:set_limits(Limits { spread: 40 }))
-  while alongside.advice() != :uncover { alongside.step() }
+  while advice_for(alongside) != :uncover { alongside.step() }
 
   tab.set_frame_rate(4)
   tab.click("12 h/s")

@@ -3,6 +3,7 @@ import ../helpers {
   add_step, at_time, expect_trial, in_degrees, open_pour, open_saved, pass_hours, point_at_time,
   set_limit, try_uncovering, wait_for_search,
 }
+import ../rules/advice { advice_for }
 import ../rules/fixtures { fresh_pour, minute_of, on_day }
 import ../rules/limits { Limits }
 import ../rules/saving { SavedPour }
@@ -187,7 +188,7 @@ test "a trial that's both too weak and too uneven names only the temperature" {
   try_uncovering(tab, minute_of(2, "09:00"))
   var pour = fresh_pour()
   pour.run_until(minute_of(2, "09:00"))
-  expect pour.advice() is :keep_covered(:too_weak(_))
+  expect advice_for(pour) is :keep_covered(:too_weak(_))
   pour.apply(:set_blankets(0))
   while not pour.finding().is_breach() { pour.step() }
   expect_trial(tab, "Day 2, 09:00: spread over 20 °C by {at_time(pour.minute())}.", true)
@@ -202,7 +203,7 @@ test "a trial goes by the maturity that a gap has held back, and passes when the
   }
 
   var pour = saving.restore(saved)
-  while pour.advice() != :uncover { pour.run_until(pour.minute() + 60) }
+  while advice_for(pour) != :uncover { pour.run_until(pour.minute() + 60) }
   tab = open_saved(saved)
   try_uncovering(tab, pour.minute() - 60)
   expect tab.has_text(css(".caption .fails"), "but the weakest concrete would have 24.")

@@ -1,6 +1,7 @@
 // The earliest time to uncover, as the advice panel shows it.
 import test_tabs { css, open_tab, role }
 import ../helpers { at_time, open_pour, open_saved, pass_hours, wait_for_search }
+import ../rules/advice { advice_for }
 import ../rules/fixtures { fresh_pour, minute_of, on_day }
 import ../rules/limits { Limits }
 import ../rules/pour
@@ -19,7 +20,7 @@ test "the earliest time that's shown is when uncovering is first advised" {
   tab.type("Water flow", "40")
   wait_for_search(tab)
   var pour = fresh_pour(blankets: 3, flow: 40)
-  while pour.advice() != :uncover { pour.step() }
+  while advice_for(pour) != :uncover { pour.step() }
   expect tab.texts(earliest) == [at_time(pour.minute())]
   expect tab.is_visible("Keep it covered") and not tab.is_visible("Lift all the blankets")
 
@@ -56,7 +57,7 @@ test "once a time to uncover has gone by, the search finds the next one" {
 
   var pour = saving.restore(saved)
   pour.run_until(saved.minute + 3 * 60)
-  while pour.advice() != :uncover { pour.step() }
+  while advice_for(pour) != :uncover { pour.step() }
   next_chance = at_time(pour.minute())
 
   tab = open_saved(saved)

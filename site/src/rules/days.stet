@@ -3,10 +3,11 @@ import ./clock { day }
 import ./commands { Command }
 import ./limits { Limits, Verdict, breaks_limits, has_failed_sensor, is_gap, judge, keeps_limits }
 import ./logbook { Logbook }
-import ./pour { Pour, carried_on }
+import ./pour { Pour }
 import ./records { Records, records_of }
 import ./saving { a_reload_loses_nothing, restore, save }
 import ./sensors { PerSensor, Sample, Sensor, for_each_sensor }
+import ./what_if { carried_on }
 
 // How many of a day's minutes are in a gap, and which sensors were out in any of them.
 pub data Missing { minutes: Int, sensors: PerSensor<Bool> }

@@ -4,10 +4,11 @@ import ./commands { Command, DiaryEntry, limits_after }
 import ./jobs { Job }
 import ./limits { Limits, StrengthLimit }
 import ./maturity { Maturity, Totals, earned }
-import ./pour { Pour, carried_on }
+import ./pour { Pour }
 import ./replay { played }
 import ./saving { a_reload_loses_nothing, restore, save }
 import ./sensors { Sample }
+import ./what_if { carried_on }
 
 // `strength` is the weakest at that minute, in tenths of a megapascal.
 pub data WeakUncovering { minute: Int, strength: Int, needed: StrengthLimit }

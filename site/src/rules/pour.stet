@@ -1,22 +1,16 @@
 // One pour as the consultant knows it: the foundation, its logbook and all that she has done to it.
 import ./clock { end_of_watch, handover }
 import ./commands { Command, DiaryEntry, conditions_after, is_failed_after, limits_after, row_for }
-import ./forecast {
-  Point, expected_sample, point_of, points_from, points_show_every_breach, rest_is_a_forecast,
-  stays_within,
-}
+import ./forecast { Point, expected_sample, point_of, points_from, stays_within }
 import ./jobs { Job }
 import ./limits { Finding, Limits, judge, keeps_limits }
 import ./logbook { Logbook }
 import ./maturity { Totals, has_kept_up }
-import ./model { Model, stops_change_nothing }
+import ./model { Model }
 import ./plan { Plan }
 import ./replay { Course, is_in_order, only_the_last_counts, played, rows_at, the_diary_keeps_up }
 import ./sensors { PerSensor, Sample, Sensor, for_all_sensors, for_each_sensor, read_sensors }
-import ./uncovering {
-  Obstacle, Search, earliest_ready, is_ready, obstacle_now, obstacle_to_trial, strength_at,
-  totals_at,
-}
+import ./uncovering { Search, earliest_ready, totals_at }
 import ./weather { ColdNight }
 
 pub type Pour {
@@ -340,44 +334,6 @@ pub fn Pour.uncovered_since(self) -> Int? {
   @diary.last_where(entry => entry.command == :set_blankets(0))?.minute
 }
 
-pub type Advice = uncover | keep_covered(Obstacle) | repair_sensors | already_uncovered | too_late
-
-// This is worked out from the pour as it is, so there's no saved answer that could go stale.
-pub fn Pour.advice(self) -> Advice {
-  claim (result == :uncover)
-    == (@model.conditions.blankets > 0
-      and not @is_over()
-      and @do_sensors_work()
-      and is_ready(@model, @logbook.maturity, @limits()))
-
-  // Uncovering is advised only if the forecast without blankets stays within the limits.
-  claim if result == :uncover { stays_within(@model.without_blankets(), @limits()) }
-
-  if @is_over() { return :too_late }
-  if @model.conditions.blankets == 0 { return :already_uncovered }
-  if @failed != for_all_sensors(false) { return :repair_sensors }
-  in_the_way = obstacle_now(@model, @logbook.maturity, @limits()) else return :uncover
-  :keep_covered(in_the_way)
-}
-
-// The harm that the advice is there to prevent. She can always follow it. If she does and changes
-// nothing else, she gets the forecast that it was judged on, and every minute from then on is
-// within her limits.
-pub proof fn following_the_advice_is_safe(pour: Pour, minute: Int) {
-  require pour.advice() == :uncover
-
-  spec later = uncovered_until(pour, minute)
-  claim later.model.conditions.blankets == 0
-  claim identical(later.model, pour.model.without_blankets().as_of(min(minute, end_of_watch)))
-  claim later.logbook.tally.within - pour.logbook.tally.within == later.minute() - pour.minute()
-}
-
-fn uncovered_until(take pour: Pour, minute: Int) -> Pour {
-  pour.apply(:set_blankets(0))
-  pour.run_until(minute)
-  pour
-}
-
 // The earliest time to uncover, by her limits and the maturity that has been logged.
 pub spec fn Pour.earliest(self) -> Int? {
   earliest_ready(@model, @logbook.maturity.totals(), @logbook.limits)
@@ -387,66 +343,4 @@ pub fn Pour.start_search(self) -> Search {
   claim result.answer() == @earliest() and result.model.minute == @model.minute
 
   Search(@model, @logbook.maturity, @limits())
-}
-
-// The search and the advice agree. If the clock is run on and nothing is changed, uncovering is
-// advised at the earliest time and at no time before it. If there's no such time, it never is.
-pub proof fn advice_comes_at_the_earliest_time(pour: Pour, minute: Int) {
-  require pour.do_sensors_work() and pour.model.conditions.blankets > 0
-
-  spec later = left_until(pour, minute)
-  claim if pour.earliest() is some(earliest) and minute <= earliest {
-    (later.advice() == :uncover) == (later.minute() == earliest)
-  }
-
-  claim if pour.earliest() == minute { later.minute() == minute and later.advice() == :uncover }
-  claim if pour.earliest() is none { later.advice() != :uncover }
-}
-
-// A trial passes exactly when uncovering would be advised at its time, if nothing were changed
-// until then. `bare` is what `uncovered_at` gives, from any earlier model that the pour has
-// followed since.
-pub proof fn a_trial_agrees_with_the_advice(
-  pour: Pour,
-  minute: Int,
-  outlook: [Point],
-  earlier: Model,
-  bare: [Point],
-) {
-  require pour.advice() is :uncover | :keep_covered(_)
-  require pour.minute() <= minute <= end_of_watch - clock.step
-  require outlook == points_from(pour.model) and identical(earlier.as_of(pour.minute()), pour.model)
-  require bare == points_from(earlier.as_of(minute).without_blankets())
-
-  spec later = left_until(pour, minute)
-  spec strength = strength_at(minute, outlook, pour.logbook.maturity)
-  claim strength == later.logbook.maturity.weakest_strength()
-  claim (obstacle_to_trial(bare, strength, pour.limits()) is none) == (later.advice() == :uncover)
-
-  stops_change_nothing(earlier, pour.minute(), minute)
-  points_show_every_breach(earlier.as_of(minute).without_blankets(), pour.limits())
-}
-
-// If nothing more is changed, each reading is the one that was forecast, with every step of the
-// plan.
-pub proof fn the_forecast_comes_true(pour: Pour, minute: Int) {
-  require pour.do_sensors_work() and minute <= end_of_watch
-
-  spec later = left_until(pour, minute)
-  claim points_from(pour.model).has(point_of(later.model, later.failed))
-
-  rest_is_a_forecast(pour.model, minute)
-  prove points_from(later.model)[0] == point_of(later.model, later.failed)
-}
-
-fn left_until(take pour: Pour, minute: Int) -> Pour {
-  pour.run_until(minute)
-  pour
-}
-
-// For proofs about whatever she does next.
-pub fn carried_on(take pour: Pour, command: Command, minute: Int) -> Pour {
-  pour.apply(command)
-  pour.run_until(minute)
-  pour
 }

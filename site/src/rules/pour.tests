@@ -1,21 +1,7 @@
 import ./clock { day, hour }
-import ./fixtures { finished, fresh_pour, plan_of, step_on }
+import ./fixtures { fresh_pour, plan_of, step_on }
 import ./forecast
 import ./logbook { Tally }
-import ./model { WaterDegrees }
-
-// Two blankets, and water that's made colder each day, keep a spring pour within its limits.
-fn well_kept() -> Pour {
-  var pour = fresh_pour(blankets: 2, flow: 40)
-  for (days, water) in [(4, 24), (5, 20), (6, 16), (7, 12)] {
-    pour.run_until(days * day)
-    pour.apply(:set_water(WaterDegrees(water)))
-  }
-
-  pour
-}
-
-fn earliest(pour: Pour) -> Int { finished(pour.start_search()).model.minute }
 
 test "every job is handed over at eight on day 2, with a clean logbook" {
   pour = Pour(each(Job.spring, Job.winter, Job.summer), Limits {})
@@ -29,42 +15,6 @@ test "what was forecast is exactly what happens" {
   pour.run_until(5 * day)
   since_handover = pour.history.filter(point => point.minute >= handover)
   expect since_handover == expected.filter(point => point.minute <= 5 * day)
-}
-
-test "uncovering is first advised at the time that was found, and doing it breaks no limit" {
-  var pour = well_kept()
-  if each(false, true) { pour.apply(:bring_cold_night) }
-  found = earliest(pour)
-  while pour.minute() < found {
-    expect pour.advice() is :keep_covered(_)
-    pour.step()
-  }
-
-  expect pour.advice() == :uncover
-  pour.apply(:set_blankets(0))
-  pour.run_until(end_of_watch)
-  expect pour.logbook.tally == Tally { within: 14 * 24 * 60 }
-}
-
-test "uncovering a step before it's advised does break a limit" {
-  var pour = well_kept()
-  pour.run_until(earliest(pour) - clock.step)
-  pour.apply(:set_blankets(0))
-  pour.run_until(end_of_watch)
-  expect pour.logbook.tally.outside > 0
-}
-
-test "trouble or a tighter limit takes the advice back at once" {
-  var pour = well_kept()
-  pour.run_until(earliest(pour))
-  match each("night", "pump", "sensor", "limit") {
-    "night" => pour.apply(:bring_cold_night)
-    "pump" => pour.apply(:fail_pump)
-    "sensor" => pour.apply(:fail_sensor(:pipe))
-    else => pour.apply(:set_limits(Limits { spread: 19 }))
-  }
-
-  expect pour.advice() != :uncover
 }
 
 test "a sensor's gap lasts from its failure to its repair, and earns no maturity" {
@@ -119,31 +69,6 @@ test "each change of limits has its own row, even in one minute, and the same li
   expect pour.diary.map(entry => entry.command) == changes
 }
 
-// The coldest water that the forecast allows, or the warmest if it allows none.
-fn coldest_safe_water(pour: Pour) -> WaterDegrees {
-  var trial = copy pour.model
-  for water in 5..40 {
-    trial.conditions.water = WaterDegrees(water)
-    if forecast.first_breach(trial, pour.limits()) is none { return WaterDegrees(water) }
-  }
-
-  40
-}
-
-test "every job can be uncovered by day 13 with no breach" {
-  set_time_limit(120s)
-  var pour = fresh_pour(each(Job.spring, Job.winter, Job.summer), blankets: 3, flow: 40)
-  while pour.advice() != :uncover and pour.minute() < 13 * day {
-    pour.apply(:set_water(coldest_safe_water(pour)))
-    pour.run_until(pour.minute() + 12 * hour)
-  }
-
-  expect pour.advice() == :uncover
-  pour.apply(:set_blankets(0))
-  pour.run_until(end_of_watch)
-  expect pour.logbook.tally == Tally { within: 14 * 24 * 60 }
-}
-
 test "a second sensor's failure or repair leaves the first one failed" {
   var pour = fresh_pour()
   pour.apply(:fail_sensor(:top))
@@ -155,22 +80,6 @@ test "a second sensor's failure or repair leaves the first one failed" {
   expect pour.logbook.minutes[handover..].all(sample => sample.top is none)
   expect pour.logbook.minutes.count(sample => sample.pipe is none) == 15
   expect pour.logbook.tally == Tally { within: 1920, gap: 30 }
-}
-
-test "the search goes by her limits, and by the maturity that a gap has held back" {
-  set_time_limit(120s)
-  var pour = fresh_pour()
-  pour.apply(:set_limits(Limits { spread: 40, strength: 30 }))
-  without_gap = earliest(pour)
-  pour.apply(:fail_sensor(:side))
-  pour.run_until(handover + day)
-  pour.apply(:repair_sensor(:side))
-  found = earliest(pour)
-  expect without_gap + day <= found < end_of_watch
-  pour.run_until(found - clock.step)
-  expect pour.advice() is :keep_covered(:too_weak(_))
-  pour.step()
-  expect pour.advice() == :uncover
 }
 
 test "each step gets one row at its time, even if it changes nothing, and editing the plan gets none" {

@@ -4,6 +4,7 @@ import ./limits { breaks_limits }
 import ./model { Conditions, LitersAMinute, WaterDegrees, most_blankets }
 import ./pour { Pour }
 import ./sensors { extremes }
+import ./what_if { carried_on }
 
 pub type Remedy = repair_pump | warmer_water | another_blanket | more_cooling
 
@@ -12,10 +13,12 @@ pub type Hint = try_remedy(Remedy) | check_water_first(minute: Int)
 
 // The hint for the first breach that's forecast. It goes by the water as it would be then.
 pub fn hint_for(breach: Breach, pour: Pour) -> Hint? {
+  spec repaired = carried_on(pour, :repair_pump, pour.minute())
+
   // She's only warned off a repair for a breach that it would really bring, and bring sooner.
   claim if not pour.is_over() and result is some(:check_water_first(minute)) {
     minute < breach.minute
-      and first_breach_among(points_from(repaired(pour).model), pour.limits())?.minute == minute
+      and first_breach_among(points_from(repaired.model), pour.limits())?.minute == minute
   }
 
   best = try remedy(breach, pour.model.conditions_at(breach.minute))
@@ -31,20 +34,14 @@ pub fn hint_for(breach: Breach, pour: Pour) -> Hint? {
 // only that, no limit is broken before the breach that she was warned of.
 pub proof fn a_hinted_repair_brings_no_breach_sooner(breach: Breach, pour: Pour) {
   require not pour.is_over() and hint_for(breach, pour) == :try_remedy(:repair_pump)
-  claim every point in points_from(repaired(pour).model) {
+
+  spec repaired = carried_on(pour, :repair_pump, pour.minute())
+  claim every point in points_from(repaired.model) {
     if breaks_limits(point.sample, pour.limits()) { point.minute >= breach.minute }
   }
 
+  prove identical(repaired.model, pour.model.with_pump_repaired())
   no_breach_comes_sooner(pour.model.with_pump_repaired(), pour.limits())
-}
-
-fn repaired(take pour: Pour) -> Pour {
-  claim if not old pour.is_over() {
-    identical(result.model, (old pour).model.with_pump_repaired())
-  }
-
-  pour.apply(:repair_pump)
-  pour
 }
 
 // It's none if the control that would help can go no further.

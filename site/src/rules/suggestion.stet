@@ -1,13 +1,15 @@
 // Working out a water plan: the coldest safe water each morning until the concrete can be
 // uncovered, and then no water once that does no harm.
+import ./advice { Advice }
 import ./clock { day, end_of_forecast, hour }
 import ./forecast { first_breach, stays_within }
 import ./limits { Limits }
 import ./maturity { Maturity }
 import ./model { Conditions, Model, WaterDegrees }
 import ./plan { Plan, StepTime, WaterStep }
-import ./pour { Advice, Pour }
+import ./pour { Pour }
 import ./uncovering { Search }
+import ./what_if { followed_until }
 
 const coldest_water: WaterDegrees = 5
 const morning_hour = 8
@@ -229,14 +231,4 @@ pub proof fn a_suggested_plan_is_safe(
   spec later = followed_until(pour, uncover_at, minute)
   claim later.logbook.tally.outside == pour.logbook.tally.outside
   claim later.logbook.tally.within - pour.logbook.tally.within == later.minute() - pour.minute()
-}
-
-fn followed_until(take pour: Pour, uncover_at: Int?, minute: Int) -> Pour {
-  if uncover_at is some(time) {
-    pour.run_until(time)
-    if pour.advice() == :uncover { pour.apply(:set_blankets(0)) }
-  }
-
-  pour.run_until(minute)
-  pour
 }

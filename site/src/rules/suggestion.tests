@@ -1,3 +1,4 @@
+import ./advice { advice_for }
 import ./clock { end_of_watch }
 import ./fixtures { finished, fresh_pour, minute_of, plan_of, step_on }
 import ./jobs { Job }
@@ -93,7 +94,7 @@ test "a suggestion is what the rules give, and keeps the limits whether she unco
   pour.apply(:set_water(model.conditions.water))
   expect pour.set_plan(model.plan) and pour.model == model
   var uncovered = copy pour
-  while uncovered.advice() is :keep_covered(_) { uncovered.step() }
+  while advice_for(uncovered) is :keep_covered(_) { uncovered.step() }
   uncovered.apply(:set_blankets(0))
   uncovered.run_until(end_of_watch)
   pour.run_until(end_of_watch)
