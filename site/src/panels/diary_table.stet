@@ -1,7 +1,7 @@
 // The logbook's table of what has been done, newest first.
 import fields
 import extra/data_table
-import ../rules/diary { DiaryRow, diary_rows }
+import ../rules/diary { Diary, DiaryRow }
 import ../sentences
 import ../session
 import ../words
@@ -21,8 +21,8 @@ fn worded(position: Int, row: DiaryRow) -> WordedRow {
 }
 
 pub view DiaryTable() {
-  // These stay the same as the clock runs, so they aren't worded again at each step.
-  live rows = diary_rows(session.pour)
+  live diary = Diary(session.pour)
+  live rows = @diary.rows()
   live worded_rows = List.filled_by(@rows.size, position => worded(position, @rows[position]))
   live table = data_table.table(@worded_rows.reversed(), row => "{row.position}", columns)
 

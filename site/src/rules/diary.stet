@@ -17,23 +17,47 @@ pub data WeakUncovering { minute: Int, strength: Int, needed: StrengthLimit }
 // and `weakness` is none unless it uncovered weak concrete.
 pub data DiaryRow { entry: DiaryEntry, limits: Limits, weakness: WeakUncovering? }
 
-// One for each entry, oldest first.
-pub fn diary_rows(pour: Pour) -> List<DiaryRow> {
-  claim result.size == pour.diary.size
-  claim every position, row in result { is_row_for_entry(row, position, pour) }
+// All that the rows follow from. It stays the same as the clock runs, so the page needn't work them
+// out again at each step.
+pub data Diary { entries: List<DiaryEntry>, first_limits: Limits, minutes: List<Sample> }
 
-  var rows = List<DiaryRow>(), limits = pour.first_limits
+// No row needs the minutes that were logged after the last uncovering.
+pub fn Diary.new(pour: Pour) -> Diary {
+  claim result.entries == pour.diary and result.first_limits == pour.first_limits
+  claim pour.logbook.minutes.starts_with(result.minutes)
+  claim every entry in pour.diary {
+    if entry.command == :set_blankets(0) { entry.minute <= result.minutes.size }
+  }
+
+  var needed = 0
+  for entry in pour.diary {
+    if entry.command == :set_blankets(0) { needed = max(needed, entry.minute) }
+  }
+
+  Diary {
+    entries: pour.diary,
+    first_limits: pour.first_limits,
+    minutes: pour.logbook.minutes[..needed],
+  }
+}
+
+// One for each entry, oldest first.
+pub fn Diary.rows(self) -> List<DiaryRow> {
+  claim result.size == @entries.size
+  claim every position, row in result { is_row_for_entry(row, position, self) }
+
+  var rows = List<DiaryRow>(), limits = @first_limits
   var maturity = Maturity(), counted = 0
-  for position, entry in pour.diary {
+  for position, entry in @entries {
     invariant rows.size == position
-    invariant every done, row in rows { is_row_for_entry(row, done, pour) }
-    invariant limits == limits_set_by(pour.diary[..position], pour.first_limits)
-    invariant 0 <= counted <= pour.logbook.minutes.size
-    invariant maturity.totals() == totals_of(pour.logbook.minutes[..counted])
+    invariant every done, row in rows { is_row_for_entry(row, done, self) }
+    invariant limits == limits_set_by(@entries[..position], @first_limits)
+    invariant 0 <= counted <= @minutes.size
+    invariant maturity.totals() == totals_of(@minutes[..counted])
 
     var weakness: WeakUncovering? = none
     if entry.command == :set_blankets(0) {
-      for sample in pour.logbook.minutes[counted..entry.minute] { maturity.add_minute(sample) }
+      for sample in @minutes[counted..entry.minute] { maturity.add_minute(sample) }
       counted = entry.minute
       strength = maturity.weakest_strength()
       if not limits.is_strong_enough(strength) {
@@ -50,23 +74,23 @@ pub fn diary_rows(pour: Pour) -> List<DiaryRow> {
 
 // The one that the report names.
 pub fn first_weak_uncovering(pour: Pour) -> WeakUncovering? {
-  spec rows = diary_rows(pour)
+  spec rows = Diary(pour).rows()
   claim (result is none) == rows.all(row => row.weakness is none)
   claim result is none or any position, row in rows {
     row.weakness == result and rows[..position].all(earlier => earlier.weakness is none)
   }
 
-  first = try diary_rows(pour).first_where(row => row.weakness is not none)
+  first = try Diary(pour).rows().first_where(row => row.weakness is not none)
   first.weakness
 }
 
 // A row goes by the minutes that were logged before it, and by the limits that were set before it.
-spec fn is_row_for_entry(row: DiaryRow, position: Int, pour: Pour) -> Bool {
-  entry = pour.diary[position]
-  limits = limits_set_by(pour.diary[..position], pour.first_limits)
+spec fn is_row_for_entry(row: DiaryRow, position: Int, diary: Diary) -> Bool {
+  entry = diary.entries[position]
+  limits = limits_set_by(diary.entries[..position], diary.first_limits)
   if row.entry != entry or row.limits != limits { return false }
   if entry.command != :set_blankets(0) { return row.weakness is none }
-  strength = totals_of(pour.logbook.minutes[..entry.minute]).weakest_strength()
+  strength = totals_of(diary.minutes[..entry.minute]).weakest_strength()
   is_marked_just_if_weak(row, entry.minute, strength, limits.strength)
 }
 
@@ -101,7 +125,7 @@ pub proof fn a_weak_uncovering_shows(pour: Pour) {
   spec strength = pour.logbook.maturity.weakest_strength()
   spec bare = carried_on(pour, :set_blankets(0), pour.minute())
   claim bare.diary == pour.diary + [DiaryEntry { minute: pour.minute(), command: :set_blankets(0) }]
-  claim if diary_rows(bare) returns rows {
+  claim if Diary(bare).rows() returns rows {
     is_marked_just_if_weak(rows[pour.diary.size], pour.minute(), strength, pour.limits().strength)
   }
 
@@ -116,12 +140,12 @@ pub proof fn a_weak_uncovering_stands(pour: Pour, row: Int, command: Command, mi
 
   spec later = carried_on(pour, command, minute)
   spec reloaded = restore(save(later))
-  claim if diary_rows(pour) returns before {
-    if diary_rows(later) returns after { after[row] == before[row] }
+  claim if Diary(pour).rows() returns before {
+    if Diary(later).rows() returns after { after[row] == before[row] }
   }
 
-  claim if diary_rows(pour) returns before {
-    if diary_rows(reloaded) returns after { after[row] == before[row] }
+  claim if Diary(pour).rows() returns before {
+    if Diary(reloaded).rows() returns after { after[row] == before[row] }
   }
 
   a_reload_loses_nothing(later)
