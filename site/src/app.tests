@@ -1,10 +1,32 @@
 import test_tabs { BrowserTab, css, open_tab, role, wait }
-import ./helpers { open_saved, pass_hours, set_limit }
+import ./helpers { earliest_of, open_saved, pass_hours, set_limit, sliders_of, steps_of, suggest }
 import ./rules/fixtures { fresh_pour, minute_of, on_day }
 import ./rules/forecast
 import ./rules/saving { SavedPour }
 
 with test_tabs
+
+test "the first watch in README.md runs as it's shown there" {
+  set_time_limit(240s)
+  tab = open_tab("/")
+  expect tab.is_visible("Forecast: spread over 20 °C by Day 3, 01:00.")
+  tab.click("Lay a blanket")
+  tab.click("Lay a blanket")
+  tab.type("Water flow", "40")
+  expect tab.is_visible("Forecast: no breach on these settings.")
+  expect earliest_of(tab) == "Day 13, 15:15"
+
+  suggest(tab)
+  expect sliders_of(tab) == "40 at 25" and steps_of(tab).size == 7
+  expect earliest_of(tab) == "Day 9, 01:00"
+  tab.click("Skip ahead")
+  expect tab.texts(role(:timer)) == ["Day 9, 01:00"] and tab.is_visible("Ready to uncover")
+  tab.click("Lift all the blankets")
+  tab.click("Skip to the end")
+  expect tab.texts(css(".report h3")) == ["Every minute was within limits"]
+  expect tab.texts(css(".report dd"))
+    == ["Day 9, 01:00", "59.7 °C", "20.0 °C", "46.5 MPa", "0 min", "0 min"]
+}
 
 test "the clock waits at the handover until it's run, and stops when it's paused" {
   tab = open_tab("/")
